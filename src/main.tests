@@ -1,0 +1,42 @@
+// Tests that find every route by themselves.
+import server/access_test { Customer }
+import server/request_search
+import server/scenarios { anonymous, day, wait }
+import server/two_worlds
+import ./scenes { log_in, sign_up, start_game, with_server }
+
+// A customer is the players of one game.
+fn set_up_customer(name: Str) -> Customer {
+  (host, spare) = (sign_up(name), log_in(name))
+  _ = start_game(host)
+  Customer { people: [host], leavers: [(spare, spare.new_request("POST", "/logout", ""))] }
+}
+
+test "each route keeps games apart" with scenarios {
+  set_time_limit(5m)
+  access_test.run(with_server, set_up_customer)
+}
+
+test "no sequence of requests breaks a rule" (seed: request_search.Seed) with scenarios {
+  request_search.run(with_server, seed, set_up_customer)
+}
+
+test "nobody else can tell that Ann has a game" with scenarios {
+  two_worlds.run(with_server, worlds => {
+    (ann, bo) = (set_up_customer("ann").people[0], set_up_customer("bo").people[0])
+    _ = worlds.secretly(
+      owner: ann,
+      outsiders: [bo, anonymous()],
+      () => ann.post("/games", `{"name":"Hills","company":"Ann & Co"}`),
+    )
+  })
+}
+
+test "an old session needs the password to delete the account" with scenarios {
+  with_server(() => {
+    ann = sign_up("ann")
+    wait(day)
+    expect ann.delete("/me").status() == 403
+    expect ann.call("DELETE", "/me", `{"password":"ann password"}`).status() == 204
+  })
+}

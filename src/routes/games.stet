@@ -1,0 +1,28 @@
+// Starting a game, and looking at it.
+import json { Json }
+import server/http { Created, Reply, Request, Response, SignedIn }
+import server/verbs { Verbs }
+import /src/game { Game }
+import /src/names { Name }
+import /src/state { database }
+import ./views { GameView }
+
+pub fn add_routes(edit router: http.Router<Text>) {
+  router.write("POST /games", create)
+  router.read("GET /games/:id", show)
+}
+
+data NewGame is Json { name: Name, company: Name }
+
+fn create(caller: SignedIn<Text>, request: Request, new: NewGame) -> Response {
+  database.write(request, caller, (state, tx) => {
+    id = tx.new_id()
+    game = Game.new(new.name, tx.user_id, new.company)
+    state.add_game(id, game)
+    Created(views.of_game(id, game, tx.user_id)).respond()
+  })
+}
+
+fn show(caller: SignedIn<Text>, request: Request, id: Str) -> GameView {
+  database.read(request, state => views.of_game(id, state.game_for(caller.id, id), caller.id))
+}

@@ -1,0 +1,20 @@
+// A game as its owners are shown it. Replies have their own types, so that a field that's added to
+// a stored row isn't sent by accident.
+import json { Json }
+import /src/game { Game }
+
+data OwnerView { number: Int, company: Text, is_host: Bool, is_you: Bool }
+
+pub data GameView { id: Text, name: Text, owners: List<OwnerView> }
+pub GameView is Json { writes_null = true }
+
+pub fn of_game(id: Str, game: Game, member: Str) -> GameView {
+  owners = game.owners.map(owner => OwnerView {
+    number: owner.number,
+    company: owner.company,
+    is_host: game.is_host(owner.member),
+    is_you: owner.member == member,
+  })
+
+  GameView { id, name: game.name, owners }
+}
