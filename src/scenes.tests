@@ -3,6 +3,7 @@
 import json
 import server/scenarios { TestClient, anonymous, as_user }
 import ./main
+import ./railway/line { Line, Place }
 
 pub fn with_server(scene: fn()) { scenarios.run(main.main, scene) }
 
@@ -15,8 +16,19 @@ pub fn log_in(name: Str) -> TestClient {
     .with_login(anonymous().post("/login", "name={name}&password={name}+password", :form))
 }
 
-// Starts a game, and returns its path.
+// A line that's easy to work out by hand. A local train takes a minute for each km.
+pub const test_line: Line = [
+  Place { name: "Foot", km: 0, passengers: 60, tonnes: 60 },
+  Place { name: "Halt", km: 10, passengers: 30 },
+  Place { name: "Loop", km: 20, siding: 100 },
+  Place { name: "Top", km: 40, passengers: 60, tonnes: 60 },
+]
+
+// Starts a game on that line, and returns its path.
 pub fn start_game(host: TestClient) -> Text {
-  body = json.object().put("name", "{host.name}'s hills").put("company", "{host.name} rail")
+  body = json.object()
+    .put("name", "{host.name}'s hills")
+    .put("company", "{host.name} rail")
+    .put("places", test_line)
   "/games/{host.post("/games", body.finish()).text_at("id")}"
 }

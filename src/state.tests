@@ -1,7 +1,8 @@
 // These tests break each rule in `State.rules` on purpose. The routes never do, so nothing else
 // would notice if a rule were weakened or removed.
+import ./railway/line
 
-fn anns_game() -> Game { Game.new("Hills", "ann", "Ann & Co") }
+fn anns_game() -> Game { Game.new("Hills", line.the_hills, "ann", "Ann & Co") }
 
 // Returns whether the rules let `member` make this edit to a State that has Ann's game.
 fn is_allowed(member: Str, make_edit: fn(edit State)) -> Bool {
@@ -26,7 +27,7 @@ test "a member plays at most 20 games" {
 test "a removed member's game is deleted, and nobody else's is" {
   var state = State {}, tx = saved_state.fake_tx("ann", Moment.epoch())
   state.add_game("a", anns_game())
-  state.add_game("b", Game.new("Dales", "bo", "Bo & Co"))
+  state.add_game("b", Game.new("Dales", line.the_hills, "bo", "Bo & Co"))
   state.remove_member(edit tx, "ann")
   expect state.games.all().keys() == ["b"]
 }

@@ -4,6 +4,7 @@ import server/http { Created, Reply, Request, Response, SignedIn }
 import server/verbs { Verbs }
 import /src/game { Game }
 import /src/names { Name }
+import /src/railway/line { Line }
 import /src/state { database }
 import ./views { GameView }
 
@@ -12,12 +13,12 @@ pub fn add_routes(edit router: http.Router<Text>) {
   router.read("GET /games/:id", show)
 }
 
-data NewGame is Json { name: Name, company: Name }
+data NewGame is Json { name: Name, company: Name, places: Line = line.the_hills }
 
 fn create(caller: SignedIn<Text>, request: Request, new: NewGame) -> Response {
   database.write(request, caller, (state, tx) => {
     id = tx.new_id()
-    game = Game.new(new.name, tx.user_id, new.company)
+    game = Game.new(new.name, new.places, tx.user_id, new.company)
     state.add_game(id, game)
     Created(views.of_game(id, game, tx.user_id)).respond()
   })

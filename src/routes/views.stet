@@ -2,10 +2,11 @@
 // a stored row isn't sent by accident.
 import json { Json }
 import /src/game { Game }
+import /src/railway/line { Place }
 
 data OwnerView { number: Int, company: Text, is_host: Bool, is_you: Bool }
 
-pub data GameView { id: Text, name: Text, owners: List<OwnerView> }
+pub data GameView { id: Text, name: Text, places: List<Place>, owners: List<OwnerView> }
 pub GameView is Json { writes_null = true }
 
 pub fn of_game(id: Str, game: Game, member: Str) -> GameView {
@@ -16,5 +17,5 @@ pub fn of_game(id: Str, game: Game, member: Str) -> GameView {
     is_you: owner.member == member,
   })
 
-  GameView { id, name: game.name, owners }
+  GameView { id, name: game.name, places: game.places, owners }
 }
