@@ -1,0 +1,262 @@
+// The signals: which train may use which track. They know nothing of timetables or priorities, and
+// no train moves unless they release it, so the line is safe whatever the dispatcher asks for.
+//
+// A train is released from one waiting place to the next that fits it, and is given all the single
+// track between them at once. So it never has to wait for another train on the single track.
+import ./line { Heading }
+
+// What one train has been given: the single track from `from` to `to`, and a track to wait on at
+// `to`. If the two are the same, it's standing there.
+pub data Authority { metres: Int, heading: Heading, from: Int, to: Int }
+
+fn Authority.low(self) -> Int { min(@from, @to) }
+fn Authority.high(self) -> Int { max(@from, @to) }
+
+pub fn Authority.is_standing(self) -> Bool { @from == @to }
+
+fn Authority.has_ahead(self, place: Int) -> Bool {
+  if @heading is :up { place > @to } else { place < @to }
+}
+
+pub fn Authority.shares_track_with(self, other: Authority) -> Bool {
+  max(@low(), other.low()) < min(@high(), other.high())
+}
+
+// Each case has the train that's in the way.
+pub type Obstacle =
+  | single_track(Int)  // It has some of the single track on the route.
+  | no_room(Int)       // It has a track at a place on the route, and the other track is taken too.
+  | would_lock(Int)    // It has one track at the waiting place, and oncoming trains need the other.
+
+// `sidings` has each place's length of siding, and trains are known by their position in `trains`.
+pub type Interlocking { pub readonly sidings: List<Int>, pub readonly trains: List<Authority> }
+  claim @sidings.size >= 2
+
+  // Each train's single track begins where trains can pass, and ends at a place that fits it.
+  claim every train in @trains { is_well_placed(@sidings, train) }
+
+  // No two trains have the same single track.
+  claim every a, first in @trains {
+    every b, second in @trains { a == b or not first.shares_track_with(second) }
+  }
+
+  // No place has more trains than tracks, counting those that are on their way to it.
+  claim every place in 1..@sidings.size - 1 { bound_for(@trains, place) <= 2 }
+
+  // A train that runs through a place has a free track there.
+  claim every train in @trains {
+    every place in train.low() + 1..train.high() { bound_for(@trains, place) <= 1 }
+  }
+
+  // Two full places never face each other.
+  claim every lower in 1..@sidings.size - 1 {
+    every upper in lower + 1..@sidings.size - 1 {
+      heading_for(@trains, lower, :up) < 2 or heading_for(@trains, upper, :down) < 2
+    }
+  }
+
+spec fn is_well_placed(sidings: [Int], train: Authority) -> Bool {
+  last = sidings.size - 1
+  is_facing_ahead = match train.heading {
+    :up => 0 <= train.from <= train.to <= last and train.from < last
+    :down => 0 <= train.to <= train.from <= last and train.from > 0
+  }
+
+  is_facing_ahead
+    and train.metres > 0
+    and (train.from == 0 or train.from == last or sidings[train.from] > 0)
+    and (train.to == 0 or train.to == last or sidings[train.to] >= train.metres)
+}
+
+// How many trains with this heading are at a place, or have been released to wait there.
+fn heading_for(trains: [Authority], place: Int, heading: Heading) -> Int {
+  trains.count(train => train.to == place and train.heading == heading)
+}
+
+fn bound_for(trains: [Authority], place: Int) -> Int {
+  heading_for(trains, place, :up) + heading_for(trains, place, :down)
+}
+
+pub fn Interlocking.new(take sidings: List<Int>) -> Interlocking {
+  require sidings.size >= 2
+
+  Interlocking { sidings, trains: [] }
+}
+
+// Puts a train in the yard that it will leave with this heading.
+pub fn Interlocking.add_train(edit self, metres: Int, heading: Heading) {
+  require metres > 0
+
+  yard = heading.origin(@sidings.size)
+  @trains.push(Authority { metres, heading, from: yard, to: yard })
+}
+
+pub fn Interlocking.is_yard(self, place: Int) -> Bool { place == 0 or place == @sidings.size - 1 }
+
+// The route that a train will ask for next: from the end of its authority to the first place that
+// fits it. A train that's bound for a yard will turn round there.
+pub fn Interlocking.next_route(self, train: Int) -> Authority {
+  require 0 <= train < @trains.size
+  claim is_well_placed(@sidings, result) and not result.is_standing()
+  claim result.from == @trains[train].to and result.metres == @trains[train].metres
+  claim result.heading == @trains[train].heading_after(@sidings.size)
+
+  current = @trains[train]
+  heading = current.heading_after(@sidings.size)
+  var to = current.to + heading.step()
+  while not @is_yard(to) and @sidings[to] < current.metres {
+    invariant if heading is :up { current.to < to < @sidings.size } else { 0 <= to < current.to }
+
+    to += heading.step()
+  }
+
+  Authority { metres: current.metres, heading, from: current.to, to }
+}
+
+// The way that the train will face once it has reached the end of this authority.
+fn Authority.heading_after(self, place_count: Int) -> Heading {
+  if @to == 0 { :up } else if @to == place_count - 1 { :down } else { @heading }
+}
+
+// What stops a train from being given this route, if anything does.
+pub fn Interlocking.obstacle(self, route: Authority) -> Obstacle? {
+  proved require is_well_placed(@sidings, route) and not route.is_standing()
+  claim (result is none) == @is_clear(route)
+
+  if @trains.find_where(other => other.shares_track_with(route)) is some(other) {
+    return :single_track(other)
+  }
+
+  if @first_full_place(route) is some(place) { return :no_room(@occupant(place, route.heading)) }
+  if @would_lock(route) { return :would_lock(@occupant(route.to, route.heading)) }
+  none
+}
+
+spec fn Interlocking.is_clear(self, route: Authority) -> Bool {
+  (every other in @trains { not other.shares_track_with(route) })
+    and (every place in 1..@sidings.size - 1 {
+      if route.enters(place) { bound_for(@trains, place) < 2 }
+    })
+    and not @would_lock(route)
+}
+
+fn Authority.enters(self, place: Int) -> Bool { @low() <= place <= @high() and place != @from }
+
+fn Interlocking.first_full_place(self, route: Authority) -> Int? {
+  for place in 1..@sidings.size - 1 {
+    if route.enters(place) and bound_for(@trains, place) >= 2 { return place }
+  }
+
+  none
+}
+
+// Two trains that face the same way fill a place. If they face a place that's filled by two
+// oncoming trains, then none of the four may be able to move again.
+fn Interlocking.would_lock(self, route: Authority) -> Bool {
+  if @is_yard(route.to) or heading_for(@trains, route.to, route.heading) == 0 { return false }
+  for place in 1..@sidings.size - 1 {
+    oncoming = route.heading.opposite()
+    if route.has_ahead(place) and heading_for(@trains, place, oncoming) >= 2 { return true }
+  }
+
+  false
+}
+
+// The train to blame for a full place. One that's going the same way comes first, since that's the
+// one that has to move on.
+fn Interlocking.occupant(self, place: Int, heading: Heading) -> Int {
+  @trains.find_where(other => other.to == place and other.heading == heading)
+    else @trains.find_where(other => other.to == place)
+    else panic("a place that's in the way has a train")
+}
+
+// Gives a standing train its next route, or else changes nothing and says what's in the way.
+pub fn Interlocking.release(edit self, train: Int) -> Obstacle? {
+  require 0 <= train < @trains.size, @trains[train].is_standing()
+  claim (result is none) == (old self).is_clear((old self).next_route(train))
+  claim @trains
+    == if result is none {
+      (old @trains).with_item_at(train, (old self).next_route(train))
+    } else {
+      old @trains
+    }
+
+  route = @next_route(train)
+  if @obstacle(route) is some(obstacle) { return obstacle }
+  @trains[train] = route
+  none
+}
+
+// A train has run on past this place. If trains can pass there, it gives up the track behind it.
+pub fn Interlocking.pass(edit self, train: Int, place: Int) {
+  require 0 <= train < @trains.size, @trains[train].low() < place < @trains[train].high()
+
+  if @sidings[place] > 0 { @trains[train].from = place }
+}
+
+// A train has reached its waiting place, and gives up the track behind it.
+pub fn Interlocking.arrive(edit self, train: Int) {
+  require 0 <= train < @trains.size
+
+  current = @trains[train]
+  heading = current.heading_after(@sidings.size)
+  @trains[train] = Authority { ..current, heading, from: current.to }
+}
+
+// The line never locks up. Whenever all the trains are standing, and any of them is out on the
+// line, one of those that are out on the line has a clear route to every place ahead of it.
+pub proof fn never_locks_up(signals: Interlocking, out: Int) {
+  require every train in signals.trains { train.is_standing() }
+  require 0 <= out < signals.trains.size, not signals.is_yard(signals.trains[out].to)
+  claim any train in signals.trains { not signals.is_yard(train.to) and signals.has_way_out(train) }
+
+  free = signals.trains[train_with_way_out(signals, out)]
+  prove signals.has_way_out(free)
+}
+
+spec fn Interlocking.has_way_out(self, train: Authority) -> Bool {
+  every to in 0..@sidings.size {
+    if train.has_ahead(to) { @is_clear(Authority { ..train, to }) }
+  }
+}
+
+// A train with no full place ahead of it. Since full places never face each other, either the
+// highest has an up train or the lowest has a down train.
+spec fn train_with_way_out(signals: Interlocking, out: Int) -> Int {
+  require 0 <= out < signals.trains.size, not signals.is_yard(signals.trains[out].to)
+  claim 0 <= result < signals.trains.size and not signals.is_yard(signals.trains[result].to)
+  claim every place in 1..signals.sidings.size - 1 {
+    if signals.trains[result].has_ahead(place) { bound_for(signals.trains, place) < 2 }
+  }
+
+  trains = signals.trains
+  (lowest, highest) = full_places(signals, signals.sidings.size - 1) else return out
+  if trains.find_where(train => train.to == highest and train.heading == :up) is some(up) {
+    return up
+  }
+
+  prove heading_for(trains, highest, :up) == 0
+  prove heading_for(trains, lowest, :down) > 0
+  trains.find_where(train => train.to == lowest and train.heading == :down) else out
+}
+
+// The lowest and the highest full place below `end`, if there are any.
+spec fn full_places(signals: Interlocking, end: Int) -> (Int, Int)? {
+  require end < signals.sidings.size
+  claim if result is some((lowest, highest)) {
+    1 <= lowest <= highest < end
+      and bound_for(signals.trains, lowest) >= 2
+      and bound_for(signals.trains, highest) >= 2
+  }
+
+  claim every place in 1..end {
+    if bound_for(signals.trains, place) >= 2 {
+      result is some((lowest, highest)) and lowest <= place <= highest
+    }
+  }
+
+  if end <= 1 { return none }
+  below = full_places(signals, end - 1)
+  if bound_for(signals.trains, end - 1) < 2 { return below }
+  (below?.0 else end - 1, end - 1)
+}
