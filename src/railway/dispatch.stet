@@ -1,0 +1,141 @@
+// Runs a whole day, a minute at a time. The dispatcher only chooses who goes first: the signals
+// decide who may go, and each run's journal keeps its times.
+import ./interlocking { Interlocking, Obstacle }
+import ./journal { Cause, Delay, Journal }
+import ./line { Heading, Line }
+import ./stock { Stock }
+import ./timetable { Call, Path, Timetable, midnight, turnaround_minutes }
+
+// A train that's to be dispatched. `train` is the number that delays will know it by.
+pub data Service { train: Int, stock: Stock, timetable: Timetable }
+
+// What became of one departure.
+pub data Run {
+  train: Int,
+  heading: Heading,
+  booked: List<Call>,
+  actual: List<Call>,
+  delays: List<Delay>,
+}
+
+// A run that hasn't left by midnight is canceled, and `actual` has only the yard where it waited.
+pub fn Run.is_canceled(self) -> Bool { @actual.size == 1 }
+
+pub fn Run.minutes_late(self) -> Int {
+  @actual[@actual.size - 1].departs - @booked[@actual.size - 1].departs
+}
+
+// A train on its way through the day's work.
+type Working {
+  service: Service,
+  paths: List<Path>,
+  run: Int = 0,  // Which of the paths it's on. After the last, this is their count.
+  journal: Journal,
+  waited: Int = 0,  // How long it has been held at the place where it's standing.
+}
+
+fn Working.is_done(self) -> Bool { @run == @paths.size }
+
+fn Working.arrives_at(self, now: Int) -> Bool {
+  not @is_done() and @journal.has_left() and @journal.current().arrives == now
+}
+
+fn Working.is_ready_at(self, now: Int) -> Bool {
+  not @is_done() and @journal.current().departs == now
+}
+
+// A train has the same position in `workings` as it has in the signals.
+type Dispatcher { signals: Interlocking, workings: List<Working> = [], runs: List<Run> = [] }
+
+// Returns a run for every departure, in the order of their booked times.
+pub fn run_day(places: Line, services: [Service]) -> List<Run> {
+  var dispatcher = Dispatcher { signals: Interlocking.new(places.map(place => Int(place.siding))) }
+  for service in services {
+    paths = service.timetable.paths(places, service.stock.kind)
+    first = paths.first() else continue
+    dispatcher.signals.add_train(service.stock.metres(), first.heading)
+    dispatcher.workings.push(Working { service, journal: Journal.new(first.calls), paths })
+  }
+
+  var now = 0
+  while not dispatcher.workings.all(working => working.is_done()) {
+    dispatcher.run_minute(now)
+    now += 1
+  }
+
+  dispatcher.runs.sorted_by(run => (run.booked[0].departs, run.train))
+}
+
+// Trains give up track before any is handed out, so one can leave in the minute that another comes.
+fn Dispatcher.run_minute(edit self, now: Int) {
+  var ready = List<Int>()
+  for train in 0..@workings.size {
+    if @workings[train].arrives_at(now) { @arrive(train, now) }
+    if not @workings[train].is_ready_at(now) { continue }
+
+    journal = @workings[train].journal
+    if not @signals.trains[train].is_standing() {
+      @signals.pass(train, journal.current().place)
+      @advance(train)
+    } else if now == midnight and not journal.has_left() {
+      @end_run(train, ready: midnight)
+    } else {
+      ready.push(train)
+    }
+  }
+
+  ready.sort_by(train => -@workings[train].waited)
+  for train in ready {
+    if @signals.release(train) is some(obstacle) {
+      @hold(train, @cause_of(obstacle))
+    } else {
+      @advance(train)
+    }
+  }
+}
+
+fn Dispatcher.arrive(edit self, train: Int, now: Int) {
+  if @workings[train].journal.current().place != @signals.trains[train].to { return }
+  @signals.arrive(train)
+  if @workings[train].journal.is_on_last_call() { @end_run(train, ready: now + turnaround_minutes) }
+}
+
+// Files a train's run, and begins its next, which it will be fit to leave on at `ready`.
+fn Dispatcher.end_run(edit self, train: Int, ready: Int) {
+  edit working = @workings[train]
+  loop {
+    @runs.push(Run {
+      train: working.service.train,
+      heading: working.paths[working.run].heading,
+      booked: working.journal.booked,
+      actual: working.journal.actual,
+      delays: working.journal.delays,
+    })
+
+    working.run += 1
+    working.waited = 0
+    path = working.paths.get(working.run) else return
+    working.journal = Journal.new(path.calls)
+    late = min(ready, midnight) - path.departs()
+    if late > 0 { working.journal.hold(late, :previous_run) }
+    if ready < midnight { return }
+  }
+}
+
+fn Dispatcher.hold(edit self, train: Int, cause: Cause) {
+  @workings[train].journal.hold(1, cause)
+  @workings[train].waited += 1
+}
+
+fn Dispatcher.advance(edit self, train: Int) {
+  @workings[train].journal.advance(0)
+  @workings[train].waited = 0
+}
+
+fn Dispatcher.cause_of(self, obstacle: Obstacle) -> Cause {
+  match obstacle {
+    :single_track(other) => :single_track(@workings[other].service.train)
+    :no_room(other) => :no_room(@workings[other].service.train)
+    :would_lock(other) => :would_lock(@workings[other].service.train)
+  }
+}

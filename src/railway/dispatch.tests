@@ -1,0 +1,73 @@
+import ./line { Metres, Place }
+import ./stock { Kind, Wagons }
+import ./timetable { Departure, DepartureTime, Stop }
+
+// A line with a place every 10 km, which a local train takes 10 minutes over.
+fn line_with(sidings: [Metres]) -> Line {
+  all: List<Metres> = [[0], copy sidings, [0]].flat_map(part => part)
+  List.filled_by(all.size, i => Place { name: "Place {i}", km: i * 10, siding: all[i] })
+}
+
+fn service(
+  train: Int,
+  heading: Heading,
+  times: [DepartureTime],
+  kind: Kind = :local,
+  wagons: Wagons = 4,
+  stops: List<Stop> = [],
+) -> Service {
+  departures = times.map(at => Departure { at, stops })
+  Service { train, stock: Stock { kind, wagons }, timetable: Timetable { heading, departures } }
+}
+
+// Each delay of the day, as the train that lost the time, the place, the minutes and the cause.
+fn delays_of(runs: [Run]) -> List<(Int, Int, Int, Cause)> {
+  runs.flat_map(
+    run => run.delays.map(delay => (run.train, delay.place, delay.minutes(), delay.cause))
+  )
+}
+
+test "a train with the line to itself keeps its times" {
+  runs = run_day(line_with([0, 100]), [service(1, :up, [0, 40]), service(2, :up, [])])
+  expect runs.size == 2 and runs.all(run => run.actual == run.booked and run.delays.is_empty())
+}
+
+test "with no siding, a train waits until the other has cleared the whole line" {
+  runs = run_day(line_with([0]), [service(1, :up, [60]), service(2, :down, [65])])
+  expect delays_of(runs) == [(2, 2, 15, :single_track(1))]
+}
+
+test "with a siding, the first to reach it waits there for the other" {
+  runs = run_day(line_with([100]), [service(1, :up, [60]), service(2, :down, [65])])
+  expect delays_of(runs) == [(1, 1, 5, :single_track(2))]
+}
+
+test "a stop that's booked for the meeting is no delay" {
+  waits = service(1, :up, [60], stops: [Stop { place: 1, minutes: 5 }])
+  expect delays_of(run_day(line_with([100]), [waits, service(2, :down, [65])])).is_empty()
+}
+
+test "two trains that are too long for the siding can't meet there until it's lengthened" {
+  trains = [service(1, :up, [60], wagons: 5), service(2, :down, [61], wagons: 5)]
+  expect delays_of(run_day(line_with([100]), trains)) == [(2, 2, 19, :single_track(1))]
+  expect delays_of(run_day(line_with([200]), trains)) == [(1, 1, 1, :single_track(2))]
+}
+
+test "a late train leaves late on its next run" {
+  runs = run_day(line_with([]), [service(1, :up, [60]), service(2, :down, [62, 85])])
+  expect delays_of(runs) == [(2, 1, 8, :single_track(1)), (2, 0, 5, :previous_run)]
+}
+
+test "a run that has left goes on past midnight, and one that hasn't is canceled" {
+  runs = run_day(line_with([0, 0]), [service(1, :up, [1_420]), service(2, :down, [1_430])])
+  expect runs.map(run => run.is_canceled()) == [false, true]
+  expect runs[0].actual[3].arrives == 1_450
+  expect delays_of(runs) == [(2, 3, 10, :single_track(1))]
+}
+
+test "a train that gets back too late has its other runs canceled" {
+  slow = service(1, :up, [1_380], stops: [Stop { place: 1, minutes: 30 }])
+  runs = run_day(line_with([0]), [slow, service(2, :down, [1_381, 1_411])])
+  expect runs.map(run => run.is_canceled()) == [false, false, true]
+  expect delays_of(runs) == [(2, 2, 49, :single_track(1)), (2, 0, 29, :previous_run)]
+}
