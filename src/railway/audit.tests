@@ -1,0 +1,179 @@
+// Checks the spec's rules on generated days. It works from the times that owners are shown, and
+// shares nothing with the signals or the journal, so it would notice if the dispatcher misused
+// them.
+import random
+import ./dispatch { Run, Service }
+import ./line { Line, Place }
+import ./stock { Kind, Stock }
+import ./timetable { Departure, Stop, Timetable }
+
+// Many short sidings and bunched departures, so that trains get in each other's way.
+fn random_line(edit rng: random.Rng) -> Line {
+  count = rng.between(2, 9)
+  var places = List<Place>(), km = 0
+  for i in 0..count {
+    is_yard = i == 0 or i == count - 1
+    siding = if is_yard { 0 } else { [0, 100, 100, 200, 200, 600][rng.below(6)] }
+    places.push(Place { name: "Place {i}", km, siding })
+    km += rng.between(1, 20)
+  }
+
+  places
+}
+
+fn random_service(edit rng: random.Rng, places: Line, train: Int, start: Int) -> Service {
+  stock = Stock { kind: Kind.all[rng.below(3)], wagons: [1, 4, 4, 5, 9, 29][rng.below(6)] }
+  var plan = Timetable { heading: if rng.chance(0.5) { :up } else { :down } }
+  var at = start + rng.below(60)
+  for _ in 0..rng.between(0, 5) {
+    if at >= 1_440 { break }
+    var stops = List<Stop>()
+    for place in 1..places.size - 1 {
+      if rng.chance(0.3) { stops.push(Stop { place, minutes: rng.between(1, 30) }) }
+    }
+
+    plan.departures.push(Departure { at, stops })
+    at = plan.paths(places, stock.kind)[plan.departures.size - 1].arrives() + rng.between(10, 40)
+  }
+
+  Service { train, stock, timetable: plan }
+}
+
+test "a generated day keeps every rule" (seed: u64) {
+  var rng = random.new(seed)
+  places = random_line(edit rng)
+  start = [0, 600, 1_200][rng.below(3)]
+  var services = List<Service>()
+  for i in 0..rng.between(1, 12) {
+    services.push(random_service(edit rng, places, 10 + i, start))
+  }
+
+  audit(places, services, dispatch.run_day(places, services))
+}
+
+pub fn audit(places: Line, services: [Service], runs: [Run]) {
+  var uses = List<TrackUse>()
+  for service in services {
+    own = runs.filter(run => run.train == service.train)
+    expect own.map(run => run.booked[0].departs) == service.timetable.departures.map(d => Int(d.at))
+
+    metres = 20 * (service.stock.wagons + 1)
+    for i, run in own {
+      expect_finished(places, run)
+      expect_waits_fit(places, run, metres)
+      expect_one_cause_a_minute(run)
+      expect_fair_blame(run, runs)
+      if i > 0 { expect_turned_round(own[i - 1], run) }
+      uses.append(track_uses(places, run, metres))
+    }
+  }
+
+  for this in uses {
+    sharing =
+      uses.count(other => other.track == this.track and other.from <= this.from < other.until)
+    match this.track {
+      :stretch(_) => expect sharing == 1
+      :place(_) => expect sharing + Int(this.from == this.until) <= 2
+    }
+  }
+}
+
+// A stretch is known by the place at its lower end.
+type Track = stretch(Int) | place(Int)
+data TrackUse { track: Track, from: Int, until: Int }
+
+fn fits(places: Line, place: Int, metres: Int) -> Bool {
+  place == 0 or place == places.size - 1 or places[place].siding >= metres
+}
+
+fn track_uses(places: Line, run: Run, metres: Int) -> List<TrackUse> {
+  var uses = List<TrackUse>(), entry = run.actual[0]
+  for call in run.actual[1..] {
+    is_yard = call.place == 0 or call.place == places.size - 1
+    if not is_yard and places[call.place].siding == 0 { continue }
+
+    // A train that's too long for a place hangs out of both ends of it.
+    is_clear = fits(places, call.place, metres)
+    uses.push(TrackUse {
+      track: :stretch(min(entry.place, call.place)),
+      from: if fits(places, entry.place, metres) { entry.departs } else { entry.arrives },
+      until: if is_clear { call.arrives } else { call.departs },
+    })
+
+    if not is_yard {
+      uses.push(TrackUse { track: :place(call.place), from: call.arrives, until: call.departs })
+    }
+
+    entry = call
+  }
+
+  uses
+}
+
+fn expect_finished(places: Line, run: Run) {
+  if run.actual.size == 1 {
+    expect run.actual[0].departs == 1_440
+  } else {
+    expect run.actual[0].departs < 1_440 and run.actual.size == places.size
+  }
+}
+
+fn expect_waits_fit(places: Line, run: Run, metres: Int) {
+  for i, call in run.actual {
+    is_held = call.departs - call.arrives != run.booked[i].departs - run.booked[i].arrives
+    expect not is_held or fits(places, call.place, metres)
+  }
+}
+
+fn expect_turned_round(previous: Run, run: Run) {
+  ready = min(previous.actual[previous.actual.size - 1].departs + 10, 1_440)
+  late = run.delays.filter(delay => delay.cause is :previous_run).sum(delay => delay.minutes())
+  expect run.heading != previous.heading and run.actual[0].departs >= ready
+  expect late == max(ready - run.booked[0].departs, 0)
+}
+
+// Finds the lost minutes from the times alone, and looks up the cause of each.
+fn expect_one_cause_a_minute(run: Run) {
+  var lost = 0
+  for i, call in run.actual {
+    due_out = call.arrives + run.booked[i].departs - run.booked[i].arrives
+    expect call.departs >= due_out
+    for minute in due_out..call.departs {
+      causes = run.delays.filter(delay => delay.from <= minute < delay.until)
+      expect causes.size == 1
+        and causes[0].place == call.place
+        and causes[0].cause is not :breakdown
+      lost += 1
+    }
+
+    next = run.actual.get(i + 1) else continue
+    extra = next.arrives - call.departs - (run.booked[i + 1].arrives - run.booked[i].departs)
+    on_the_way = run.delays.filter(delay => call.departs <= delay.from < next.arrives)
+    expect on_the_way.all(delay => delay.cause is :breakdown and delay.until <= next.arrives)
+    expect on_the_way.sum(delay => delay.minutes()) == extra
+    lost += extra
+  }
+
+  expect run.delays.sum(delay => delay.minutes()) == lost and run.minutes_late() == lost
+}
+
+// A train that's blamed for being in the way was out on the line at the time, and if it was
+// coming the other way, it hadn't yet got past the train that it held up.
+fn expect_fair_blame(run: Run, runs: [Run]) {
+  for delay in run.delays {
+    blamed = delay.cause.blamed_train() else continue
+    expect blamed != run.train
+    for minute in [delay.from, delay.until - 1] {
+      expect runs.any(
+        other => other.train == blamed and is_in_the_way(other, minute, run, delay.place)
+      )
+    }
+  }
+}
+
+fn is_in_the_way(other: Run, minute: Int, run: Run, place: Int) -> Bool {
+  left = other.actual.last_where(call => call.departs <= minute) else return false
+  if other.actual.size == 1 or left == other.actual[other.actual.size - 1] { return false }
+
+  other.heading == run.heading or (left.place - place) * run.heading.step() > 0
+}
