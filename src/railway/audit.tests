@@ -4,6 +4,7 @@
 import random
 import ./dispatch { Run, Service }
 import ./line { Line, Place }
+import ./orders { Orders }
 import ./stock { Kind, Stock }
 import ./timetable { Departure, Stop, Timetable }
 
@@ -48,7 +49,10 @@ test "a generated day keeps every rule" (seed: u64) {
     services.push(random_service(edit rng, places, 10 + i, start))
   }
 
-  audit(places, services, dispatch.run_day(places, services))
+  var priorities: List<Kind> = [:express, :local, :goods]
+  rng.shuffle(edit priorities)
+  given = Orders { priorities, breakdown_percent: [0, 20, 100][rng.below(3)], seed: rng.below(99) }
+  audit(places, services, dispatch.run_day(places, services, given, 1))
 }
 
 pub fn audit(places: Line, services: [Service], runs: [Run]) {

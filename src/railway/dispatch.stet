@@ -3,6 +3,7 @@
 import ./interlocking { Interlocking, Obstacle }
 import ./journal { Cause, Delay, Journal }
 import ./line { Heading, Line }
+import ./orders { Orders }
 import ./stock { Stock }
 import ./timetable { Call, Path, Timetable, midnight, turnaround_minutes }
 
@@ -28,6 +29,8 @@ pub fn Run.minutes_late(self) -> Int {
 // A train on its way through the day's work.
 type Working {
   service: Service,
+  rank: Int,
+  lot: u64,
   paths: List<Path>,
   run: Int = 0,  // Which of the paths it's on. After the last, this is their count.
   journal: Journal,
@@ -44,17 +47,33 @@ fn Working.is_ready_at(self, now: Int) -> Bool {
   not @is_done() and @journal.current().departs == now
 }
 
+// Of the trains that are ready, the one with the lowest of these is asked first.
+fn Working.turn(self) -> (Int, Int, u64) { (@rank, -@waited, @lot) }
+
 // A train has the same position in `workings` as it has in the signals.
-type Dispatcher { signals: Interlocking, workings: List<Working> = [], runs: List<Run> = [] }
+type Dispatcher {
+  day: Int,
+  given: Orders,
+  signals: Interlocking,
+  workings: List<Working> = [],
+  runs: List<Run> = [],
+}
 
 // Returns a run for every departure, in the order of their booked times.
-pub fn run_day(places: Line, services: [Service]) -> List<Run> {
-  var dispatcher = Dispatcher { signals: Interlocking.new(places.map(place => Int(place.siding))) }
+pub fn run_day(places: Line, services: [Service], given: Orders, day: Int) -> List<Run> {
+  signals = Interlocking.new(places.map(place => Int(place.siding)))
+  var dispatcher = Dispatcher { day, given, signals }
   for service in services {
     paths = service.timetable.paths(places, service.stock.kind)
     first = paths.first() else continue
     dispatcher.signals.add_train(service.stock.metres(), first.heading)
-    dispatcher.workings.push(Working { service, journal: Journal.new(first.calls), paths })
+    dispatcher.workings.push(Working {
+      service,
+      rank: given.rank(service.stock.kind),
+      lot: orders.lot(day, service.train),
+      journal: Journal.new(first.calls),
+      paths,
+    })
   }
 
   var now = 0
@@ -84,7 +103,7 @@ fn Dispatcher.run_minute(edit self, now: Int) {
     }
   }
 
-  ready.sort_by(train => -@workings[train].waited)
+  ready.sort_by(train => @workings[train].turn())
   for train in ready {
     if @signals.release(train) is some(obstacle) {
       @hold(train, @cause_of(obstacle))
@@ -128,8 +147,14 @@ fn Dispatcher.hold(edit self, train: Int, cause: Cause) {
 }
 
 fn Dispatcher.advance(edit self, train: Int) {
-  @workings[train].journal.advance(0)
-  @workings[train].waited = 0
+  edit working = @workings[train]
+  leg = working.journal.actual.size - 1
+  leg_count = working.journal.booked.size - 1
+  breakdown = @given.breakdown(@day, working.service.train, working.run, leg_count)
+  working.journal.advance(
+    if breakdown is some(found) and found.leg == leg { found.minutes } else { 0 }
+  )
+  working.waited = 0
 }
 
 fn Dispatcher.cause_of(self, obstacle: Obstacle) -> Cause {

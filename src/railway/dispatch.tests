@@ -20,6 +20,10 @@ fn service(
   Service { train, stock: Stock { kind, wagons }, timetable: Timetable { heading, departures } }
 }
 
+fn calm_day(places: Line, services: [Service]) -> List<Run> {
+  run_day(places, services, Orders { breakdown_percent: 0, seed: 0 }, 1)
+}
+
 // Each delay of the day, as the train that lost the time, the place, the minutes and the cause.
 fn delays_of(runs: [Run]) -> List<(Int, Int, Int, Cause)> {
   runs.flat_map(
@@ -28,38 +32,38 @@ fn delays_of(runs: [Run]) -> List<(Int, Int, Int, Cause)> {
 }
 
 test "a train with the line to itself keeps its times" {
-  runs = run_day(line_with([0, 100]), [service(1, :up, [0, 40]), service(2, :up, [])])
+  runs = calm_day(line_with([0, 100]), [service(1, :up, [0, 40]), service(2, :up, [])])
   expect runs.size == 2 and runs.all(run => run.actual == run.booked and run.delays.is_empty())
 }
 
 test "with no siding, a train waits until the other has cleared the whole line" {
-  runs = run_day(line_with([0]), [service(1, :up, [60]), service(2, :down, [65])])
+  runs = calm_day(line_with([0]), [service(1, :up, [60]), service(2, :down, [65])])
   expect delays_of(runs) == [(2, 2, 15, :single_track(1))]
 }
 
 test "with a siding, the first to reach it waits there for the other" {
-  runs = run_day(line_with([100]), [service(1, :up, [60]), service(2, :down, [65])])
+  runs = calm_day(line_with([100]), [service(1, :up, [60]), service(2, :down, [65])])
   expect delays_of(runs) == [(1, 1, 5, :single_track(2))]
 }
 
 test "a stop that's booked for the meeting is no delay" {
   waits = service(1, :up, [60], stops: [Stop { place: 1, minutes: 5 }])
-  expect delays_of(run_day(line_with([100]), [waits, service(2, :down, [65])])).is_empty()
+  expect delays_of(calm_day(line_with([100]), [waits, service(2, :down, [65])])).is_empty()
 }
 
 test "two trains that are too long for the siding can't meet there until it's lengthened" {
   trains = [service(1, :up, [60], wagons: 5), service(2, :down, [61], wagons: 5)]
-  expect delays_of(run_day(line_with([100]), trains)) == [(2, 2, 19, :single_track(1))]
-  expect delays_of(run_day(line_with([200]), trains)) == [(1, 1, 1, :single_track(2))]
+  expect delays_of(calm_day(line_with([100]), trains)) == [(2, 2, 19, :single_track(1))]
+  expect delays_of(calm_day(line_with([200]), trains)) == [(1, 1, 1, :single_track(2))]
 }
 
 test "a late train leaves late on its next run" {
-  runs = run_day(line_with([]), [service(1, :up, [60]), service(2, :down, [62, 85])])
+  runs = calm_day(line_with([]), [service(1, :up, [60]), service(2, :down, [62, 85])])
   expect delays_of(runs) == [(2, 1, 8, :single_track(1)), (2, 0, 5, :previous_run)]
 }
 
 test "a run that has left goes on past midnight, and one that hasn't is canceled" {
-  runs = run_day(line_with([0, 0]), [service(1, :up, [1_420]), service(2, :down, [1_430])])
+  runs = calm_day(line_with([0, 0]), [service(1, :up, [1_420]), service(2, :down, [1_430])])
   expect runs.map(run => run.is_canceled()) == [false, true]
   expect runs[0].actual[3].arrives == 1_450
   expect delays_of(runs) == [(2, 3, 10, :single_track(1))]
@@ -67,7 +71,30 @@ test "a run that has left goes on past midnight, and one that hasn't is canceled
 
 test "a train that gets back too late has its other runs canceled" {
   slow = service(1, :up, [1_380], stops: [Stop { place: 1, minutes: 30 }])
-  runs = run_day(line_with([0]), [slow, service(2, :down, [1_381, 1_411])])
+  runs = calm_day(line_with([0]), [slow, service(2, :down, [1_381, 1_411])])
   expect runs.map(run => run.is_canceled()) == [false, false, true]
   expect delays_of(runs) == [(2, 2, 49, :single_track(1)), (2, 0, 29, :previous_run)]
+}
+
+test "when two trains want the same track, the host's priorities decide" {
+  trains = [service(1, :up, [60], kind: :goods), service(2, :down, [60])]
+  expect delays_of(calm_day(line_with([]), trains)) == [(1, 0, 10, :single_track(2))]
+
+  goods_first = Orders { priorities: [:goods, :express, :local], breakdown_percent: 0, seed: 0 }
+  expect delays_of(run_day(line_with([]), trains, goods_first, 1)) == [(2, 1, 15, :single_track(1))]
+}
+
+test "of two trains of the same kind, the one that has waited longer goes first" {
+  trains = [service(1, :up, [60]), service(2, :up, [63]), service(3, :up, [62])]
+  runs = run_day(line_with([]), trains, Orders { breakdown_percent: 0, seed: 0 }, each(1..9))
+  expect runs.map(run => (run.train, run.actual[0].departs)) == [(1, 60), (3, 70), (2, 80)]
+}
+
+test "a broken-down train keeps its stretch, and holds up the train behind" (seed: Int) {
+  trains = [service(1, :up, [60]), service(2, :up, [70])]
+  runs = run_day(line_with([]), trains, Orders { breakdown_percent: 100, seed }, 1)
+  (first, second) = (runs[0].minutes_late(), runs[1].delays[1].minutes())
+  expect 10 <= first <= 45
+  expect delays_of(runs)
+    == [(1, 0, first, :breakdown), (2, 0, first, :single_track(1)), (2, 0, second, :breakdown)]
 }
