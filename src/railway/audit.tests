@@ -162,11 +162,19 @@ fn expect_one_cause_a_minute(run: Run) {
 }
 
 // A train that's blamed for being in the way was out on the line at the time, and if it was
-// coming the other way, it hadn't yet got past the train that it held up.
+// coming the other way, it hadn't yet got past the train that it held up. One that was given way to
+// still had somewhere to go.
 fn expect_fair_blame(run: Run, runs: [Run]) {
   for delay in run.delays {
     blamed = delay.cause.blamed_train() else continue
     expect blamed != run.train
+    if delay.cause is :gave_way(_) {
+      expect runs.any(
+        other => other.train == blamed and other.actual.any(call => call.departs > delay.from)
+      )
+      continue
+    }
+
     for minute in [delay.from, delay.until - 1] {
       expect runs.any(
         other => other.train == blamed and is_in_the_way(other, minute, run, delay.place)

@@ -1,11 +1,14 @@
 // Runs a whole day, a minute at a time. The dispatcher only chooses who goes first: the signals
 // decide who may go, and each run's journal keeps its times.
-import ./interlocking { Interlocking, Obstacle }
+import ./interlocking { Authority, Interlocking, Obstacle }
 import ./journal { Cause, Delay, Journal }
 import ./line { Heading, Line }
 import ./orders { Orders }
 import ./stock { Stock }
 import ./timetable { Call, Path, Timetable, midnight, turnaround_minutes }
+
+// A train that has been held this long goes ahead of all that haven't, whatever their kind.
+const patience_minutes = 30
 
 // A train that's to be dispatched. `train` is the number that delays will know it by.
 pub data Service { train: Int, stock: Stock, timetable: Timetable }
@@ -48,7 +51,18 @@ fn Working.is_ready_at(self, now: Int) -> Bool {
 }
 
 // Of the trains that are ready, the one with the lowest of these is asked first.
-fn Working.turn(self) -> (Int, Int, u64) { (@rank, -@waited, @lot) }
+fn Working.turn(self) -> (Int, Int, u64) {
+  (if @is_overdue() { -1 } else { @rank }, -@waited, @lot)
+}
+
+fn Working.is_overdue(self) -> Bool { @waited >= patience_minutes }
+
+// When the train will reach and leave a place on this run, if it loses no more time.
+fn Working.expected_at(self, place: Int) -> Call {
+  booked = @journal.booked[(place - @journal.booked[0].place).abs()]
+  late = @journal.minutes_late()
+  Call { place, arrives: booked.arrives + late, departs: booked.departs + late }
+}
 
 // A train has the same position in `workings` as it has in the signals.
 type Dispatcher {
@@ -104,13 +118,52 @@ fn Dispatcher.run_minute(edit self, now: Int) {
   }
 
   ready.sort_by(train => @workings[train].turn())
+  @release_in_turn(ready)
+}
+
+// Giving way can't lock up the line. It's only ever to a train that isn't ready yet, or to one
+// that's waiting for a moving train, and both of those end by themselves.
+fn Dispatcher.release_in_turn(edit self, ready: [Int]) {
+  // Single track is kept for the first train that's queuing for it. Otherwise a long train, which
+  // needs several stretches at once, would never find them all free.
+  var queue = List<(Int, Authority)>()
   for train in ready {
-    if @signals.release(train) is some(obstacle) {
+    route = @signals.next_route(train)
+    if @signals.obstacle(route) is some(obstacle) {
+      if obstacle is :single_track(_) { queue.push((train, route)) }
       @hold(train, @cause_of(obstacle))
+    } else if queue.first_where(((_, wanted)) => wanted.shares_track_with(route))
+        is some((other, _)) {
+      @hold(train, :gave_way(@workings[other].service.train))
+    } else if @superior_approaching(train, route) is some(other) {
+      @hold(train, :gave_way(@workings[other].service.train))
     } else {
+      if @signals.release(train) is not none { panic("the route was clear") }
       @advance(train)
     }
   }
+}
+
+// Finds a train of a higher priority that will want some of this route before `train` has cleared
+// it. This is what lets an express overtake.
+fn Dispatcher.superior_approaching(self, train: Int, route: Authority) -> Int? {
+  working = @workings[train]
+  if working.is_overdue() { return none }
+
+  clear_at = working.expected_at(route.to).arrives
+  for other, superior in @workings {
+    if superior.is_done() or superior.rank >= working.rank or superior.waited > 0 { continue }
+
+    authority = @signals.trains[other]
+    ends_run = @signals.is_yard(authority.to) and not authority.is_standing()
+    if not ends_run
+        and superior.expected_at(authority.to).departs < clear_at
+        and @signals.next_route(other).shares_track_with(route) {
+      return other
+    }
+  }
+
+  none
 }
 
 fn Dispatcher.arrive(edit self, train: Int, now: Int) {

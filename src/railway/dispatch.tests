@@ -98,3 +98,31 @@ test "a broken-down train keeps its stretch, and holds up the train behind" (see
   expect delays_of(runs)
     == [(1, 0, first, :breakdown), (2, 0, first, :single_track(1)), (2, 0, second, :breakdown)]
 }
+
+test "a goods train waits in a siding for an express to overtake it" {
+  trains = [service(1, :up, [60], kind: :goods), service(2, :up, [75], kind: :express)]
+  runs = calm_day(line_with([100]), trains)
+  expect delays_of(runs) == [(1, 1, 7, :gave_way(2)), (1, 1, 7, :single_track(2))]
+  expect runs[1].actual[2].arrives < runs[0].actual[2].arrives
+}
+
+test "a train doesn't give way if it will be clear in time" {
+  trains = [service(1, :up, [60], kind: :goods), service(2, :down, [75], kind: :express)]
+  expect delays_of(calm_day(line_with([]), trains)).is_empty()
+}
+
+test "the line is kept for a long train that's queuing for it" {
+  trains = [service(1, :up, [50]), service(2, :up, [61], wagons: 9), service(3, :up, [62])]
+  runs = calm_day(line_with([100]), trains)
+  expect delays_of(runs)
+    == [(2, 0, 9, :single_track(1)), (3, 0, 8, :gave_way(2)), (3, 0, 10, :single_track(2))]
+}
+
+test "a stream of expresses can't hold a goods train all day" {
+  var trains: List<Service> = [service(1, :up, [60], kind: :goods)]
+  for i in 0..20 {
+    trains.push(service(2 + i, :up, [61 + 7 * i], kind: :express))
+  }
+
+  expect calm_day(line_with([]), trains)[0].minutes_late() == 36
+}
