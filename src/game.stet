@@ -1,18 +1,24 @@
-// One game, and the moves that its owners can make. Nothing here uses the store or the clock.
+// One game, and the moves that its owners can make. Nothing here uses the store or the clock. A
+// move takes the id of the member who makes it, and fails with the reply that they should get.
+import error
 import ./names { Name }
 import ./railway/line { Line }
 
+pub const max_owners = 8
+const max_invitations = 50
+
 // A player in one game. `member` is the id of their account, which other players never see.
-pub data Owner { number: Int, member: Text, company: Name }
+pub data Owner { member: Text, company: Name }
 
 pub data Game {
   name: Name,
   places: Line,
   owners: List<Owner>,  // They're in the order that they joined, and the first is the host.
+  invited: List<Text> = [],
 }
 
 pub fn Game.new(name: Name, places: Line, member: Str, company: Name) -> Game {
-  Game { name, places, owners: [Owner { number: 1, member, company }] }
+  Game { name, places, owners: [Owner { member, company }] }
 }
 
 pub fn Game.has_owner(self, member: Str) -> Bool { @owners.any(owner => owner.member == member) }
@@ -21,5 +27,53 @@ pub fn Game.is_host(self, member: Str) -> Bool {
   @owners.first() is some(host) and host.member == member
 }
 
-// If the host leaves, whoever has played longest takes over.
-pub fn Game.leave(edit self, member: Str) { @owners.retain(owner => owner.member != member) }
+pub fn Game.check_host(self, member: Str) {
+  if not @is_host(member) {
+    fail error.forbidden("Only the host can do that.", code: "not_host")
+  }
+}
+
+// An invitation is good for joining once, so that nobody can leave and come back for fresh capital
+// unless the host agrees.
+pub fn Game.invite(edit self, member: Str, guest: Str) {
+  @check_host(member)
+  if @has_owner(guest) {
+    fail error.conflict("They're already playing.", code: "already_joined")
+  }
+
+  if @invited.has(guest) { return }
+  if @invited.size >= max_invitations {
+    fail error.conflict("At most {max_invitations} invitations can be open.", code: "too_many")
+  }
+
+  @invited.push(guest)
+}
+
+pub fn Game.withdraw_invitations(edit self, member: Str) {
+  @check_host(member)
+  @invited.clear()
+}
+
+pub fn Game.join(edit self, member: Str, company: Name) {
+  if @has_owner(member) {
+    fail error.conflict("You're already playing.", code: "already_joined")
+  }
+
+  if not @invited.has(member) { fail error.not_found() }
+  if @owners.size >= max_owners {
+    fail error.conflict("A game has at most {max_owners} owners.", code: "game_full")
+  }
+
+  if @owners.any(owner => names.look_alike(owner.company, company)) {
+    fail error.conflict("Another company has that name.", code: "name_taken")
+  }
+
+  @invited.retain(guest => guest != member)
+  @owners.push(Owner { member, company })
+}
+
+// If the host leaves, their invitations lapse, and whoever has played longest takes over.
+pub fn Game.leave(edit self, member: Str) {
+  if @is_host(member) { @invited.clear() }
+  @owners.retain(owner => owner.member != member)
+}

@@ -12,11 +12,13 @@ import server/members
 import server/saved_state
 import ./routes/accounts
 import ./routes/games
+import ./routes/owners
 import ./state { database }
 
 fn add_routes(edit router: http.Router<Text>) {
   accounts.add_routes(edit router)
   games.add_routes(edit router)
+  owners.add_routes(edit router)
   router.health("/healthz", () => true)
 }
 

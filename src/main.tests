@@ -7,14 +7,23 @@ import ./scenes { log_in, sign_up, start_game, with_server }
 
 // A customer is the players of one game.
 fn set_up_customer(name: Str) -> Customer {
-  (host, spare) = (sign_up(name), log_in(name))
-  _ = start_game(host)
-  Customer { people: [host], leavers: [(spare, spare.new_request("POST", "/logout", ""))] }
+  (host, rival, spare) = (sign_up(name), sign_up("{name}-rival"), log_in(name))
+  game = start_game(host)
+  scenes.add_owner(host, game, rival)
+  Customer {
+    people: [host, rival],
+    refused: [(rival, "/games/:id/invitations")],
+    leavers: [(spare, spare.new_request("POST", "/logout", ""))],
+  }
 }
 
 test "each route keeps games apart" with scenarios {
   set_time_limit(5m)
-  access_test.run(with_server, set_up_customer)
+
+  // A host may invite anyone who has an account, including those who play another game.
+  access_test.run(with_server, set_up_customer, [
+    :shared_input("POST /games/:id/invitations", "name"),
+  ])
 }
 
 test "no sequence of requests breaks a rule" (seed: request_search.Seed) with scenarios {

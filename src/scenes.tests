@@ -1,7 +1,7 @@
 // What the tests of the whole server share. They run the real `main` on a simulated network, disk
 // and clock.
 import json
-import server/scenarios { TestClient, anonymous, as_user }
+import server/scenarios { Reply, TestClient, anonymous, as_user }
 import ./main
 import ./railway/line { Line, Place }
 
@@ -31,4 +31,16 @@ pub fn start_game(host: TestClient) -> Text {
     .put("company", "{host.name} rail")
     .put("places", test_line)
   "/games/{host.post("/games", body.finish()).text_at("id")}"
+}
+
+pub fn invite(host: TestClient, game: Str, name: Str) -> Reply {
+  host.post("{game}/invitations", json.object().put("name", name).finish())
+}
+
+pub fn join(guest: TestClient, game: Str) -> Reply {
+  guest.post("{game}/join", json.object().put("company", "{guest.name} rail").finish())
+}
+
+pub fn add_owner(host: TestClient, game: Str, guest: TestClient) {
+  expect invite(host, game, guest.name).status() == 204 and join(guest, game).status() == 201
 }

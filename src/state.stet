@@ -3,6 +3,7 @@ import error
 import server/saved_state { Tx }
 import server/store
 import ./game { Game }
+import ./names { Name }
 
 data GameIndexes { member: store.Index<Text> }
 
@@ -27,11 +28,29 @@ pub fn State.game_for(self, member: Str, id: Str) -> Game {
   game
 }
 
+pub fn State.game_ids_of(self, member: Str) -> List<Text> {
+  @games.all_with_key(it => it.member, member).keys()
+}
+
 pub fn State.add_game(edit self, id: Str, take game: Game) { @games.insert(id, game) }
+
+pub fn State.join_game(edit self, tx: Tx, id: Str, company: Name) -> Game {
+  claim if succeeds { result.has_owner(tx.user_id) }
+
+  var game = error.found(@games.get(id))
+  game.join(tx.user_id, company)
+  @games.put(id, game)
+  game
+}
 
 // Lets the member who is making this change edit one of their games. A game that's left with no
 // owners is deleted.
-pub fn State.edit_game(edit self, tx: Tx, id: Str, change: fn(edit Game)) -> Game {
+pub fn State.edit_game(
+  edit self,
+  tx: Tx,
+  id: Str,
+  change: fn(edit Game) fails error.Error,
+) -> Game {
   var game = @game_for(tx.user_id, id)
   change(edit game)
   if game.owners.is_empty() { @games.remove(id) } else { @games.put(id, game) }
@@ -41,9 +60,7 @@ pub fn State.edit_game(edit self, tx: Tx, id: Str, change: fn(edit Game)) -> Gam
 // Takes a removed member out of their games. The library calls it as that member.
 pub fn State.remove_member(edit self, edit tx: Tx, _member_id: Str) {
   State { games: _ } = self  // A new table won't compile until it's listed here.
-  for id in @games.all_with_key(it => it.member, tx.user_id).keys() {
-    _ = @edit_game(tx, id, game => game.leave(tx.user_id))
-  }
+  for id in @game_ids_of(tx.user_id) { _ = @edit_game(tx, id, game => game.leave(tx.user_id)) }
 }
 
 pub State is saved_state.Stored {
@@ -55,8 +72,13 @@ pub State is saved_state.Stored {
     State { games } = after  // A new table won't compile until it's listed here.
     member = tx.user_id
 
-    only_owners = games.all_old_rows(before.games, game => game.has_owner(member))
-    tx.guard_rule("only its owners can change a game", only_owners)
+    only_owners =
+      games.all_old_rows(before.games, game => game.has_owner(member) or game.invited.has(member))
+    tx.guard_rule("only its owners and their guests can change a game", only_owners)
+
+    only_host =
+      all_edits(before, after, (was, now) => was.is_host(member) or keeps_hosts_choices(was, now))
+    tx.guard_rule("only the host decides how a game is run", only_host)
 
     game_count = games.count_by(it => it.member, member)
     tx.guard_rule(
@@ -65,4 +87,18 @@ pub State is saved_state.Stored {
       message: "You can play at most 20 games. Leave one first.",
     )
   }
+}
+
+// Tests each game that a change edited, as it was and as it is now.
+fn all_edits(before: State, after: State, rule: fn(Game, Game) -> Bool) -> Bool {
+  after.games.all_changes(before.games, (_, old_game, new_game) => match (old_game, new_game) {
+    (some(was), some(now)) => rule(was, now)
+    else => true
+  })
+}
+
+fn keeps_hosts_choices(was: Game, now: Game) -> Bool {
+  was.owners.first()?.member == now.owners.first()?.member
+    and now.invited.all(guest => was.invited.has(guest))
+    and now.owners.all(owner => was.has_owner(owner.member) or was.invited.has(owner.member))
 }

@@ -1,22 +1,38 @@
 // These tests break each rule in `State.rules` on purpose. The routes never do, so nothing else
 // would notice if a rule were weakened or removed.
+import ./game { Owner }
 import ./railway/line
 
 fn anns_game() -> Game { Game.new("Hills", line.the_hills, "ann", "Ann & Co") }
 
-// Returns whether the rules let `member` make this edit to a State that has Ann's game.
-fn is_allowed(member: Str, make_edit: fn(edit State)) -> Bool {
-  var before = State {}
-  before.add_game("g", anns_game())
+// Returns whether the rules let `member` make this edit to a State that has Ann's game, which Bo
+// has joined and Cy is invited to.
+fn is_allowed(member: Str, make_edit: fn(edit State) fails error.Error) -> Bool {
+  var before = State {}, game = anns_game()
+  for guest in ["bo", "cy"] { game.invite("ann", guest) }
+  game.join("bo", "Bo & Co")
+  before.add_game("g", game)
   var after = copy before, tx = saved_state.fake_tx(member, Moment.epoch())
   make_edit(edit after)
   saved_state.run_rules(before, after, edit tx)
   tx.broken_rule is none
 }
 
-test "only its owners can change a game" {
-  expect is_allowed("ann", state => state.games.remove("g"))
-  expect not is_allowed("bo", state => state.games.remove("g"))
+fn may_edit(member: Str, change: fn(edit Game) fails error.Error) -> Bool {
+  is_allowed(member, state => { _ = state.games.update("g", game => change(edit game)) })
+}
+
+test "only its owners and their guests can change a game" {
+  expect may_edit("cy", game => game.join("cy", "Cy & Co"))
+  expect not may_edit("di", game => game.join("cy", "Cy & Co"))
+  expect not is_allowed("di", state => state.games.remove("g"))
+}
+
+test "only the host decides how a game is run" {
+  expect may_edit("ann", game => game.invited.push("di"))
+  expect not may_edit("bo", game => game.invited.push("di"))
+  expect not may_edit("bo", game => game.owners.reverse())
+  expect not may_edit("bo", game => game.owners.push(Owner { ..game.owners[1], member: "di" }))
 }
 
 test "a member plays at most 20 games" {

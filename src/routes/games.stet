@@ -10,6 +10,7 @@ import ./views { GameView }
 
 pub fn add_routes(edit router: http.Router<Text>) {
   router.write("POST /games", create)
+  router.read("GET /games", list)
   router.read("GET /games/:id", show)
 }
 
@@ -21,6 +22,16 @@ fn create(caller: SignedIn<Text>, request: Request, new: NewGame) -> Response {
     game = Game.new(new.name, new.places, tx.user_id, new.company)
     state.add_game(id, game)
     Created(views.of_game(id, game, tx.user_id)).respond()
+  })
+}
+
+data Listed { id: Text, name: Text }
+data GameList is Json { games: List<Listed> }
+
+fn list(caller: SignedIn<Text>, request: Request) -> GameList {
+  database.read(request, state => GameList {
+    games: state.game_ids_of(caller.id)
+      .map(id => Listed { id, name: state.game_for(caller.id, id).name }),
   })
 }
 

@@ -4,14 +4,13 @@ import json { Json }
 import /src/game { Game }
 import /src/railway/line { Place }
 
-data OwnerView { number: Int, company: Text, is_host: Bool, is_you: Bool }
+data OwnerView { company: Text, is_host: Bool, is_you: Bool }
 
 pub data GameView { id: Text, name: Text, places: List<Place>, owners: List<OwnerView> }
 pub GameView is Json { writes_null = true }
 
 pub fn of_game(id: Str, game: Game, member: Str) -> GameView {
   owners = game.owners.map(owner => OwnerView {
-    number: owner.number,
     company: owner.company,
     is_host: game.is_host(owner.member),
     is_you: owner.member == member,

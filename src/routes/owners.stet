@@ -1,0 +1,53 @@
+// Inviting people to a game, joining it and leaving it.
+import error
+import json { Json }
+import server/http { Created, Reply, Request, Response, SignedIn }
+import server/verbs { Verbs }
+import /src/names { Name }
+import /src/state { database }
+import ./views
+
+pub fn add_routes(edit router: http.Router<Text>) {
+  router.write("POST /games/:id/invitations", invite)
+  router.write("DELETE /games/:id/invitations", withdraw_invitations)
+  router.write("POST /games/:id/join", join)
+  router.write("POST /games/:id/leave", leave)
+}
+
+data Invitation is Json { name: Text }
+
+fn invite(caller: SignedIn<Text>, request: Request, id: Str, wanted: Invitation) -> Response {
+  database.write(request, caller, (state, tx) => {
+    _ = state.edit_game(tx, id, game => {
+      game.check_host(tx.user_id)
+      guest = error.check_field("name", tx.members.by_name(wanted.name), "isn't anyone's account")
+      game.invite(tx.user_id, guest.id)
+    })
+
+    http.empty(204)
+  })
+}
+
+fn withdraw_invitations(caller: SignedIn<Text>, request: Request, id: Str) -> Response {
+  database.write(request, caller, (state, tx) => {
+    _ = state.edit_game(tx, id, game => game.withdraw_invitations(tx.user_id))
+    http.empty(204)
+  })
+}
+
+data Joining is Json { company: Name }
+
+fn join(caller: SignedIn<Text>, request: Request, id: Str, joining: Joining) -> Response {
+  database.write(request, caller, (state, tx) => {
+    game = state.join_game(tx, id, joining.company)
+    Created(views.of_game(id, game, tx.user_id)).respond()
+  })
+}
+
+fn leave(caller: SignedIn<Text>, request: Request, id: Str) -> Response {
+  database.write(request, caller, (state, tx) => {
+    _ = state.edit_game(tx, id, game => game.leave(tx.user_id))
+    tx.withhold_stored_responses(tx.user_id)
+    http.empty(204)
+  })
+}

@@ -1,0 +1,54 @@
+import tasks
+import server/scenarios { becomes_true }
+import /src/scenes { sign_up, start_game, with_server }
+
+test "an invitation from the host lets someone join, once" with scenarios {
+  with_server(() => {
+    (ann, bo) = (sign_up("ann"), sign_up("bo"))
+    game = start_game(ann)
+    expect scenes.join(bo, game).status() == 404
+    expect scenes.invite(ann, game, "nobody").status() == 400
+    expect scenes.invite(ann, game, "bo").status() == 204
+    expect bo.get(game).status() == 404
+    expect bo.post("{game}/join", `{"company":"ANN RAIL"}`).text_at("error") == "name_taken"
+    expect scenes.join(bo, game).int_at("owners.size") == 2
+    expect scenes.join(bo, game).text_at("error") == "already_joined"
+    expect scenes.invite(bo, game, "bo").status() == 403
+    expect bo.get("/games").text_at("games.0.name") == "ann's hills"
+
+    expect bo.post("{game}/leave", "").status() == 204
+    expect bo.get(game).status() == 404 and scenes.join(bo, game).status() == 404
+    expect bo.get("/games").int_at("games.size") == 0
+  })
+}
+
+test "an invitation ends when it's withdrawn, or its host leaves" with scenarios {
+  with_server(() => {
+    (ann, bo, cy) = (sign_up("ann"), sign_up("bo"), sign_up("cy"))
+    game = start_game(ann)
+    _ = scenes.invite(ann, game, "cy")
+    expect ann.delete("{game}/invitations").status() == 204
+    _ = scenes.invite(ann, game, "bo")
+    expect scenes.join(cy, game).status() == 404 and scenes.join(bo, game).status() == 201
+
+    _ = scenes.invite(ann, game, "cy")
+    expect ann.delete("/me").status() == 204
+    expect becomes_true(1m, () => bo.get(game).int_at("owners.size") == 1)
+    expect bo.get(game).json_at("owners.0.is_host") == "true"
+    expect scenes.join(cy, game).status() == 404
+  })
+}
+
+test "when two people go for the last seat, only one gets it" with scenarios {
+  with_server(() => {
+    ann = sign_up("ann")
+    game = start_game(ann)
+    guests = List.filled_by(8, i => sign_up("guest{i}"))
+    for guest in guests { _ = scenes.invite(ann, game, guest.name) }
+    for guest in guests[2..] { expect scenes.join(guest, game).status() == 201 }
+
+    statuses =
+      simulate(only: [], () => tasks.map_index(2, i => scenes.join(guests[i], game).status()))
+    expect statuses.sorted() == [201, 409]
+  })
+}
