@@ -1,20 +1,44 @@
 // One game, and the moves that its owners can make. Nothing here uses the store or the clock. A
 // move takes the id of the member who makes it, and fails with the reply that they should get.
+part fleet
+
 import error
 import ./names { Name }
 import ./railway/line { Line }
+import ./railway/stock { Stock }
+import ./railway/timetable { Timetable }
 
 pub const max_owners = 8
 const max_invitations = 50
+pub const starting_cash = 10_000
 
 // A player in one game. `member` is the id of their account, which other players never see.
-pub data Owner { member: Text, company: Name }
+pub data Owner {
+  member: Text,
+  company: Name,
+  cash: Int = starting_cash,  // Running at a loss can take this below zero, but spending can't.
+  trains: List<Train> = [],
+}
+
+fn Owner.spend(edit self, crowns: Int) {
+  claim if succeeds { @cash == old @cash - crowns and @cash >= 0 }
+
+  if crowns > @cash {
+    fail error.conflict(
+      "That takes {crowns} crowns, and you have {@cash}.",
+      code: "not_enough_cash",
+    )
+  }
+
+  @cash -= crowns
+}
 
 pub data Game {
   name: Name,
   places: Line,
   owners: List<Owner>,  // They're in the order that they joined, and the first is the host.
   invited: List<Text> = [],
+  trains_bought: Int = 0,
 }
 
 pub fn Game.new(name: Name, places: Line, member: Str, company: Name) -> Game {
@@ -22,6 +46,13 @@ pub fn Game.new(name: Name, places: Line, member: Str, company: Name) -> Game {
 }
 
 pub fn Game.has_owner(self, member: Str) -> Bool { @owners.any(owner => owner.member == member) }
+
+// A member's position among the owners.
+fn Game.seat_of(self, member: Str) -> Int {
+  error.found(@owners.find_where(owner => owner.member == member))
+}
+
+pub fn Game.owner(self, member: Str) -> read Owner { @owners[@seat_of(member)] }
 
 pub fn Game.is_host(self, member: Str) -> Bool {
   @owners.first() is some(host) and host.member == member

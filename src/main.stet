@@ -13,12 +13,14 @@ import server/saved_state
 import ./routes/accounts
 import ./routes/games
 import ./routes/owners
+import ./routes/trains
 import ./state { database }
 
 fn add_routes(edit router: http.Router<Text>) {
   accounts.add_routes(edit router)
   games.add_routes(edit router)
   owners.add_routes(edit router)
+  trains.add_routes(edit router)
   router.health("/healthz", () => true)
 }
 

@@ -10,6 +10,8 @@ fn set_up_customer(name: Str) -> Customer {
   (host, rival, spare) = (sign_up(name), sign_up("{name}-rival"), log_in(name))
   game = start_game(host)
   scenes.add_owner(host, game, rival)
+  scenes.run_local(host, game, "Foot", "08:00")
+  scenes.run_local(rival, game, "Top", "08:05")
   Customer {
     people: [host, rival],
     refused: [(rival, "/games/:id/invitations")],

@@ -44,3 +44,16 @@ pub fn join(guest: TestClient, game: Str) -> Reply {
 pub fn add_owner(host: TestClient, game: Str, guest: TestClient) {
   expect invite(host, game, guest.name).status() == 204 and join(guest, game).status() == 201
 }
+
+// Buys a local train that's 100 m long for 3,400 crowns, and returns its path.
+pub fn buy_local(owner: TestClient, game: Str) -> Text {
+  body = json.object().put("name", "{owner.name}'s local").put("kind", "local").put("wagons", 4)
+  "{game}/trains/{owner.post("{game}/trains", body.finish()).int_at("number")}"
+}
+
+// Buys such a train, and books it to leave once a day and stop at Halt.
+pub fn run_local(owner: TestClient, game: Str, from: Str, at: Str) {
+  body = `{"from":"FROM","departures":[{"at":"AT","stops":[{"place":"Halt"}]}]}`
+  path = "{buy_local(owner, game)}/timetable"
+  expect owner.put(path, body.replace("FROM", from).replace("AT", at)).status() == 200
+}

@@ -45,22 +45,22 @@ pub fn State.join_game(edit self, tx: Tx, id: Str, company: Name) -> Game {
 
 // Lets the member who is making this change edit one of their games. A game that's left with no
 // owners is deleted.
-pub fn State.edit_game(
+pub fn State.edit_game<T: Owned>(
   edit self,
   tx: Tx,
   id: Str,
-  change: fn(edit Game) fails error.Error,
-) -> Game {
+  change: fn(edit Game) -> T fails error.Error,
+) -> T {
   var game = @game_for(tx.user_id, id)
-  change(edit game)
+  answer = change(edit game)
   if game.owners.is_empty() { @games.remove(id) } else { @games.put(id, game) }
-  game
+  answer
 }
 
 // Takes a removed member out of their games. The library calls it as that member.
 pub fn State.remove_member(edit self, edit tx: Tx, _member_id: Str) {
   State { games: _ } = self  // A new table won't compile until it's listed here.
-  for id in @game_ids_of(tx.user_id) { _ = @edit_game(tx, id, game => game.leave(tx.user_id)) }
+  for id in @game_ids_of(tx.user_id) { @edit_game(tx, id, game => game.leave(tx.user_id)) }
 }
 
 pub State is saved_state.Stored {
@@ -79,6 +79,12 @@ pub State is saved_state.Stored {
     only_host =
       all_edits(before, after, (was, now) => was.is_host(member) or keeps_hosts_choices(was, now))
     tx.guard_rule("only the host decides how a game is run", only_host)
+
+    only_own = all_edits(before, after, (was, now) => was.owners.all(owner => {
+      owner.member == member or now.owners.has(owner)
+    }))
+
+    tx.guard_rule("nobody else spends an owner's money or moves their trains", only_own)
 
     game_count = games.count_by(it => it.member, member)
     tx.guard_rule(

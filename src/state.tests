@@ -2,6 +2,7 @@
 // would notice if a rule were weakened or removed.
 import ./game { Owner }
 import ./railway/line
+import ./railway/stock { Stock }
 
 fn anns_game() -> Game { Game.new("Hills", line.the_hills, "ann", "Ann & Co") }
 
@@ -33,6 +34,13 @@ test "only the host decides how a game is run" {
   expect not may_edit("bo", game => game.invited.push("di"))
   expect not may_edit("bo", game => game.owners.reverse())
   expect not may_edit("bo", game => game.owners.push(Owner { ..game.owners[1], member: "di" }))
+}
+
+test "nobody else spends an owner's money or moves their trains" {
+  stock = Stock { kind: :local, wagons: 1 }
+  expect may_edit("bo", game => { _ = game.buy_train("bo", "Tank", stock) })
+  expect not may_edit("ann", game => { _ = game.buy_train("bo", "Tank", stock) })
+  expect not may_edit("ann", game => game.leave("bo"))
 }
 
 test "a member plays at most 20 games" {

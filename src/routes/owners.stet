@@ -18,7 +18,7 @@ data Invitation is Json { name: Text }
 
 fn invite(caller: SignedIn<Text>, request: Request, id: Str, wanted: Invitation) -> Response {
   database.write(request, caller, (state, tx) => {
-    _ = state.edit_game(tx, id, game => {
+    state.edit_game(tx, id, game => {
       game.check_host(tx.user_id)
       guest = error.check_field("name", tx.members.by_name(wanted.name), "isn't anyone's account")
       game.invite(tx.user_id, guest.id)
@@ -30,7 +30,7 @@ fn invite(caller: SignedIn<Text>, request: Request, id: Str, wanted: Invitation)
 
 fn withdraw_invitations(caller: SignedIn<Text>, request: Request, id: Str) -> Response {
   database.write(request, caller, (state, tx) => {
-    _ = state.edit_game(tx, id, game => game.withdraw_invitations(tx.user_id))
+    state.edit_game(tx, id, game => game.withdraw_invitations(tx.user_id))
     http.empty(204)
   })
 }
@@ -46,7 +46,7 @@ fn join(caller: SignedIn<Text>, request: Request, id: Str, joining: Joining) -> 
 
 fn leave(caller: SignedIn<Text>, request: Request, id: Str) -> Response {
   database.write(request, caller, (state, tx) => {
-    _ = state.edit_game(tx, id, game => game.leave(tx.user_id))
+    state.edit_game(tx, id, game => game.leave(tx.user_id))
     tx.withhold_stored_responses(tx.user_id)
     http.empty(204)
   })
