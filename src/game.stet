@@ -1,10 +1,10 @@
 // One game, and the moves that its owners can make. Nothing here uses the store or the clock. A
 // move takes the id of the member who makes it, and fails with the reply that they should get.
-part fleet
+part fleet, works
 
 import error
 import ./names { Name }
-import ./railway/line { Line }
+import ./railway/line { Line, Metres }
 import ./railway/stock { Stock }
 import ./railway/timetable { Timetable }
 
@@ -17,6 +17,7 @@ pub data Owner {
   member: Text,
   company: Name,
   cash: Int = starting_cash,  // Running at a loss can take this below zero, but spending can't.
+  pledges: Map<Int, Int> = Map(),  // What they've set aside from their cash, for each place.
   trains: List<Train> = [],
 }
 

@@ -13,6 +13,7 @@ import server/saved_state
 import ./routes/accounts
 import ./routes/games
 import ./routes/owners
+import ./routes/pledges
 import ./routes/trains
 import ./state { database }
 
@@ -21,6 +22,7 @@ fn add_routes(edit router: http.Router<Text>) {
   games.add_routes(edit router)
   owners.add_routes(edit router)
   trains.add_routes(edit router)
+  pledges.add_routes(edit router)
   router.health("/healthz", () => true)
 }
 

@@ -12,6 +12,9 @@ fn set_up_customer(name: Str) -> Customer {
   scenes.add_owner(host, game, rival)
   scenes.run_local(host, game, "Foot", "08:00")
   scenes.run_local(rival, game, "Top", "08:05")
+  _ = host.post("{game}/pledges", `{"place":"Loop","metres":200,"crowns":1500}`)
+  _ = rival.post("{game}/pledges", `{"place":"Loop","metres":200,"crowns":1000}`)
+  _ = rival.post("{game}/pledges", `{"place":"Halt","metres":200,"crowns":500}`)
   Customer {
     people: [host, rival],
     refused: [(rival, "/games/:id/invitations")],

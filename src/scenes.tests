@@ -51,9 +51,9 @@ pub fn buy_local(owner: TestClient, game: Str) -> Text {
   "{game}/trains/{owner.post("{game}/trains", body.finish()).int_at("number")}"
 }
 
-// Buys such a train, and books it to leave once a day and stop at Halt.
+// Buys such a train, and books it to leave once a day and stop everywhere.
 pub fn run_local(owner: TestClient, game: Str, from: Str, at: Str) {
-  body = `{"from":"FROM","departures":[{"at":"AT","stops":[{"place":"Halt"}]}]}`
+  body = `{"from":"FROM","departures":[{"at":"AT","stops":[{"place":"Halt"},{"place":"Loop"}]}]}`
   path = "{buy_local(owner, game)}/timetable"
   expect owner.put(path, body.replace("FROM", from).replace("AT", at)).status() == 200
 }

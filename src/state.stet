@@ -2,7 +2,7 @@
 import error
 import server/saved_state { Tx }
 import server/store
-import ./game { Game }
+import ./game { Game, Owner }
 import ./names { Name }
 
 data GameIndexes { member: store.Index<Text> }
@@ -81,7 +81,7 @@ pub State is saved_state.Stored {
     tx.guard_rule("only the host decides how a game is run", only_host)
 
     only_own = all_edits(before, after, (was, now) => was.owners.all(owner => {
-      owner.member == member or now.owners.has(owner)
+      owner.member == member or is_left_alone(owner, was, now)
     }))
 
     tx.guard_rule("nobody else spends an owner's money or moves their trains", only_own)
@@ -107,4 +107,17 @@ fn keeps_hosts_choices(was: Game, now: Game) -> Bool {
   was.owners.first()?.member == now.owners.first()?.member
     and now.invited.all(guest => was.invited.has(guest))
     and now.owners.all(owner => was.has_owner(owner.member) or was.invited.has(owner.member))
+}
+
+// All that may happen to an owner is that a pledge of theirs is spent on a longer siding.
+fn is_left_alone(owner: Owner, was: Game, now: Game) -> Bool {
+  later = now.owners.first_where(other => other.member == owner.member) else return false
+  for place, old_place in was.places {
+    is_built = now.places.get(place) is some(new_place) and new_place.siding > old_place.siding
+    if later.pledge_at(place) != (if is_built { 0 } else { owner.pledge_at(place) }) {
+      return false
+    }
+  }
+
+  later.cash == owner.cash and later.trains == owner.trains
 }

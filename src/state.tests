@@ -1,17 +1,17 @@
 // These tests break each rule in `State.rules` on purpose. The routes never do, so nothing else
 // would notice if a rule were weakened or removed.
-import ./game { Owner }
 import ./railway/line
 import ./railway/stock { Stock }
 
 fn anns_game() -> Game { Game.new("Hills", line.the_hills, "ann", "Ann & Co") }
 
 // Returns whether the rules let `member` make this edit to a State that has Ann's game, which Bo
-// has joined and Cy is invited to.
+// has joined and pledged money in, and Cy is invited to.
 fn is_allowed(member: Str, make_edit: fn(edit State) fails error.Error) -> Bool {
   var before = State {}, game = anns_game()
   for guest in ["bo", "cy"] { game.invite("ann", guest) }
   game.join("bo", "Bo & Co")
+  game.pledge("bo", 1, 200, 1_000)
   before.add_game("g", game)
   var after = copy before, tx = saved_state.fake_tx(member, Moment.epoch())
   make_edit(edit after)
@@ -41,6 +41,8 @@ test "nobody else spends an owner's money or moves their trains" {
   expect may_edit("bo", game => { _ = game.buy_train("bo", "Tank", stock) })
   expect not may_edit("ann", game => { _ = game.buy_train("bo", "Tank", stock) })
   expect not may_edit("ann", game => game.leave("bo"))
+  expect not may_edit("ann", game => game.owners[1].pledges.clear())
+  expect may_edit("ann", game => game.pledge("ann", 1, 200, 5_000))
 }
 
 test "a member plays at most 20 games" {

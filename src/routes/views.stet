@@ -6,7 +6,21 @@ import /src/railway/line { Place }
 
 data OwnerView { company: Text, is_host: Bool, is_you: Bool, cash: Int }
 
-pub data GameView { id: Text, name: Text, places: List<Place>, owners: List<OwnerView> }
+data PledgeView { company: Text, crowns: Int }
+data WorkView { metres: Int, price: Int, pledges: List<PledgeView> }
+
+pub data PlaceView {
+  name: Text,
+  km: Int,
+  siding: Int,
+  passengers: Int,
+  tonnes: Int,
+  next_work: WorkView?,
+}
+
+pub PlaceView is Json { writes_null = true }
+
+pub data GameView { id: Text, name: Text, places: List<PlaceView>, owners: List<OwnerView> }
 pub GameView is Json { writes_null = true }
 
 pub fn of_game(id: Str, game: Game, member: Str) -> GameView {
@@ -17,5 +31,16 @@ pub fn of_game(id: Str, game: Game, member: Str) -> GameView {
     cash: owner.cash,
   })
 
-  GameView { id, name: game.name, places: game.places, owners }
+  places = List.filled_by(game.places.size, place => of_place(game, place))
+  GameView { id, name: game.name, places, owners }
+}
+
+pub fn of_place(game: Game, place: Int) -> PlaceView {
+  pledges = game.owners
+    .map(owner => PledgeView { company: owner.company, crowns: owner.pledge_at(place) })
+    .filter(pledge => pledge.crowns > 0)
+  next_work =
+    game.next_work(place).map(work => WorkView { metres: work.metres, price: work.price, pledges })
+  Place { name, km, siding, passengers, tonnes } = game.places[place]
+  PlaceView { name, km, siding, passengers, tonnes, next_work }
 }
