@@ -5,6 +5,7 @@ part fleet, works
 import error
 import ./names { Name }
 import ./railway/line { Line, Metres }
+import ./railway/orders { Orders }
 import ./railway/stock { Stock }
 import ./railway/timetable { Timetable }
 
@@ -37,13 +38,14 @@ fn Owner.spend(edit self, crowns: Int) {
 pub data Game {
   name: Name,
   places: Line,
+  orders: Orders,
   owners: List<Owner>,  // They're in the order that they joined, and the first is the host.
   invited: List<Text> = [],
   trains_bought: Int = 0,
 }
 
-pub fn Game.new(name: Name, places: Line, member: Str, company: Name) -> Game {
-  Game { name, places, owners: [Owner { member, company }] }
+pub fn Game.new(name: Name, places: Line, seed: Int, member: Str, company: Name) -> Game {
+  Game { name, places, orders: Orders { seed }, owners: [Owner { member, company }] }
 }
 
 pub fn Game.has_owner(self, member: Str) -> Bool { @owners.any(owner => owner.member == member) }
@@ -63,6 +65,11 @@ pub fn Game.check_host(self, member: Str) {
   if not @is_host(member) {
     fail error.forbidden("Only the host can do that.", code: "not_host")
   }
+}
+
+pub fn Game.give_orders(edit self, member: Str, take given: Orders) {
+  @check_host(member)
+  @orders = given
 }
 
 // An invitation is good for joining once, so that nobody can leave and come back for fresh capital

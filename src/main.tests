@@ -17,7 +17,7 @@ fn set_up_customer(name: Str) -> Customer {
   _ = rival.post("{game}/pledges", `{"place":"Halt","metres":200,"crowns":500}`)
   Customer {
     people: [host, rival],
-    refused: [(rival, "/games/:id/invitations")],
+    refused: [(rival, "/games/:id/invitations"), (rival, "/games/:id/orders")],
     leavers: [(spare, spare.new_request("POST", "/logout", ""))],
   }
 }

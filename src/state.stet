@@ -105,6 +105,7 @@ fn all_edits(before: State, after: State, rule: fn(Game, Game) -> Bool) -> Bool 
 
 fn keeps_hosts_choices(was: Game, now: Game) -> Bool {
   was.owners.first()?.member == now.owners.first()?.member
+    and was.orders == now.orders
     and now.invited.all(guest => was.invited.has(guest))
     and now.owners.all(owner => was.has_owner(owner.member) or was.invited.has(owner.member))
 }

@@ -3,7 +3,7 @@
 import ./railway/line
 import ./railway/stock { Stock }
 
-fn anns_game() -> Game { Game.new("Hills", line.the_hills, "ann", "Ann & Co") }
+fn anns_game() -> Game { Game.new("Hills", line.the_hills, 0, "ann", "Ann & Co") }
 
 // Returns whether the rules let `member` make this edit to a State that has Ann's game, which Bo
 // has joined and pledged money in, and Cy is invited to.
@@ -32,6 +32,7 @@ test "only its owners and their guests can change a game" {
 test "only the host decides how a game is run" {
   expect may_edit("ann", game => game.invited.push("di"))
   expect not may_edit("bo", game => game.invited.push("di"))
+  expect not may_edit("bo", game => game.orders.seed = 1)
   expect not may_edit("bo", game => game.owners.reverse())
   expect not may_edit("bo", game => game.owners.push(Owner { ..game.owners[1], member: "di" }))
 }
@@ -53,7 +54,7 @@ test "a member plays at most 20 games" {
 test "a removed member's game is deleted, and nobody else's is" {
   var state = State {}, tx = saved_state.fake_tx("ann", Moment.epoch())
   state.add_game("a", anns_game())
-  state.add_game("b", Game.new("Dales", line.the_hills, "bo", "Bo & Co"))
+  state.add_game("b", Game.new("Dales", line.the_hills, 0, "bo", "Bo & Co"))
   state.remove_member(edit tx, "ann")
   expect state.games.all().keys() == ["b"]
 }

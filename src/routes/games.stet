@@ -1,10 +1,11 @@
-// Starting a game, and looking at it.
+// Starting a game, looking at it, and the host's orders for it.
 import json { Json }
 import server/http { Created, Reply, Request, Response, SignedIn }
 import server/verbs { Verbs }
 import /src/game { Game }
 import /src/names { Name }
 import /src/railway/line { Line }
+import /src/railway/orders { Orders }
 import /src/state { database }
 import ./views { GameView }
 
@@ -12,6 +13,7 @@ pub fn add_routes(edit router: http.Router<Text>) {
   router.write("POST /games", create)
   router.read("GET /games", list)
   router.read("GET /games/:id", show)
+  router.write("PATCH /games/:id/orders", give_orders)
 }
 
 data NewGame is Json { name: Name, company: Name, places: Line = line.the_hills }
@@ -19,7 +21,7 @@ data NewGame is Json { name: Name, company: Name, places: Line = line.the_hills 
 fn create(caller: SignedIn<Text>, request: Request, new: NewGame) -> Response {
   database.write(request, caller, (state, tx) => {
     id = tx.new_id()
-    game = Game.new(new.name, new.places, tx.user_id, new.company)
+    game = Game.new(new.name, new.places, Random.below(1 << 53), tx.user_id, new.company)
     state.add_game(id, game)
     Created(views.of_game(id, game, tx.user_id)).respond()
   })
@@ -37,4 +39,18 @@ fn list(caller: SignedIn<Text>, request: Request) -> GameList {
 
 fn show(caller: SignedIn<Text>, request: Request, id: Str) -> GameView {
   database.read(request, state => views.of_game(id, state.game_for(caller.id, id), caller.id))
+}
+
+fn give_orders(
+  caller: SignedIn<Text>,
+  request: Request,
+  id: Str,
+  patch: http.Patch<Orders>,
+) -> Response {
+  database.write(request, caller, (state, tx) => state.edit_game(tx, id, game => {
+    game.check_host(tx.user_id)
+    given = patch.applied_to(game.orders)
+    game.give_orders(tx.user_id, given)
+    http.json_of(200, views.of_orders(game.orders))
+  }))
 }

@@ -24,3 +24,20 @@ test "a host can lay a line of their own" with scenarios {
     expect refused.status() == 400 and refused.contains("in order of km")
   })
 }
+
+test "only the host sets the priorities and breakdowns, and the seed is never shown"
+    with scenarios {
+  with_server(() => {
+    (ann, bo) = (sign_up("ann"), sign_up("bo"))
+    game = start_game(ann)
+    scenes.add_owner(ann, game, bo)
+    path = "{game}/orders"
+    expect bo.patch(path, `{"breakdown_percent":0}`).status() == 403
+    expect ann.patch(path, `{"breakdown_percent":101}`).status() == 400
+    expect ann.patch(path, `{"priorities":["goods"]}`).status() == 400
+    expect ann.patch(path, `{"breakdown_percent":20,"seed":987654321}`).status() == 200
+    expect ann.patch(path, `{"priorities":["goods","local","express"]}`).status() == 200
+    expect bo.get(game).json_at("orders")
+      == `{"priorities":["goods","local","express"],"breakdown_percent":20}`
+  })
+}

@@ -3,6 +3,8 @@
 import json { Json }
 import /src/game { Game }
 import /src/railway/line { Place }
+import /src/railway/orders { Orders }
+import /src/railway/stock { Kind }
 
 data OwnerView { company: Text, is_host: Bool, is_you: Bool, cash: Int }
 
@@ -20,7 +22,17 @@ pub data PlaceView {
 
 pub PlaceView is Json { writes_null = true }
 
-pub data GameView { id: Text, name: Text, places: List<PlaceView>, owners: List<OwnerView> }
+// The seed is never shown, since whoever had it could work out the breakdowns to come.
+pub data OrdersView is Json { priorities: List<Kind>, breakdown_percent: Int }
+
+pub data GameView {
+  id: Text,
+  name: Text,
+  orders: OrdersView,
+  places: List<PlaceView>,
+  owners: List<OwnerView>,
+}
+
 pub GameView is Json { writes_null = true }
 
 pub fn of_game(id: Str, game: Game, member: Str) -> GameView {
@@ -32,7 +44,7 @@ pub fn of_game(id: Str, game: Game, member: Str) -> GameView {
   })
 
   places = List.filled_by(game.places.size, place => of_place(game, place))
-  GameView { id, name: game.name, places, owners }
+  GameView { id, name: game.name, orders: of_orders(game.orders), places, owners }
 }
 
 pub fn of_place(game: Game, place: Int) -> PlaceView {
@@ -43,4 +55,8 @@ pub fn of_place(game: Game, place: Int) -> PlaceView {
     game.next_work(place).map(work => WorkView { metres: work.metres, price: work.price, pledges })
   Place { name, km, siding, passengers, tonnes } = game.places[place]
   PlaceView { name, km, siding, passengers, tonnes, next_work }
+}
+
+pub fn of_orders(given: Orders) -> OrdersView {
+  OrdersView { priorities: given.priorities, breakdown_percent: given.breakdown_percent }
 }
