@@ -1,0 +1,66 @@
+// The record of one day: what ran, what it earned, and who held up whom. It keeps its own copy of
+// the names, so that it still reads the same after a train is sold or an owner leaves.
+import ./dispatch { Run, Service }
+import ./earnings { Takings }
+import ./line { Line }
+import ./orders { Orders }
+import ./stock { Stock }
+import ./timetable { Timetable }
+
+pub data Entry { train: Int, name: Text, company: Text, stock: Stock }
+
+pub data PaidRun { run: Run, takings: Takings }
+
+pub data Report { day: Int, place_names: List<Text>, entries: List<Entry>, runs: List<PaidRun> }
+
+pub fn Report.new(places: Line, trains: [(Entry, Timetable)], given: Orders, day: Int) -> Report {
+  entries = trains.map(((entry, _)) => entry)
+  services = trains.map(((entry, timetable)) => Service {
+    train: entry.train,
+    stock: entry.stock,
+    timetable,
+  })
+
+  runs = dispatch.run_day(places, services, given, day)
+  takings = earnings.takings(places, runs, train => find_entry(entries, train).stock)
+  Report {
+    day,
+    place_names: places.map(place => Text(place.name)),
+    entries,
+    runs: List.filled_by(runs.size, i => PaidRun { run: runs[i], takings: takings[i] }),
+  }
+}
+
+pub fn Report.entry(self, train: Int) -> read Entry { find_entry(@entries, train) }
+
+fn find_entry(entries: [Entry], train: Int) -> read Entry {
+  entries.first_where(entry => entry.train == train) else panic("every train that ran has an entry")
+}
+
+// Adds something up over the runs of one company's trains.
+pub fn Report.total_for(self, company: Str, amount: fn(PaidRun) -> Int) -> Int {
+  @runs.sum(paid => if @entry(paid.run.train).company == company { amount(paid) } else { 0 })
+}
+
+pub fn Report.profit_of(self, company: Str) -> Int {
+  @total_for(company, paid => paid.takings.profit())
+}
+
+// Over the whole day, `train` lost this many minutes to the train `by`.
+pub data HoldUp { train: Int, by: Int, minutes: Int }
+
+// The longest come first.
+pub fn Report.hold_ups(self) -> List<HoldUp> {
+  var totals = Map<(Int, Int), Int>()
+  for paid in @runs {
+    for delay in paid.run.delays {
+      if delay.cause.blamed_train() is some(by) {
+        totals.get_or_insert((paid.run.train, by), 0) += delay.minutes()
+      }
+    }
+  }
+
+  totals
+    .map(((train, by), minutes) => HoldUp { train, by, minutes })
+    .sorted_by(held => -held.minutes)
+}
