@@ -7,6 +7,7 @@ pub const max_trains = 4
 pub data Train { number: Int, name: Name, stock: Stock, timetable: Timetable = Timetable {} }
 
 pub fn Game.buy_train(edit self, member: Str, name: Name, stock: Stock) -> Train {
+  @check_playing()
   edit owner = @owners[@seat_of(member)]
   if owner.trains.size >= max_trains {
     fail error.conflict("An owner has at most {max_trains} trains.", code: "too_many")
@@ -20,6 +21,7 @@ pub fn Game.buy_train(edit self, member: Str, name: Name, stock: Stock) -> Train
 }
 
 pub fn Game.sell_train(edit self, member: Str, number: Int) {
+  @check_playing()
   (seat, index) = @own_train(member, number)
   edit owner = @owners[seat]
   owner.cash += owner.trains[index].stock.resale_price()
@@ -28,6 +30,7 @@ pub fn Game.sell_train(edit self, member: Str, number: Int) {
 
 // The train keeps this timetable every day, until it's given another.
 pub fn Game.set_timetable(edit self, member: Str, number: Int, take timetable: Timetable) -> Train {
+  @check_playing()
   (seat, index) = @own_train(member, number)
   edit train = @owners[seat].trains[index]
   timetable.check(@places, train.stock.kind)

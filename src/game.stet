@@ -1,11 +1,13 @@
 // One game, and the moves that its owners can make. Nothing here uses the store or the clock. A
 // move takes the id of the member who makes it, and fails with the reply that they should get.
-part fleet, works
+part fleet, season, works
 
 import error
+import time
 import ./names { Name }
 import ./railway/line { Line, Metres }
 import ./railway/orders { Orders }
+import ./railway/report { Entry, Report }
 import ./railway/stock { Stock }
 import ./railway/timetable { Timetable }
 
@@ -38,14 +40,22 @@ fn Owner.spend(edit self, crowns: Int) {
 pub data Game {
   name: Name,
   places: Line,
+  season: Season,
   orders: Orders,
   owners: List<Owner>,  // They're in the order that they joined, and the first is the host.
   invited: List<Text> = [],
   trains_bought: Int = 0,
 }
 
-pub fn Game.new(name: Name, places: Line, seed: Int, member: Str, company: Name) -> Game {
-  Game { name, places, orders: Orders { seed }, owners: [Owner { member, company }] }
+pub fn Game.new(
+  name: Name,
+  places: Line,
+  season: Season,
+  seed: Int,
+  member: Str,
+  company: Name,
+) -> Game {
+  Game { name, places, season, orders: Orders { seed }, owners: [Owner { member, company }] }
 }
 
 pub fn Game.has_owner(self, member: Str) -> Bool { @owners.any(owner => owner.member == member) }
@@ -99,6 +109,7 @@ pub fn Game.join(edit self, member: Str, company: Name) {
   }
 
   if not @invited.has(member) { fail error.not_found() }
+  @check_playing()
   if @owners.size >= max_owners {
     fail error.conflict("A game has at most {max_owners} owners.", code: "game_full")
   }

@@ -10,7 +10,9 @@ import server/config
 import server/http
 import server/members
 import server/saved_state
+import server/saved_state_disk
 import ./routes/accounts
+import ./routes/days
 import ./routes/games
 import ./routes/owners
 import ./routes/pledges
@@ -23,6 +25,7 @@ fn add_routes(edit router: http.Router<Text>) {
   owners.add_routes(edit router)
   trains.add_routes(edit router)
   pledges.add_routes(edit router)
+  days.add_routes(edit router)
   router.health("/healthz", () => true)
 }
 
@@ -43,7 +46,7 @@ pub fn main() {
 
   // Check the settings first, since opening the data may upgrade it, and that can't be undone.
   http_config.validate(host)
-  with saved_state.Store = database.open() {
+  with saved_state.Store = saved_state_disk.open(database) {
     // Up to four cores serve requests. They share what's provided above, and each has its own
     // copy of anything that's created inside this call.
     cores.each(config.core_count(port), _ => {

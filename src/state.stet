@@ -4,17 +4,23 @@ import server/saved_state { Tx }
 import server/store
 import ./game { Game, Owner }
 import ./names { Name }
+import ./railway/report { Report }
 
-data GameIndexes { member: store.Index<Text> }
+data GameIndexes { member: store.Index<Text>, night: store.Due }
 
 GameIndexes is store.Indexes<Text, Game> {
   fn add_keys(edit self, _id: Text, game: Game) {
     for owner in game.owners { @member.add(owner.member) }
+    @night.add(game.season.due())
   }
 }
 
 // The tables are private, so a route can only reach a game by saying which member is asking.
-pub type State { games: store.Table<Text, Game, store.InMemory, GameIndexes> = store.Table() }
+pub type State {
+  games: store.Table<Text, Game, store.InMemory, GameIndexes> = store.Table(),
+  reports: store.Table<(Text, Int), Report, store.OnDisk> = store.Table(),  // by game and day
+}
+
 pub State is store.Tables
 
 pub const database = saved_state.Database<State>.new()
@@ -53,13 +59,28 @@ pub fn State.edit_game<T: Owned>(
 ) -> T {
   var game = @game_for(tx.user_id, id)
   answer = change(edit game)
-  if game.owners.is_empty() { @games.remove(id) } else { @games.put(id, game) }
+  if game.owners.is_empty() { @delete_game(id) } else { @games.put(id, game) }
   answer
+}
+
+fn State.delete_game(edit self, id: Str) {
+  @games.remove(id)
+  for key in @reports.keys_in(:under(id)) { @reports.remove(key) }
+}
+
+pub fn State.nights(self) -> store.Times<Text> { @games.times(it => it.night) }
+
+// The day's report is saved in the change that pays for it.
+pub fn State.run_night(edit self, edit _tx: Tx, id: Str) {
+  var game = @games.get(id) else panic("a game that's due is there")
+  report = game.run_night()
+  @reports.insert((id, report.day), report)
+  @games.put(id, game)
 }
 
 // Takes a removed member out of their games. The library calls it as that member.
 pub fn State.remove_member(edit self, edit tx: Tx, _member_id: Str) {
-  State { games: _ } = self  // A new table won't compile until it's listed here.
+  State { games: _, reports: _ } = self  // A new table won't compile until it's listed here.
   for id in @game_ids_of(tx.user_id) { @edit_game(tx, id, game => game.leave(tx.user_id)) }
 }
 
@@ -69,22 +90,48 @@ pub State is saved_state.Stored {
   // This runs after every change, whichever route or job made it. If a rule is broken, nothing is
   // saved.
   fn rules(before: State, after: State, edit tx: Tx) {
-    State { games } = after  // A new table won't compile until it's listed here.
+    State { games, reports } = after  // A new table won't compile until it's listed here.
     member = tx.user_id
 
-    only_owners =
-      games.all_old_rows(before.games, game => game.has_owner(member) or game.invited.has(member))
-    tx.guard_rule("only its owners and their guests can change a game", only_owners)
+    only_owners = games.all_old_rows(before.games, game => {
+      game.has_owner(member) or game.invited.has(member) or (member == "" and is_due(game, tx.now))
+    })
 
-    only_host =
-      all_edits(before, after, (was, now) => was.is_host(member) or keeps_hosts_choices(was, now))
+    tx.guard_rule("only its owners, their guests and its own night can change a game", only_owners)
+
+    only_host = all_edits(
+      before,
+      after,
+      (_, was, now) => was.is_host(member) or keeps_hosts_choices(was, now),
+    )
     tx.guard_rule("only the host decides how a game is run", only_host)
 
-    only_own = all_edits(before, after, (was, now) => was.owners.all(owner => {
-      owner.member == member or is_left_alone(owner, was, now)
-    }))
+    only_own = games.all_changes(before.games, (id, old_game, new_game) => {
+      was = old_game else return true
+      was.owners.all(
+        owner => owner.member == member or {
+          new_game is some(now)
+            and is_left_alone(owner, was, now, after.earned(id, was, now, owner))
+        }
+      )
+    })
 
     tx.guard_rule("nobody else spends an owner's money or moves their trains", only_own)
+
+    one_day = all_edits(before, after, (id, was, now) => {
+      day = now.season.days_run
+      day == was.season.days_run
+        or (day == was.season.days_run + 1 and is_due(was, tx.now) and reports.has((id, day)))
+    })
+
+    tx.guard_rule("days are run one at a time, when they're due, and each has a report", one_day)
+
+    reports_stand = reports.all_changes(before.reports, ((id, day), old_report, new_report) => {
+      if new_report is none { return not games.has(id) }
+      old_report is none and games.get(id)?.season.days_run == day
+    })
+
+    tx.guard_rule("a report is written once, and kept as long as its game", reports_stand)
 
     game_count = games.count_by(it => it.member, member)
     tx.guard_rule(
@@ -96,11 +143,19 @@ pub State is saved_state.Stored {
 }
 
 // Tests each game that a change edited, as it was and as it is now.
-fn all_edits(before: State, after: State, rule: fn(Game, Game) -> Bool) -> Bool {
-  after.games.all_changes(before.games, (_, old_game, new_game) => match (old_game, new_game) {
-    (some(was), some(now)) => rule(was, now)
+fn all_edits(before: State, after: State, rule: fn(Text, Game, Game) -> Bool) -> Bool {
+  after.games.all_changes(before.games, (id, old_game, new_game) => match (old_game, new_game) {
+    (some(was), some(now)) => rule(id, was, now)
     else => true
   })
+}
+
+fn is_due(game: Game, now: Moment) -> Bool { game.season.due() is some(night) and night <= now }
+
+// What an owner made on the day that this change ran, if it ran one.
+fn State.earned(self, id: Str, was: Game, now: Game, owner: Owner) -> Int {
+  if now.season.days_run == was.season.days_run { return 0 }
+  @reports.read((id, now.season.days_run), report => report.profit_of(owner.company)) else 0
 }
 
 fn keeps_hosts_choices(was: Game, now: Game) -> Bool {
@@ -110,8 +165,9 @@ fn keeps_hosts_choices(was: Game, now: Game) -> Bool {
     and now.owners.all(owner => was.has_owner(owner.member) or was.invited.has(owner.member))
 }
 
-// All that may happen to an owner is that a pledge of theirs is spent on a longer siding.
-fn is_left_alone(owner: Owner, was: Game, now: Game) -> Bool {
+// All that may happen to an owner is that they're paid for a day, or that a pledge of theirs is
+// spent on a longer siding.
+fn is_left_alone(owner: Owner, was: Game, now: Game, earned: Int) -> Bool {
   later = now.owners.first_where(other => other.member == owner.member) else return false
   for place, old_place in was.places {
     is_built = now.places.get(place) is some(new_place) and new_place.siding > old_place.siding
@@ -120,5 +176,5 @@ fn is_left_alone(owner: Owner, was: Game, now: Game) -> Bool {
     }
   }
 
-  later.cash == owner.cash and later.trains == owner.trains
+  later.cash == owner.cash + earned and later.trains == owner.trains
 }

@@ -1,19 +1,35 @@
 // These tests break each rule in `State.rules` on purpose. The routes never do, so nothing else
 // would notice if a rule were weakened or removed.
+import ./game { Season }
 import ./railway/line
 import ./railway/stock { Stock }
 
-fn anns_game() -> Game { Game.new("Hills", line.the_hills, 0, "ann", "Ann & Co") }
+// Its first night is 24 hours after the epoch.
+fn season() -> Season { Season.new(30, 0, Moment.epoch()) }
+
+fn anns_game() -> Game {
+  Game.new("Hills", line.the_hills, season(), 0, "ann", "Ann & Co")
+}
+
+fn State.run_a_night(edit self, id: Str) {
+  var tx = saved_state.fake_tx("", Moment.epoch())
+  @run_night(edit tx, id)
+}
 
 // Returns whether the rules let `member` make this edit to a State that has Ann's game, which Bo
-// has joined and pledged money in, and Cy is invited to.
-fn is_allowed(member: Str, make_edit: fn(edit State) fails error.Error) -> Bool {
+// has joined and pledged money in, and Cy is invited to. Its second night is due after 48 hours.
+fn is_allowed(
+  member: Str,
+  make_edit: fn(edit State) fails error.Error,
+  after_hours: Int = 0,
+) -> Bool {
   var before = State {}, game = anns_game()
   for guest in ["bo", "cy"] { game.invite("ann", guest) }
   game.join("bo", "Bo & Co")
   game.pledge("bo", 1, 200, 1_000)
   before.add_game("g", game)
-  var after = copy before, tx = saved_state.fake_tx(member, Moment.epoch())
+  before.run_a_night("g")
+  var after = copy before, tx = saved_state.fake_tx(member, Moment.epoch() + 1h * after_hours)
   make_edit(edit after)
   saved_state.run_rules(before, after, edit tx)
   tx.broken_rule is none
@@ -23,7 +39,7 @@ fn may_edit(member: Str, change: fn(edit Game) fails error.Error) -> Bool {
   is_allowed(member, state => { _ = state.games.update("g", game => change(edit game)) })
 }
 
-test "only its owners and their guests can change a game" {
+test "only its owners, their guests and its own night can change a game" {
   expect may_edit("cy", game => game.join("cy", "Cy & Co"))
   expect not may_edit("di", game => game.join("cy", "Cy & Co"))
   expect not is_allowed("di", state => state.games.remove("g"))
@@ -42,8 +58,31 @@ test "nobody else spends an owner's money or moves their trains" {
   expect may_edit("bo", game => { _ = game.buy_train("bo", "Tank", stock) })
   expect not may_edit("ann", game => { _ = game.buy_train("bo", "Tank", stock) })
   expect not may_edit("ann", game => game.leave("bo"))
+  expect not is_allowed("ann", state => state.delete_game("g"))
   expect not may_edit("ann", game => game.owners[1].pledges.clear())
   expect may_edit("ann", game => game.pledge("ann", 1, 200, 5_000))
+}
+
+test "days are run one at a time, when they're due, and each has a report" {
+  expect is_allowed("", state => state.run_a_night("g"), 48)
+  expect not is_allowed(each("", "ann"), state => state.run_a_night("g"), 47)
+  expect not is_allowed("", state => for _ in 0..2 { state.run_a_night("g") }, 99)
+  expect not is_allowed("", state => {
+    _ = state.games.update("g", game => { _ = game.run_night() })
+  }, 48)
+}
+
+test "a night pays what its report says" {
+  expect not is_allowed("", state => {
+    state.run_a_night("g")
+    _ = state.games.update("g", game => game.owners[0].cash += 1)
+  }, 48)
+}
+
+test "a report is written once, and kept as long as its game" {
+  blank = Report { day: 1, place_names: [], entries: [], runs: [] }
+  expect not is_allowed("ann", state => state.reports.put(("g", each(1, 2)), blank))
+  expect not is_allowed("ann", state => state.reports.remove(("g", 1)))
 }
 
 test "a member plays at most 20 games" {
@@ -54,7 +93,8 @@ test "a member plays at most 20 games" {
 test "a removed member's game is deleted, and nobody else's is" {
   var state = State {}, tx = saved_state.fake_tx("ann", Moment.epoch())
   state.add_game("a", anns_game())
-  state.add_game("b", Game.new("Dales", line.the_hills, 0, "bo", "Bo & Co"))
+  state.add_game("b", Game.new("Dales", line.the_hills, season(), 0, "bo", "Bo & Co"))
+  for id in ["a", "b"] { state.run_a_night(id) }
   state.remove_member(edit tx, "ann")
-  expect state.games.all().keys() == ["b"]
+  expect state.games.all().keys() == ["b"] and state.reports.all().keys() == [("b", 1)]
 }

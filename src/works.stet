@@ -24,6 +24,7 @@ pub fn Game.next_work(self, place: Int) -> Work? {
 pub fn Game.pledge(edit self, member: Str, place: Int, metres: Int, crowns: Int) {
   require 0 <= place < @places.size, crowns >= 0
 
+  @check_playing()
   seat = @seat_of(member)
   work = @next_work(place) else fail error.conflict("Nothing can be built there.", code: "no_work")
   if metres != work.metres {

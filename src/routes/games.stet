@@ -1,8 +1,9 @@
 // Starting a game, looking at it, and the host's orders for it.
 import json { Json }
+import time
 import server/http { Created, Reply, Request, Response, SignedIn }
 import server/verbs { Verbs }
-import /src/game { Game }
+import /src/game { Game, Season, SeasonDays }
 import /src/names { Name }
 import /src/railway/line { Line }
 import /src/railway/orders { Orders }
@@ -16,12 +17,19 @@ pub fn add_routes(edit router: http.Router<Text>) {
   router.write("PATCH /games/:id/orders", give_orders)
 }
 
-data NewGame is Json { name: Name, company: Name, places: Line = line.the_hills }
+data NewGame is Json {
+  name: Name,
+  company: Name,
+  places: Line = line.the_hills,
+  days: SeasonDays = 30,
+  night_hour: time.Hour = 0,
+}
 
 fn create(caller: SignedIn<Text>, request: Request, new: NewGame) -> Response {
   database.write(request, caller, (state, tx) => {
     id = tx.new_id()
-    game = Game.new(new.name, new.places, Random.below(1 << 53), tx.user_id, new.company)
+    season = Season.new(new.days, new.night_hour, tx.now)
+    game = Game.new(new.name, new.places, season, Random.below(1 << 53), tx.user_id, new.company)
     state.add_game(id, game)
     Created(views.of_game(id, game, tx.user_id)).respond()
   })

@@ -6,7 +6,7 @@ import /src/railway/line { Place }
 import /src/railway/orders { Orders }
 import /src/railway/stock { Kind }
 
-data OwnerView { company: Text, is_host: Bool, is_you: Bool, cash: Int }
+data OwnerView { company: Text, is_host: Bool, is_you: Bool, cash: Int, worth: Int }
 
 data PledgeView { company: Text, crowns: Int }
 data WorkView { metres: Int, price: Int, pledges: List<PledgeView> }
@@ -28,6 +28,9 @@ pub data OrdersView is Json { priorities: List<Kind>, breakdown_percent: Int }
 pub data GameView {
   id: Text,
   name: Text,
+  days: Int,
+  days_run: Int,
+  next_night: Moment?,
   orders: OrdersView,
   places: List<PlaceView>,
   owners: List<OwnerView>,
@@ -41,10 +44,20 @@ pub fn of_game(id: Str, game: Game, member: Str) -> GameView {
     is_host: game.is_host(owner.member),
     is_you: owner.member == member,
     cash: owner.cash,
+    worth: owner.worth(),
   })
 
   places = List.filled_by(game.places.size, place => of_place(game, place))
-  GameView { id, name: game.name, orders: of_orders(game.orders), places, owners }
+  GameView {
+    id,
+    name: game.name,
+    days: game.season.days,
+    days_run: game.season.days_run,
+    next_night: game.season.due(),
+    orders: of_orders(game.orders),
+    places,
+    owners,
+  }
 }
 
 pub fn of_place(game: Game, place: Int) -> PlaceView {

@@ -1,0 +1,90 @@
+import server/scenarios { TestClient, becomes_true, day, kill, move_clock, start, wait }
+import /src/scenes { add_owner, run_local, sign_up, start_game, with_server }
+
+// Ann's train leaves Foot at 08:00 and Bo's leaves Top at 08:05, so that Ann's waits for his at
+// Loop. Nothing breaks down.
+fn start_rivals(ann: TestClient, bo: TestClient) -> Text {
+  game = start_game(ann)
+  add_owner(ann, game, bo)
+  expect ann.patch("{game}/orders", `{"breakdown_percent":0}`).status() == 200
+  run_local(ann, game, "Foot", "08:00")
+  run_local(bo, game, "Top", "08:05")
+  game
+}
+
+// The days that have been run, and then each owner's cash.
+fn books(owner: TestClient, game: Str) -> (Int, Int, Int) {
+  shown = owner.get(game)
+  (shown.int_at("days_run"), shown.int_at("owners.0.cash"), shown.int_at("owners.1.cash"))
+}
+
+// Ann carries 120 for 40 km and 60 for 30 km, which is 132 in fares. She refunds 1 for her late
+// minute, and pays 20 + 15 to run. Bo takes 96 + 12, and also pays 20 + 15.
+fn books_after(days: Int) -> (Int, Int, Int) { (days, 6_600 + 96 * days, 6_600 + 73 * days) }
+
+test "a day is run and paid each midnight" with scenarios {
+  with_server(() => {
+    ann = sign_up("ann")
+    game = start_rivals(ann, sign_up("bo"))
+    expect ann.get(game).text_at("next_night") == "2027-03-02T00:00:00.000Z"
+    wait(14h)
+    expect books(ann, game) == books_after(0)
+    wait(1h)
+    expect books(ann, game) == books_after(1)
+    wait(day)
+    expect books(ann, game) == books_after(2)
+  })
+}
+
+test "nights that were missed in an outage are made up" with scenarios {
+  with_server(() => {
+    ann = sign_up("ann")
+    game = start_rivals(ann, sign_up("bo"))
+    kill()
+    move_clock(day * 3)
+    start([])
+    wait(1m)
+    expect books(ann, game) == books_after(3)
+  })
+}
+
+test "whatever fails during the night, the day is paid exactly once" with scenarios {
+  with_server(() => {
+    ann = sign_up("ann")
+    game = start_rivals(ann, sign_up("bo"))
+    simulate(() => {
+      move_clock(15h)
+      wait(5s)
+    })
+
+    expect becomes_true(5m, () => books(ann, game).0 > 0)
+    wait(5s)
+    expect books(ann, game) == books_after(1)
+  })
+}
+
+test "a season ends after its last day, and then no more moves can be made" with scenarios {
+  with_server(() => {
+    ann = sign_up("ann")
+    created = ann.post("/games", `{"name":"Short","company":"Co","days":2,"night_hour":21}`)
+    expect created.text_at("next_night") == "2027-03-01T21:00:00.000Z"
+    game = "/games/{created.text_at("id")}"
+    train = scenes.buy_local(ann, game)
+    move_clock(day * 5)
+    wait(1m)
+
+    shown = ann.get(game)
+    expect shown.int_at("days_run") == 2 and shown.json_at("next_night") == "null"
+    expect shown.int_at("owners.0.worth") == 6_600 + 2_550
+    for reply in [
+      ann.delete(train),
+      ann.put("{train}/timetable", `{"from":"Aberlyn","departures":[]}`),
+      ann.post("{game}/trains", `{"name":"Tub","kind":"goods","wagons":1}`),
+      ann.post("{game}/pledges", `{"place":"Summit","metres":200,"crowns":1}`),
+    ] {
+      expect reply.text_at("error") == "season_over"
+    }
+
+    expect ann.post("{game}/leave", "").status() == 204
+  })
+}

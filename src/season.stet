@@ -1,0 +1,60 @@
+// The days of a game. One is dispatched each night, until the season is over.
+part of game
+
+pub type SeasonDays = Int where 1 <= it <= 365
+
+pub data Season { days: SeasonDays, days_run: Int = 0, next_night: Moment }
+  where 0 <= days_run <= days
+
+// A season whose first night is the next time that it's `hour` o'clock in UTC.
+pub fn Season.new(days: SeasonDays, hour: time.Hour, now: Moment) -> Season {
+  today = time.date(now).start_of_day() + 1h * hour
+  Season { days, next_night: if today > now { today } else { today + 24h } }
+}
+
+pub fn Season.is_over(self) -> Bool { @days_run == @days }
+
+pub fn Season.due(self) -> Moment? {
+  if @is_over() { none } else { @next_night }
+}
+
+fn Game.check_playing(self) {
+  if @season.is_over() {
+    fail error.conflict("The season is over.", code: "season_over")
+  }
+}
+
+// The next night follows from this one and not from the clock, so none is skipped after an outage.
+pub fn Game.run_night(edit self) -> Report {
+  @season.next_night += 24h
+  @run_day()
+}
+
+fn Game.run_day(edit self) -> Report {
+  require not @season.is_over()
+
+  report = @next_report(@orders)
+  for edit owner in @owners { owner.cash += report.profit_of(owner.company) }
+  @season.days_run += 1
+  report
+}
+
+fn Game.next_report(self, given: Orders) -> Report {
+  trains = @owners.flat_map(owner => owner.trains.map(train => {
+    entry = Entry {
+      train: train.number,
+      name: train.name,
+      company: owner.company,
+      stock: train.stock,
+    }
+
+    (entry, train.timetable)
+  }))
+
+  Report.new(@places, trains, given, @season.days_run + 1)
+}
+
+// What an owner would have if they sold up. Whoever has most when the season ends has won.
+pub fn Owner.worth(self) -> Int {
+  @cash + @pledges.values().sum() + @trains.sum(train => train.stock.resale_price())
+}
