@@ -15,7 +15,10 @@ fn set_up_customer(name: Str) -> Customer {
   _ = host.post("{game}/pledges", `{"place":"Loop","metres":200,"crowns":1500}`)
   _ = rival.post("{game}/pledges", `{"place":"Loop","metres":200,"crowns":1000}`)
   _ = rival.post("{game}/pledges", `{"place":"Halt","metres":200,"crowns":500}`)
-  _ = host.patch("{game}/orders", `{"priorities":["goods","local","express"],"seed":1}`)
+  _ = host.patch(
+    "{game}/orders",
+    `{"priorities":["goods","local","express"],"breakdown_percent":50,"seed":1}`,
+  )
   Customer {
     people: [host, rival],
     refused: [(rival, "/games/:id/invitations"), (rival, "/games/:id/orders")],

@@ -29,6 +29,8 @@ pub fn start_game(host: TestClient) -> Text {
   body = json.object()
     .put("name", "{host.name}'s hills")
     .put("company", "{host.name} rail")
+    .put("days", 10)
+    .put("night_hour", 0)
     .put("places", test_line)
   "/games/{host.post("/games", body.finish()).text_at("id")}"
 }

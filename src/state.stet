@@ -34,6 +34,13 @@ pub fn State.game_for(self, member: Str, id: Str) -> Game {
   game
 }
 
+pub fn State.report_for(self, member: Str, id: Str, day: Int) -> Report {
+  claim if succeeds { @games.row(id) is some(game) and game.has_owner(member) }
+
+  _ = @game_for(member, id)
+  error.found(@reports.get((id, day)))
+}
+
 pub fn State.game_ids_of(self, member: Str) -> List<Text> {
   @games.all_with_key(it => it.member, member).keys()
 }

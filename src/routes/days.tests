@@ -1,4 +1,4 @@
-import server/scenarios { TestClient, becomes_true, day, kill, move_clock, start, wait }
+import server/scenarios { TestClient, becomes_true, kill, move_clock, start, wait }
 import /src/scenes { add_owner, run_local, sign_up, start_game, with_server }
 
 // Ann's train leaves Foot at 08:00 and Bo's leaves Top at 08:05, so that Ann's waits for his at
@@ -31,7 +31,7 @@ test "a day is run and paid each midnight" with scenarios {
     expect books(ann, game) == books_after(0)
     wait(1h)
     expect books(ann, game) == books_after(1)
-    wait(day)
+    wait(24h)
     expect books(ann, game) == books_after(2)
   })
 }
@@ -41,7 +41,7 @@ test "nights that were missed in an outage are made up" with scenarios {
     ann = sign_up("ann")
     game = start_rivals(ann, sign_up("bo"))
     kill()
-    move_clock(day * 3)
+    move_clock(24h * 3)
     start([])
     wait(1m)
     expect books(ann, game) == books_after(3)
@@ -70,7 +70,7 @@ test "a season ends after its last day, and then no more moves can be made" with
     expect created.text_at("next_night") == "2027-03-01T21:00:00.000Z"
     game = "/games/{created.text_at("id")}"
     train = scenes.buy_local(ann, game)
-    move_clock(day * 5)
+    move_clock(24h * 5)
     wait(1m)
 
     shown = ann.get(game)
@@ -86,5 +86,62 @@ test "a season ends after its last day, and then no more moves can be made" with
     }
 
     expect ann.post("{game}/leave", "").status() == 204
+  })
+}
+
+test "a report has the earnings, the actual times, and who held up whom" with scenarios {
+  with_server(() => {
+    (ann, bo) = (sign_up("ann"), sign_up("bo"))
+    game = start_rivals(ann, bo)
+    expect bo.get("{game}/days/1").status() == 404
+    wait(15h)
+
+    sheet = bo.get("{game}/days/1")
+    expect sheet.json_at("companies.0")
+      == `{"company":"ann rail","fares":132,"refunds":1,"costs":35,"profit":96,"minutes_late":1,"minutes_inflicted":0}`
+    expect sheet.int_at("companies.1.minutes_inflicted") == 1
+    expect sheet.text_at("hold_ups.0.account")
+      == "No. 2 bo's local held up No. 1 ann's local for 1 minute."
+    expect sheet.json_at("runs.0.times.2")
+      == `{"place":"Loop","booked_arrival":"08:22","booked_departure":"08:24","arrival":"08:22","departure":"08:25"}`
+    expect sheet.json_at("runs.0.delays")
+      == `[{"at":"08:24","minutes":1,"place":"Loop","cause":"single_track","by":2,"account":"Held at Loop while No. 2 bo's local had the single track."}]`
+
+    expect sign_up("cy").get("{game}/days/1").status() == 404
+    expect ann.post("{game}/leave", "").status() == 204
+    kill()
+    start([])
+    expect bo.get("{game}/days/1").body == sheet.body
+  })
+}
+
+test "a canceled run has its delays, but no actual times" with scenarios {
+  with_server(() => {
+    ann = sign_up("ann")
+    game = start_game(ann)
+    run_local(ann, game, "Foot", "23:50")
+    run_local(ann, game, "Foot", "23:55")
+    wait(15h)
+
+    sheet = ann.get("{game}/days/1")
+    expect sheet.json_at("runs.1.is_canceled") == "true"
+      and sheet.int_at("runs.1.minutes_late") == 5
+    expect sheet.json_at("runs.1.times.0.departure") == "null"
+    expect sheet.int_at("companies.0.minutes_inflicted") == 0
+  })
+}
+
+test "two games with the same seed have the same breakdowns" with scenarios {
+  with_server(() => {
+    (ann, bo) = (sign_up("ann"), sign_up("bo"))
+    games = [7, 7, 8].map(seed => {
+      game = start_rivals(ann, bo)
+      _ = ann.patch("{game}/orders", "\{\"breakdown_percent\":100,\"seed\":{seed}}")
+      game
+    })
+
+    wait(15h)
+    bodies = games.map(game => ann.get("{game}/days/1").body)
+    expect bodies[0].contains("Broke down") and bodies[0] == bodies[1] and bodies[0] != bodies[2]
   })
 }

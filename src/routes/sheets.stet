@@ -1,0 +1,143 @@
+// A day's report as its owners are shown it, with names for numbers and clock times for minutes.
+import json { Json }
+import /src/railway/journal { Cause, Delay }
+import /src/railway/report { PaidRun, Report }
+import /src/railway/timetable { clock }
+
+pub data Sheet {
+  day: Int,
+  companies: List<CompanyView>,
+  hold_ups: List<HoldUpView>,
+  runs: List<RunView>,
+}
+
+pub Sheet is Json
+
+data CompanyView {
+  company: Text,
+  fares: Int,
+  refunds: Int,
+  costs: Int,
+  profit: Int,
+  minutes_late: Int,
+  minutes_inflicted: Int,  // what its trains cost those of its rivals
+}
+
+data HoldUpView { train: Int, by: Int, minutes: Int, account: Text }
+
+data RunView {
+  train: Int,
+  name: Text,
+  company: Text,
+  is_canceled: Bool,
+  minutes_late: Int,
+  carried: Int,
+  fares: Int,
+  refunds: Int,
+  costs: Int,
+  delays: List<DelayView>,
+  times: List<TimeView>,
+}
+
+data DelayView { at: Text, minutes: Int, place: Text, cause: Text, by: Int?, account: Text }
+DelayView is Json { writes_null = true }
+
+// A canceled run has no actual times.
+data TimeView {
+  place: Text,
+  booked_arrival: Text,
+  booked_departure: Text,
+  arrival: Text?,
+  departure: Text?,
+}
+
+TimeView is Json { writes_null = true }
+
+pub fn of_report(day: Report) -> Sheet {
+  hold_ups = day.hold_ups()
+  companies = Set.of(day.entries.map(entry => entry.company)).keys().map(company => CompanyView {
+    company,
+    fares: day.total_for(company, paid => paid.takings.fares),
+    refunds: day.total_for(company, paid => paid.takings.refunds),
+    costs: day.total_for(company, paid => paid.takings.costs),
+    profit: day.profit_of(company),
+    minutes_late: day.total_for(company, paid => paid.run.minutes_late()),
+    minutes_inflicted: hold_ups
+      .filter(
+        held => day.entry(held.by).company == company and day.entry(held.train).company != company
+      )
+      .sum(held => held.minutes),
+  })
+
+  Sheet {
+    day: day.day,
+    companies,
+    hold_ups: hold_ups.map(held => HoldUpView {
+      train: held.train,
+      by: held.by,
+      minutes: held.minutes,
+      account: "{title(day, held.by)} held up {title(day, held.train)} for {held.minutes.with_noun("minute", "minutes")}.",
+    }),
+    runs: day.runs.map(paid => of_run(day, paid)),
+  }
+}
+
+fn title(day: Report, train: Int) -> Text { "No. {train} {day.entry(train).name}" }
+
+fn of_run(day: Report, paid: PaidRun) -> RunView {
+  PaidRun { run, takings } = paid
+  times = List.filled_by(run.booked.size, i => {
+    actual = if run.is_canceled() { none } else { some(run.actual[i]) }
+    TimeView {
+      place: day.place_names[run.booked[i].place],
+      booked_arrival: clock(run.booked[i].arrives),
+      booked_departure: clock(run.booked[i].departs),
+      arrival: actual.map(call => clock(call.arrives)),
+      departure: actual.map(call => clock(call.departs)),
+    }
+  })
+
+  RunView {
+    train: run.train,
+    name: day.entry(run.train).name,
+    company: day.entry(run.train).company,
+    is_canceled: run.is_canceled(),
+    minutes_late: run.minutes_late(),
+    carried: takings.carried,
+    fares: takings.fares,
+    refunds: takings.refunds,
+    costs: takings.costs,
+    delays: run.delays.map(delay => of_delay(day, delay)),
+    times,
+  }
+}
+
+fn of_delay(day: Report, delay: Delay) -> DelayView {
+  place = day.place_names[delay.place]
+  (cause, account) = explain(day, delay.cause, place)
+  DelayView {
+    at: clock(delay.from),
+    minutes: delay.minutes(),
+    place,
+    cause,
+    by: delay.cause.blamed_train(),
+    account,
+  }
+}
+
+// Returns a code for programs, and a sentence for people.
+fn explain(day: Report, cause: Cause, place: Str) -> (Text, Text) {
+  match cause {
+    :breakdown => ("breakdown", "Broke down after leaving {place}.")
+    :previous_run => ("previous_run", "Wasn't ready at {place}, since its last run was late.")
+    :single_track(by) =>
+      ("single_track", "Held at {place} while {title(day, by)} had the single track.")
+    :no_room(by) =>
+      ("no_room", "Held at {place} while {title(day, by)} had the track that it needed ahead.")
+    :would_lock(by) => (
+      "would_lock",
+      "Held at {place}, since joining {title(day, by)} could have locked up the line.",
+    )
+    :gave_way(by) => ("gave_way", "Held at {place} to give way to {title(day, by)}.")
+  }
+}
