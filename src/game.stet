@@ -22,6 +22,7 @@ pub data Owner {
   cash: Int = starting_cash,  // Running at a loss can take this below zero, but spending can't.
   pledges: Map<Int, Int> = Map(),  // What they've set aside from their cash, for each place.
   trains: List<Train> = [],
+  is_ready: Bool = false,  // Whether they're happy for the next day to be run before its night.
 }
 
 fn Owner.spend(edit self, crowns: Int) {

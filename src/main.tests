@@ -19,6 +19,8 @@ fn set_up_customer(name: Str) -> Customer {
     "{game}/orders",
     `{"priorities":["goods","local","express"],"breakdown_percent":50,"seed":1}`,
   )
+  for owner in [host, rival] { _ = scenes.ready(owner, game, 1) }
+  _ = rival.post("{game}/ready", `{"day":2,"is_ready":true}`)
   Customer {
     people: [host, rival],
     refused: [(rival, "/games/:id/invitations"), (rival, "/games/:id/orders")],

@@ -59,3 +59,7 @@ pub fn run_local(owner: TestClient, game: Str, from: Str, at: Str) {
   path = "{buy_local(owner, game)}/timetable"
   expect owner.put(path, body.replace("FROM", from).replace("AT", at)).status() == 200
 }
+
+pub fn ready(owner: TestClient, game: Str, day: Int) -> Reply {
+  owner.post("{game}/ready", json.object().put("day", day).finish())
+}

@@ -30,11 +30,28 @@ pub fn Game.run_night(edit self) -> Report {
   @run_day()
 }
 
+// Runs the day at once if every owner is now ready for it. They name the day, so that a late or
+// repeated request can't run the one after.
+pub fn Game.set_ready(edit self, member: Str, day: Int, is_ready: Bool) -> Report? {
+  @check_playing()
+  next = @season.days_run + 1
+  if day != next {
+    fail error.conflict("The next day is {next}.", code: "other_day")
+  }
+
+  @owners[@seat_of(member)].is_ready = is_ready
+  if @owners.all(owner => owner.is_ready) { @run_day() } else { none }
+}
+
 fn Game.run_day(edit self) -> Report {
   require not @season.is_over()
 
   report = @next_report(@orders)
-  for edit owner in @owners { owner.cash += report.profit_of(owner.company) }
+  for edit owner in @owners {
+    owner.cash += report.profit_of(owner.company)
+    owner.is_ready = false
+  }
+
   @season.days_run += 1
   report
 }

@@ -85,6 +85,13 @@ pub fn State.run_night(edit self, edit _tx: Tx, id: Str) {
   @games.put(id, game)
 }
 
+// Returns true if that made everyone ready, and the day was run.
+pub fn State.set_ready(edit self, tx: Tx, id: Str, day: Int, is_ready: Bool) -> Bool {
+  report = @edit_game(tx, id, game => game.set_ready(tx.user_id, day, is_ready)) else return false
+  @reports.insert((id, report.day), report)
+  true
+}
+
 // Takes a removed member out of their games. The library calls it as that member.
 pub fn State.remove_member(edit self, edit tx: Tx, _member_id: Str) {
   State { games: _, reports: _ } = self  // A new table won't compile until it's listed here.
@@ -127,11 +134,13 @@ pub State is saved_state.Stored {
 
     one_day = all_edits(before, after, (id, was, now) => {
       day = now.season.days_run
+      is_agreed = was.owners.all(owner => owner.is_ready or owner.member == member)
+      is_time = is_due(was, tx.now) or is_agreed
       day == was.season.days_run
-        or (day == was.season.days_run + 1 and is_due(was, tx.now) and reports.has((id, day)))
+        or (day == was.season.days_run + 1 and is_time and reports.has((id, day)))
     })
 
-    tx.guard_rule("days are run one at a time, when they're due, and each has a report", one_day)
+    tx.guard_rule("days are run one at a time, when due or agreed, and each has a report", one_day)
 
     reports_stand = reports.all_changes(before.reports, ((id, day), old_report, new_report) => {
       if new_report is none { return not games.has(id) }

@@ -63,7 +63,13 @@ test "nobody else spends an owner's money or moves their trains" {
   expect may_edit("ann", game => game.pledge("ann", 1, 200, 5_000))
 }
 
-test "days are run one at a time, when they're due, and each has a report" {
+test "days are run one at a time, when due or agreed, and each has a report" {
+  expect not is_allowed("ann", state => {
+    tx = saved_state.fake_tx("ann", Moment.epoch())
+    _ = state.games.update("g", game => game.owners[1].is_ready = true)
+    expect state.set_ready(tx, "g", 2, true)
+  })
+
   expect is_allowed("", state => state.run_a_night("g"), 48)
   expect not is_allowed(each("", "ann"), state => state.run_a_night("g"), 47)
   expect not is_allowed("", state => for _ in 0..2 { state.run_a_night("g") }, 99)

@@ -1,5 +1,6 @@
+import tasks
 import server/scenarios { TestClient, becomes_true, kill, move_clock, start, wait }
-import /src/scenes { add_owner, run_local, sign_up, start_game, with_server }
+import /src/scenes { add_owner, ready, run_local, sign_up, start_game, with_server }
 
 // Ann's train leaves Foot at 08:00 and Bo's leaves Top at 08:05, so that Ann's waits for his at
 // Loop. Nothing breaks down.
@@ -78,6 +79,7 @@ test "a season ends after its last day, and then no more moves can be made" with
     expect shown.int_at("owners.0.worth") == 6_600 + 2_550
     for reply in [
       ann.delete(train),
+      ready(ann, game, 3),
       ann.put("{train}/timetable", `{"from":"Aberlyn","departures":[]}`),
       ann.post("{game}/trains", `{"name":"Tub","kind":"goods","wagons":1}`),
       ann.post("{game}/pledges", `{"place":"Summit","metres":200,"crowns":1}`),
@@ -143,5 +145,36 @@ test "two games with the same seed have the same breakdowns" with scenarios {
     wait(15h)
     bodies = games.map(game => ann.get("{game}/days/1").body)
     expect bodies[0].contains("Broke down") and bodies[0] == bodies[1] and bodies[0] != bodies[2]
+  })
+}
+
+test "a day is run early once every owner is ready, and the night then runs the next"
+    with scenarios {
+  with_server(() => {
+    (ann, bo) = (sign_up("ann"), sign_up("bo"))
+    game = start_rivals(ann, bo)
+    expect ready(ann, game, 1).json_at("was_dispatched") == "false"
+    expect ann.post("{game}/ready", `{"day":1,"is_ready":false}`).status() == 200
+    expect ready(bo, game, 1).json_at("was_dispatched") == "false"
+    expect ready(ann, game, 1).json_at("was_dispatched") == "true"
+    expect ready(ann, game, 1).text_at("error") == "other_day"
+    expect ready(ann, game, 2).json_at("was_dispatched") == "false"
+    expect books(ann, game) == books_after(1)
+
+    wait(15h)
+    expect books(ann, game) == books_after(2)
+    expect ann.get(game).json_at("owners.0.is_ready") == "false"
+  })
+}
+
+test "whatever fails, owners who are ready at once and then retry run only that day"
+    with scenarios {
+  with_server(() => {
+    players = [sign_up("ann"), sign_up("bo")]
+    game = start_rivals(players[0], players[1])
+    _ = simulate(() => tasks.map_index(3, i => ready(players[i % 2], game, 1)))
+    for player in players { _ = ready(player, game, 1) }
+    expect books(players[0], game) == books_after(1)
+    expect players[0].get("{game}/days/1").int_at("runs.size") == 2
   })
 }

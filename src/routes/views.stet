@@ -6,7 +6,7 @@ import /src/railway/line { Place }
 import /src/railway/orders { Orders }
 import /src/railway/stock { Kind }
 
-data OwnerView { company: Text, is_host: Bool, is_you: Bool, cash: Int, worth: Int }
+data OwnerView { company: Text, is_host: Bool, is_you: Bool, is_ready: Bool, cash: Int, worth: Int }
 
 data PledgeView { company: Text, crowns: Int }
 data WorkView { metres: Int, price: Int, pledges: List<PledgeView> }
@@ -43,6 +43,7 @@ pub fn of_game(id: Str, game: Game, member: Str) -> GameView {
     company: owner.company,
     is_host: game.is_host(owner.member),
     is_you: owner.member == member,
+    is_ready: owner.is_ready,
     cash: owner.cash,
     worth: owner.worth(),
   })
