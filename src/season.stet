@@ -56,6 +56,12 @@ fn Game.run_day(edit self) -> Report {
   report
 }
 
+// How the next day would go if nothing broke down and nobody changed their plans.
+pub fn Game.forecast(self) -> Report {
+  @check_playing()
+  @next_report(Orders { priorities: @orders.priorities, breakdown_percent: 0, seed: 0 })
+}
+
 fn Game.next_report(self, given: Orders) -> Report {
   trains = @owners.flat_map(owner => owner.trains.map(train => {
     entry = Entry {

@@ -8,12 +8,17 @@ import ./sheets { Sheet }
 
 pub fn add_routes(edit router: http.Router<Text>) {
   router.read("GET /games/:id/days/:day", show)
+  router.read("GET /games/:id/forecast", forecast)
   router.write("POST /games/:id/ready", set_ready)
   router.background(() => jobs.when_due(database, state => state.nights(), State.run_night))
 }
 
 fn show(caller: SignedIn<Text>, request: Request, id: Str, day: Int) -> Sheet {
   database.read(request, state => sheets.of_report(state.report_for(caller.id, id, day)))
+}
+
+fn forecast(caller: SignedIn<Text>, request: Request, id: Str) -> Sheet {
+  database.read(request, state => sheets.of_report(state.game_for(caller.id, id).forecast()))
 }
 
 data Readiness is Json { day: Int, is_ready: Bool = true }

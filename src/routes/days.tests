@@ -178,3 +178,17 @@ test "whatever fails, owners who are ready at once and then retry run only that 
     expect players[0].get("{game}/days/1").int_at("runs.size") == 2
   })
 }
+
+test "a forecast is the day as it would go with no breakdowns, and changes nothing" with scenarios {
+  with_server(() => {
+    (ann, bo) = (sign_up("ann"), sign_up("bo"))
+    game = start_rivals(ann, bo)
+    _ = ann.patch("{game}/orders", `{"breakdown_percent":100}`)
+    expected = bo.get("{game}/forecast").body
+    expect books(ann, game) == books_after(0)
+
+    _ = ann.patch("{game}/orders", `{"breakdown_percent":0}`)
+    wait(15h)
+    expect bo.get("{game}/days/1").body == expected
+  })
+}
