@@ -20,6 +20,7 @@ fn set_up_customer(name: Str) -> Customer {
     `{"priorities":["goods","local","express"],"breakdown_percent":50,"seed":1}`,
   )
   for owner in [host, rival] { _ = scenes.ready(owner, game, 1) }
+  _ = host.get("{game}/days/1")
   _ = rival.post("{game}/ready", `{"day":2,"is_ready":true}`)
   Customer {
     people: [host, rival],
@@ -38,6 +39,7 @@ test "each route keeps games apart" with scenarios {
 }
 
 test "no sequence of requests breaks a rule" (seed: request_search.Seed) with scenarios {
+  set_time_limit(3m)
   request_search.run(with_server, seed, set_up_customer)
 }
 

@@ -15,7 +15,11 @@ pub fn add_routes(edit router: http.Router<Text>) {
   router.read("GET /games/:id/trains", list)
   router.write("POST /games/:id/trains", buy)
   router.write("DELETE /games/:id/trains/:number", sell)
-  router.write("PUT /games/:id/trains/:number/timetable", set_timetable)
+
+  // The fullest timetable takes about 150 KB, if its places have long names that are escaped.
+  router.with(http.Options { max_body: 256 << 10 }, group => {
+    group.write("PUT /games/:id/trains/:number/timetable", set_timetable)
+  })
 }
 
 // A timetable as it's sent and shown, with places by name and times such as "06:30".

@@ -1,0 +1,93 @@
+#!/usr/bin/env python3
+"""Plays the largest games that the limits allow on the built server: 8 owners with 4 trains each,
+as many departures as fit, a stop at each of 24 places, and every run breaking down.
+
+DAYS is how many days of each to play before it's deleted. A season can have 365.
+"""
+import json
+import os
+import subprocess
+import time
+import urllib.request
+
+DAYS = int(os.environ.get("DAYS", "3"))
+slowest = {}
+
+
+def call(token, method, path, body=None):
+    request = urllib.request.Request(
+        os.environ["URL"].rstrip("/") + path,
+        data=None if body is None else json.dumps(body).encode(),
+        method=method,
+        headers={"content-type": "application/json"},
+    )
+    if token:
+        request.add_header("authorization", f"Bearer {token}")
+    began = time.monotonic()
+    with urllib.request.urlopen(request, timeout=60) as reply:
+        text = reply.read()
+    route = next((part for part in reversed(path.split("/")) if part.isalpha()), path)
+    slowest[route] = max(slowest.get(route, (0, 0)), (round(time.monotonic() - began, 2), len(text)))
+    return json.loads(text) if text else None
+
+
+def long_name(number):
+    return f"{number:02}" + "é" * 38
+
+
+def play(tokens, km_apart, siding, stop_minutes):
+    places = [
+        {"name": long_name(i), "km": i * km_apart, "passengers": 1000, "tonnes": 1000,
+         "siding": siding if 0 < i < 23 else 0}
+        for i in range(24)
+    ]
+    host = tokens[0]
+    new = {"name": "Largest", "company": long_name(0), "places": places, "days": 365}
+    game = "/games/" + call(host, "POST", "/games", new)["id"]
+    call(host, "PATCH", game + "/orders", {"breakdown_percent": 100, "seed": 1})
+
+    # A goods train, which is the slowest, can just keep this timetable.
+    interval = 23 * -(-km_apart * 3 // 2) + 22 * stop_minutes + 10
+    stops = [{"place": place["name"], "minutes": stop_minutes} for place in places[1:-1]]
+    departure_count = 0
+    for seat, token in enumerate(tokens):
+        if token != host:
+            call(host, "POST", game + "/invitations", {"name": f"owner{seat}"})
+            call(token, "POST", game + "/join", {"company": long_name(seat)})
+        for i, kind in enumerate(["local", "local", "goods", "goods"]):
+            train = {"name": long_name(i), "kind": kind, "wagons": 1}
+            number = call(token, "POST", game + "/trains", train)["number"]
+            times = range(number, 1440, interval)[:12]
+            departure_count += len(times)
+            call(token, "PUT", f"{game}/trains/{number}/timetable", {
+                "from": places[-(i % 2)]["name"],
+                "departures": [{"at": f"{t // 60:02}:{t % 60:02}", "stops": stops} for t in times],
+            })
+
+    assert len(call(host, "GET", game + "/trains")["trains"]) == 32
+    assert len(call(host, "GET", game + "/forecast")["runs"]) == departure_count
+    for day in range(1, DAYS + 1):
+        replies = [call(token, "POST", game + "/ready", {"day": day}) for token in tokens]
+        assert replies[-1]["was_dispatched"]
+
+    runs = call(host, "GET", f"{game}/days/{DAYS}")["runs"]
+    assert len(runs) == departure_count
+    for run in runs:
+        assert run["minutes_late"] == sum(delay["minutes"] for delay in run["delays"])
+    for token in tokens:
+        call(token, "POST", game + "/leave")
+    assert call(host, "GET", "/games")["games"] == []
+
+
+server = subprocess.Popen([os.environ["PROGRAM"]], stdout=subprocess.PIPE)
+try:
+    server.stdout.readline()  # It prints a line when it's ready.
+    logins = [{"name": f"owner{i}", "password": "a long password"} for i in range(8)]
+    tokens = [call(None, "POST", "/join", login)["token"] for login in logins]
+    for shape in [(1, 600, 1), (8, 600, 1), (8, 600, 30), (8, 0, 30)]:
+        play(tokens, *shape)
+        print(shape, "slowest (seconds, bytes):", slowest)
+        slowest.clear()
+finally:
+    server.terminate()
+    server.wait()
