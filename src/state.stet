@@ -15,10 +15,19 @@ GameIndexes is store.Indexes<Text, Game> {
   }
 }
 
+// A game that has been deleted, and whose reports are next to be swept away at this time.
+data Sweep { at: Moment }
+data SweepIndexes { due: store.Due }
+
+SweepIndexes is store.Indexes<Text, Sweep> {
+  fn add_keys(edit self, _id: Text, sweep: Sweep) { @due.add(sweep.at) }
+}
+
 // The tables are private, so a route can only reach a game by saying which member is asking.
 pub type State {
   games: store.Table<Text, Game, store.InMemory, GameIndexes> = store.Table(),
   reports: store.Table<(Text, Int), Report, store.OnDisk> = store.Table(),  // by game and day
+  sweeps: store.Table<Text, Sweep, store.InMemory, SweepIndexes> = store.Table(),
 }
 
 pub State is store.Tables
@@ -66,13 +75,27 @@ pub fn State.edit_game<T: Owned>(
 ) -> T {
   var game = @game_for(tx.user_id, id)
   answer = change(edit game)
-  if game.owners.is_empty() { @delete_game(id) } else { @games.put(id, game) }
+  if game.owners.is_empty() { @delete_game(id, tx.now) } else { @games.put(id, game) }
   answer
 }
 
-fn State.delete_game(edit self, id: Str) {
+fn State.delete_game(edit self, id: Str, now: Moment) {
   @games.remove(id)
-  for key in @reports.keys_in(:under(id)) { @reports.remove(key) }
+  @sweeps.insert(id, Sweep { at: now })
+}
+
+pub fn State.sweep_times(self) -> store.Times<Text> { @sweeps.times(it => it.due) }
+
+// Removes a few of a deleted game's reports. A whole season of large ones would hold up other
+// writers for half a second.
+pub fn State.sweep(edit self, edit tx: Tx, id: Str) {
+  for key in @reports.all().under(id).limit(10).keys() { @reports.remove(key) }
+  if @reports.count_under(id) == 0 {
+    @sweeps.remove(id)
+    tx.log_after_commit("swept away game {id}")
+  } else {
+    _ = @sweeps.update(id, sweep => sweep.at += 1ms)
+  }
 }
 
 pub fn State.nights(self) -> store.Times<Text> { @games.times(it => it.night) }
@@ -94,7 +117,8 @@ pub fn State.set_ready(edit self, tx: Tx, id: Str, day: Int, is_ready: Bool) -> 
 
 // Takes a removed member out of their games. The library calls it as that member.
 pub fn State.remove_member(edit self, edit tx: Tx, _member_id: Str) {
-  State { games: _, reports: _ } = self  // A new table won't compile until it's listed here.
+  // A new table won't compile until it's listed here.
+  State { games: _, reports: _, sweeps: _ } = self
   for id in @game_ids_of(tx.user_id) { @edit_game(tx, id, game => game.leave(tx.user_id)) }
 }
 
@@ -104,7 +128,8 @@ pub State is saved_state.Stored {
   // This runs after every change, whichever route or job made it. If a rule is broken, nothing is
   // saved.
   fn rules(before: State, after: State, edit tx: Tx) {
-    State { games, reports } = after  // A new table won't compile until it's listed here.
+    // A new table won't compile until it's listed here.
+    State { games, reports, sweeps: _ } = after
     member = tx.user_id
 
     only_owners = games.all_old_rows(before.games, game => {

@@ -58,7 +58,7 @@ test "nobody else spends an owner's money or moves their trains" {
   expect may_edit("bo", game => { _ = game.buy_train("bo", "Tank", stock) })
   expect not may_edit("ann", game => { _ = game.buy_train("bo", "Tank", stock) })
   expect not may_edit("ann", game => game.leave("bo"))
-  expect not is_allowed("ann", state => state.delete_game("g"))
+  expect not is_allowed("ann", state => state.delete_game("g", Moment.epoch()))
   expect not may_edit("ann", game => game.owners[1].pledges.clear())
   expect may_edit("ann", game => game.pledge("ann", 1, 200, 5_000))
 }
@@ -100,7 +100,10 @@ test "a removed member's game is deleted, and nobody else's is" {
   var state = State {}, tx = saved_state.fake_tx("ann", Moment.epoch())
   state.add_game("a", anns_game())
   state.add_game("b", Game.new("Dales", line.the_hills, season(), 0, "bo", "Bo & Co"))
-  for id in ["a", "b"] { state.run_a_night(id) }
+  state.run_a_night("b")
+  for _ in 0..25 { state.run_a_night("a") }
   state.remove_member(edit tx, "ann")
+  for _ in 0..3 { state.sweep(edit tx, "a") }
+  expect state.sweeps.size() == 0
   expect state.games.all().keys() == ["b"] and state.reports.all().keys() == [("b", 1)]
 }

@@ -2,9 +2,10 @@
 import error
 import json { Json }
 import server/http { Created, Reply, Request, Response, SignedIn }
+import server/jobs
 import server/verbs { Verbs }
 import /src/names { Name }
-import /src/state { database }
+import /src/state { State, database }
 import ./views
 
 pub fn add_routes(edit router: http.Router<Text>) {
@@ -12,6 +13,7 @@ pub fn add_routes(edit router: http.Router<Text>) {
   router.write("DELETE /games/:id/invitations", withdraw_invitations)
   router.write("POST /games/:id/join", join)
   router.write("POST /games/:id/leave", leave)
+  router.background(() => jobs.when_due(database, state => state.sweep_times(), State.sweep))
 }
 
 data Invitation is Json { name: Text }

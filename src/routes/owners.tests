@@ -1,5 +1,5 @@
 import tasks
-import server/scenarios { becomes_true }
+import server/scenarios { becomes_true, checkpoint }
 import /src/scenes { sign_up, start_game, with_server }
 
 test "an invitation from the host lets someone join, once" with scenarios {
@@ -50,5 +50,17 @@ test "when two people go for the last seat, only one gets it" with scenarios {
     statuses =
       simulate(only: [], () => tasks.map_index(2, i => scenes.join(guests[i], game).status()))
     expect statuses.sorted() == [201, 409]
+  })
+}
+
+test "when its last owner leaves, a game is swept away" with scenarios {
+  with_server(() => {
+    ann = sign_up("ann")
+    game = start_game(ann)
+    _ = scenes.ready(ann, game, 1)
+    since = checkpoint()
+    expect ann.post("{game}/leave", "").status() == 204
+    expect ann.get("{game}/days/1").status() == 404
+    expect becomes_true(1m, () => since.was_logged("swept away"))
   })
 }
