@@ -17,11 +17,11 @@ table fare_rate(kind: Kind) -> Int {
   :goods   => 14
 }
 
-// How late a train is when all of its fares have been refunded.
-table full_refund_minutes(kind: Kind) -> Int {
-  :express => 60
-  :local   => 120
-  :goods   => 480
+// The refund grows with each late minute, until at this many it's half of the fares.
+table half_refund_minutes(kind: Kind) -> Int {
+  :express => 30
+  :local   => 60
+  :goods   => 240
 }
 
 const first_passenger_minute = 6 * 60
@@ -87,11 +87,11 @@ fn gathered(place: Place, cargo: Cargo, minute: Int) -> Int {
 
 fn refund(kind: Kind, fares: Int, minutes_late: Int) -> Int {
   require fares >= 0, minutes_late >= 0
-  claim 0 <= result <= fares
+  claim 0 <= result <= fares / 2
   claim if minutes_late == 0 { result == 0 }
 
-  limit = full_refund_minutes(kind)
-  fares * min(minutes_late, limit) / limit
+  limit = half_refund_minutes(kind)
+  fares * min(minutes_late, limit) / (2 * limit)
 }
 
 // A crown for each vehicle for each 10 km, and a crown for each 3 minutes out on the line.

@@ -53,6 +53,13 @@ test "a late train refunds part of its fares" {
   expect late.fares == 90 and late.refunds == 90 * 25 / 120
 }
 
+test refund {
+  :express, 600, 15  => 150
+  :express, 600, 999 => 300
+  :local, 600, 60    => 300
+  :goods, 600, 120   => 150
+}
+
 test "a canceled run earns nothing and costs nothing" {
   expect earned([Trip { at: 1_430 }, Trip { at: 1_435 }])[1] == Takings {}
 }

@@ -68,13 +68,13 @@ pub fn km_between(line: Line, a: Int, b: Int) -> Int { (line[a].km - line[b].km)
 // The line that a game gets if its host doesn't lay one. It starts with too few sidings, and those
 // are too short for a heavy goods train.
 pub const the_hills: Line = [
-  Place { name: "Aberlyn", km: 0, passengers: 90, tonnes: 20 },
-  Place { name: "Mill Halt", km: 7, passengers: 25 },
-  Place { name: "Fernbridge", km: 15, siding: 200, passengers: 45, tonnes: 10 },
-  Place { name: "Slate Quarry", km: 24, passengers: 10, tonnes: 45 },
-  Place { name: "Raven Gap", km: 33 },
-  Place { name: "Summit", km: 41, siding: 100, passengers: 30 },
-  Place { name: "Tarn End", km: 50, passengers: 20, tonnes: 10 },
-  Place { name: "Blackwood", km: 60, passengers: 35, tonnes: 30 },
-  Place { name: "Highcross", km: 72, passengers: 80, tonnes: 15 },
+  Place { name: "Aberlyn", km: 0, passengers: 150, tonnes: 30 },
+  Place { name: "Mill Halt", km: 5, passengers: 40 },
+  Place { name: "Fernbridge", km: 10, siding: 200, passengers: 70, tonnes: 15 },
+  Place { name: "Slate Quarry", km: 15, passengers: 15, tonnes: 70 },
+  Place { name: "Raven Gap", km: 20 },
+  Place { name: "Summit", km: 24, siding: 100, passengers: 50 },
+  Place { name: "Tarn End", km: 29, passengers: 30, tonnes: 15 },
+  Place { name: "Blackwood", km: 34, siding: 200, passengers: 55, tonnes: 45 },
+  Place { name: "Highcross", km: 42, passengers: 130, tonnes: 25 },
 ]

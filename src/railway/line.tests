@@ -14,4 +14,4 @@ test "a line has two yards, and its places are in order and can be told apart" {
 }
 
 expect find_place(the_hills, "summit") == 5 and find_place(the_hills, "Atlantis") is none
-expect km_between(the_hills, 5, 2) == 26 and km_between(the_hills, 2, 5) == 26
+expect km_between(the_hills, 5, 2) == 14 and km_between(the_hills, 2, 5) == 14

@@ -7,19 +7,19 @@ fn leaving_at(times: [DepartureTime], stops: List<Stop> = []) -> Timetable {
 test "a train runs up and then back, and each stop adds its minutes" {
   paths = leaving_at([360, 480], [Stop { place: 2, minutes: 3 }]).paths(the_hills, :local)
   expect paths.map(path => (path.heading, path.departs(), path.arrives()))
-    == [(Heading.up, 360, 435), (Heading.down, 480, 555)]
-  expect paths[0].calls[2] == Call { place: 2, arrives: 375, departs: 378 }
-  expect paths[1].calls[1] == Call { place: 7, arrives: 492, departs: 492 }
+    == [(Heading.up, 360, 405), (Heading.down, 480, 525)]
+  expect paths[0].calls[2] == Call { place: 2, arrives: 370, departs: 373 }
+  expect paths[1].calls[1] == Call { place: 7, arrives: 488, departs: 488 }
 }
 
 test "the time between two places is rounded up to a minute" {
-  expect leaving_at([0]).paths(the_hills, :express)[0].calls[1].arrives == 5
-  expect leaving_at([0]).paths(the_hills, :goods)[0].calls[1].arrives == 11
+  expect leaving_at([0]).paths(the_hills, :express)[0].calls[1].arrives == 4
+  expect leaving_at([0]).paths(the_hills, :goods)[0].calls[1].arrives == 8
 }
 
 test "a train needs ten minutes to turn round" {
-  expect leaving_at([0, 82]).check(the_hills, :local) succeeds
-  expect leaving_at([0, 81]).check(the_hills, :local) fails e and e.client_code() == "too_soon"
+  expect leaving_at([0, 52]).check(the_hills, :local) succeeds
+  expect leaving_at([0, 51]).check(the_hills, :local) fails e and e.client_code() == "too_soon"
   expect leaving_at([500, 0]).check(the_hills, :local) fails e and e.client_code() == "too_soon"
 }
 
