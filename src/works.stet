@@ -31,6 +31,7 @@ pub fn Game.pledge(edit self, member: Str, place: Int, metres: Int, crowns: Int)
     fail error.conflict("The next siding there is {work.metres} m long.", code: "other_work")
   }
 
+  // allow(slow-guard): a line has at most 24 places, and a siding is seldom built.
   if pool(edit @owners, seat, place, crowns, work.price) { @places[place].siding = work.metres }
 }
 

@@ -19,8 +19,15 @@ fn Authority.has_ahead(self, place: Int) -> Bool {
 }
 
 pub fn Authority.shares_track_with(self, other: Authority) -> Bool {
-  max(@low(), other.low()) < min(@high(), other.high())
+  claim result == any leg: Int { @covers(leg) and other.covers(leg) }
+
+  first = max(@low(), other.low())
+  prove if first < min(@high(), other.high()) { @covers(first) and other.covers(first) }
+  first < min(@high(), other.high())
 }
+
+// Whether this has the track from the place `leg` to the one above it.
+spec fn Authority.covers(self, leg: Int) -> Bool { @from <= leg < @to or @to <= leg < @from }
 
 // Each case has the train that's in the way.
 pub type Obstacle =
