@@ -121,38 +121,54 @@ fn Dispatcher.run_minute(edit self, now: Int) {
   @release_in_turn(ready)
 }
 
+// A train that leaves a place makes room there, so after each release the first in turn is asked
+// again. Those that are left are held for the minute.
+fn Dispatcher.release_in_turn(edit self, take ready: List<Int>) {
+  var waiting = ready, causes = @causes_to_hold(waiting)
+  while causes.find_where(cause => cause is none) is some(first) {
+    if @signals.release(waiting[first]) is not none { panic("the route was clear") }
+    @advance(waiting[first])
+    waiting.remove(first)
+    causes = @causes_to_hold(waiting)
+  }
+
+  for i, train in waiting {
+    @hold(train, causes[i] else panic("it would have been released"))
+  }
+}
+
+// Why each of these trains can't go now, or none if it can.
+//
 // Giving way can't lock up the line. It's only ever to a train that isn't ready yet, or to one
 // that's waiting for a moving train, and both of those end by themselves.
-fn Dispatcher.release_in_turn(edit self, ready: [Int]) {
+fn Dispatcher.causes_to_hold(self, waiting: [Int]) -> List<Cause?> {
   // Single track is kept for the first train that's queuing for it. Otherwise a long train, which
   // needs several stretches at once, would never find them all free.
-  var queue = List<(Int, Authority)>()
-  for train in ready {
+  var queue = List<(Int, Authority)>(), causes = List<Cause?>()
+  for train in waiting {
     route = @signals.next_route(train)
     if @signals.obstacle(route) is some(obstacle) {
       if obstacle is :single_track(_) { queue.push((train, route)) }
-      @hold(train, @cause_of(obstacle))
-    } else if queue.first_where(((_, wanted)) => wanted.shares_track_with(route))
-        is some((other, _)) {
-      @hold(train, :gave_way(@workings[other].service.train))
-    } else if @superior_approaching(train, route) is some(other) {
-      @hold(train, :gave_way(@workings[other].service.train))
+      causes.push(@cause_of(obstacle))
     } else {
-      if @signals.release(train) is not none { panic("the route was clear") }
-      @advance(train)
+      queuing = queue.first_where(((_, wanted)) => wanted.shares_track_with(route))?.0
+      first = queuing else @superior_approaching(train, route, waiting)
+      causes.push(first.map(other => Cause.gave_way(@workings[other].service.train)))
     }
   }
+
+  causes
 }
 
 // Finds a train of a higher priority that will want some of this route before `train` has cleared
 // it. This is what lets an express overtake.
-fn Dispatcher.superior_approaching(self, train: Int, route: Authority) -> Int? {
+fn Dispatcher.superior_approaching(self, train: Int, route: Authority, waiting: [Int]) -> Int? {
   working = @workings[train]
   if working.is_overdue() { return none }
 
   clear_at = working.expected_at(route.to).arrives
   for other, superior in @workings {
-    if superior.is_done() or superior.rank >= working.rank or superior.waited > 0 { continue }
+    if superior.is_done() or superior.rank >= working.rank or waiting.has(other) { continue }
 
     authority = @signals.trains[other]
     ends_run = @signals.is_yard(authority.to) and not authority.is_standing()

@@ -126,3 +126,31 @@ test "a stream of expresses can't hold a goods train all day" {
 
   expect calm_day(line_with([]), trains)[0].minutes_late() == 36
 }
+
+test "four trains that would end up face to face all get through" {
+  long_stop: List<Stop> = [Stop { place: 1, minutes: 30 }, Stop { place: 2, minutes: 30 }]
+  runs = calm_day(line_with([100, 100]), [
+    service(1, :up, [60], stops: long_stop),
+    service(2, :up, [70], stops: long_stop),
+    service(3, :down, [61], stops: long_stop),
+    service(4, :down, [71], stops: long_stop),
+    service(5, :up, [85]),
+  ])
+
+  expect runs.all(run => run.actual.size == 4)
+  expect delays_of(runs).has((4, 3, 29, :would_lock(3)))
+  expect delays_of(runs).has((5, 0, 15, :no_room(1)))
+}
+
+test "a track that's freed goes to the most important train that's waiting for it" {
+  // Both tracks at place 2 are taken until 110, when train 1 leaves one of them.
+  long_stop: List<Stop> = [Stop { place: 2, minutes: 30 }]
+  runs = calm_day(line_with([100, 100]), [
+    service(1, :up, [60], stops: long_stop),
+    service(2, :up, [70], stops: long_stop),
+    service(3, :up, [80], kind: :goods),
+    service(4, :up, [100], kind: :express),
+  ])
+
+  expect runs[3].actual[1].departs == 110 and runs[2].actual[1].departs > 110
+}
