@@ -166,14 +166,16 @@ fn Dispatcher.superior_approaching(self, train: Int, route: Authority, waiting: 
   working = @workings[train]
   if working.is_overdue() { return none }
 
-  clear_at = working.expected_at(route.to).arrives
+  // It's no use waiting for a train that won't come until this one is overdue, and goes anyway.
+  overdue_at = working.journal.current().departs - working.waited + patience_minutes
+  deadline = min(working.expected_at(route.to).arrives, overdue_at)
   for other, superior in @workings {
     if superior.is_done() or superior.rank >= working.rank or waiting.has(other) { continue }
 
     authority = @signals.trains[other]
     ends_run = @signals.is_yard(authority.to) and not authority.is_standing()
     if not ends_run
-        and superior.expected_at(authority.to).departs < clear_at
+        and superior.expected_at(authority.to).departs < deadline
         and @signals.next_route(other).shares_track_with(route) {
       return other
     }

@@ -111,6 +111,15 @@ test "a train doesn't give way if it will be clear in time" {
   expect delays_of(calm_day(line_with([]), trains)).is_empty()
 }
 
+test "a train only gives way to one that will come within half an hour" {
+  goods = service(1, :up, [60], kind: :goods)
+  places = line_with([0, 0, 0])
+  expect delays_of(calm_day(places, [goods, service(2, :down, [90])]))
+    == [(2, 4, 30, :single_track(1))]
+  expect delays_of(calm_day(places, [goods, service(2, :down, [89])]))
+    == [(1, 0, 29, :gave_way(2)), (1, 0, 40, :single_track(2))]
+}
+
 test "the line is kept for a long train that's queuing for it" {
   trains = [service(1, :up, [50]), service(2, :up, [61], wagons: 9), service(3, :up, [62])]
   runs = calm_day(line_with([100]), trains)
