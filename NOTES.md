@@ -3,6 +3,9 @@
 ## Open questions
 - SPEC.md says that the host sets the priorities, but not what they're of. Here the host ranks the
   kinds of train, so that a host who also plays can't favor one owner by name.
+- A host who chooses the seed could work out the breakdowns to come. Is that acceptable if they also
+  play? Until they choose one it's random, and it's never shown to anyone.
+- Should an owner pay the rivals that they hold up? Here they don't, and the report only names them.
 - SPEC.md gives no prices, fares or end to a game. Those in README.md are our own.
 
 ## What must always hold
@@ -10,6 +13,35 @@
 2. A train is released only when it has a place to wait that fits its length.
 3. The line never locks up: every train that sets out gets to the other end.
 4. Every minute of delay has exactly one recorded cause.
-5. Nobody else spends my money, and pooled money either builds the siding or can be taken back.
+5. Nobody else spends my money, and pooled money either builds the siding or stays mine.
 6. Each day is dispatched and paid exactly once, and its report never changes.
 7. Only a game's owners can see it, and only its host sets its priorities and breakdowns.
+
+## Other rules
+- Each day starts with an empty line, and each train at the yard that its timetable names.
+- A run that hasn't left by midnight is canceled. It earns and costs nothing, and its wait up to
+  midnight counts as delay. One that has left runs on, with times such as 24:15.
+- A train never leaves early, cuts a stop short or makes up time.
+- A train may be booked to stop where it doesn't fit, or where there's no siding. It keeps its single
+  track meanwhile. The dispatcher never holds it there.
+- Two trains that face the same way may share a place, unless two oncoming trains fill a place
+  anywhere ahead of them.
+- If several trains are in the way, one is blamed: the one that has the single track, or else one at
+  the full place, preferring one that's going the same way.
+- Equal trains that have waited equally long are ordered by a lot that changes each day.
+- A run breaks down at most once, between two places, for 10 to 45 minutes. Its luck depends only on
+  the host's seed and rate, the day, the train's number and which of its runs it is.
+- Running at a loss can take cash below zero. An owner in debt can't buy or raise a pledge, and their
+  trains still run.
+- A pledge that would take a pool past its price is refused, and not trimmed.
+- A day that's run early doesn't move the night, which then runs the next day. A night uses up a day
+  even if no train runs, and nights that were missed in an outage are made up.
+- If the only owner who wasn't ready leaves, the day waits for its night, or for anyone to say again
+  that they're ready.
+- Once the season is over, nobody can join, trade, timetable or pledge, and the game can still be read.
+- An owner who leaves, or deletes their account, loses their cash, pledges and trains. Past reports
+  keep their company's and trains' names. Coming back takes a new invitation.
+- If the host leaves, open invitations lapse, and whoever has played longest becomes host. When the
+  last owner leaves, the game and its reports are deleted.
+- A member plays at most 20 games. A game has at most 50 open invitations and 365 days.
+- A name has 1 to 40 characters. A game's places and companies have to differ by more than case.
