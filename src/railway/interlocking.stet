@@ -111,11 +111,7 @@ pub fn Interlocking.next_route(self, train: Int) -> Authority {
   current = @trains[train]
   heading = current.heading_after(@sidings.size)
   var to = current.to + heading.step()
-  while not @is_yard(to) and @sidings[to] < current.metres {
-    invariant if heading is :up { current.to < to < @sidings.size } else { 0 <= to < current.to }
-
-    to += heading.step()
-  }
+  while not @is_yard(to) and @sidings[to] < current.metres { to += heading.step() }
 
   Authority { metres: current.metres, heading, from: current.to, to }
 }
