@@ -101,7 +101,7 @@ day wins, counting cash, pledges and what their trains would sell for.
 - A pledge never touches another owner's cash, or spends cash that its owner lacks. Finished work
   takes exactly its price, and until then the pool lets a pledge be taken back in full.
 - A refund is never over half of the fares, and a train sells for less than it cost.
-- The store only hands a route a game or a report for a member who plays that game.
+- Looking up a game or a report succeeds only for a member who plays that game.
 
 **Checked on every change** before it's saved: nobody else spends your money or moves your trains,
 only the host changes the orders or invites, days are run one at a time and each has a report, and
@@ -109,6 +109,6 @@ a report is never rewritten.
 
 **Only tested:** that the dispatcher moves trains as the signals allow and finishes each day, and
 that it blames the right train. Thousands of generated days are audited for those from their times
-alone. Priorities, breakdowns, fares, the routes and their JSON, and paying a day exactly once
-through crashes and disk faults are tested too. test/largest.py plays the largest games on the built
-server.
+alone. Priorities, breakdowns, fares, building the siding that was paid for, the routes and their
+JSON, and paying a day exactly once through crashes and disk faults are tested too. test/largest.py
+plays the largest games on the built server.
