@@ -2,6 +2,7 @@
 // shares nothing with the signals or the journal, so it would notice if the dispatcher misused
 // them.
 import random
+import ./blame { Day, fits }
 import ./dispatch { Run, Service }
 import ./line { Line, Place }
 import ./orders { Orders }
@@ -10,8 +11,6 @@ import ./timetable { Departure, Stop, Timetable }
 
 // How much there is in a generated day.
 data Scale { places: Int, trains: Int, most_departures: Int }
-
-pub data Day { number: Int, places: Line, services: List<Service>, given: Orders }
 
 // Many short sidings and bunched departures, so that trains get in each other's way.
 fn random_line(edit rng: random.Rng, count: Int) -> Line {
@@ -111,6 +110,7 @@ fn audit(day: Day) {
     }
   }
 
+  blame.expect_right_trains_held(day, runs)
   for track, of_track in uses.group_by(use => use.track) {
     for this in of_track {
       sharing = of_track.count(other => other.from <= this.from < other.until)
@@ -125,10 +125,6 @@ fn audit(day: Day) {
 // A stretch is known by the place at its lower end.
 type Track = stretch(Int) | place(Int)
 data TrackUse { track: Track, from: Int, until: Int }
-
-fn fits(places: Line, place: Int, metres: Int) -> Bool {
-  place == 0 or place == places.size - 1 or places[place].siding >= metres
-}
 
 fn track_uses(places: Line, run: Run, metres: Int) -> List<TrackUse> {
   var uses = List<TrackUse>(), entry = run.actual[0]

@@ -1,0 +1,199 @@
+// Checks who held up whom. For each minute of a day, it works out from the times alone where every
+// train was, and from the rules of play which could go and what was in the way of the others. It
+// shares nothing with the signals or the dispatcher.
+import ./dispatch { Run, Service }
+import ./journal { Cause }
+import ./line { Heading, Line }
+import ./orders { Orders }
+
+pub data Day { number: Int, places: Line, services: List<Service>, given: Orders }
+
+// The single track between two places, which is none at all if they're the same.
+pub data Span { from: Int, to: Int }
+
+pub fn Span.overlaps(self, other: Span) -> Bool {
+  max(min(@from, @to), min(other.from, other.to)) < min(max(@from, @to), max(other.from, other.to))
+}
+
+pub fn Span.enters(self, place: Int) -> Bool { @from < place <= @to or @to <= place < @from }
+
+pub fn is_yard(places: Line, place: Int) -> Bool { place == 0 or place == places.size - 1 }
+
+pub fn fits(places: Line, place: Int, metres: Int) -> Bool {
+  is_yard(places, place) or places[place].siding >= metres
+}
+
+// The track from a place to the next one where the train could wait.
+pub fn route_from(places: Line, place: Int, heading: Heading, metres: Int) -> Span {
+  step = if heading is :up { 1 } else { -1 }
+  var to = place + step
+  while not fits(places, to, metres) { to += step }
+  Span { from: place, to }
+}
+
+// One train in one minute.
+data Sighting {
+  train: Int,
+  heading: Heading,
+  rank: Int,
+  lot: u64,
+  has: Span,     // It ends at the place where the train is waiting, or will next be able to.
+  wants: Span?,  // What it needs after that, unless its run ends there.
+  due_out: Int,  // When it could leave that place, if nothing else went wrong.
+  running_minutes: Int,  // How long it would then take over what it wants.
+  is_ready: Bool,
+  run: Int,   // These two are positions in the day's runs, and in that run's calls.
+  call: Int,
+}
+
+// Returns none once a train's work is over. `own` has the positions of its runs. If it leaves a
+// waiting place in this very minute, `has_gone` says whether that has happened yet.
+fn sight(day: Day, service: Service, runs: [Run], own: [Int], minute: Int, has_gone: Bool) -> Sighting? {
+  nth = try own.find_where(i => runs[i].actual[runs[i].actual.size - 1].departs > minute)
+  Run { train, heading, booked, actual, delays: _ } = runs[own[nth]]
+  (places, metres) = (day.places, 20 * (service.stock.wagons + 1))
+  call = actual.find_where(
+    at => fits(places, at.place, metres) and at.departs >= minute + Int(has_gone)
+  ) else panic("the run isn't over")
+
+  place = actual[call].place
+  var has = Span { from: place, to: place }, due_out = booked[call].departs
+  if call == 0 {
+    if nth > 0 {
+      previous = runs[own[nth - 1]].actual
+      due_out = max(due_out, previous[previous.size - 1].departs + 10)
+    }
+  } else {
+    left = actual[..call].find_last_where(at => at.departs <= minute) else panic("it has left")
+    due_out += actual[left + 1].arrives - booked[left + 1].arrives
+    if minute < actual[call].arrives {
+      has.from = actual[..left + 1].last_where(at => fits(places, at.place, 1))?.place
+        else panic("it began at a yard")
+    }
+  }
+
+  wants = if call < booked.size - 1 { some(route_from(places, place, heading, metres)) } else { none }
+  goal = booked.first_where(at => at.place == wants?.to) else booked[call]
+  Sighting {
+    train,
+    heading,
+    rank: day.given.priorities.find(service.stock.kind) else panic("every kind is ranked"),
+    lot: orders.lot(day.number, train),
+    has,
+    wants,
+    due_out,
+    running_minutes: goal.arrives - booked[call].departs,
+    is_ready: has.from == has.to and due_out <= minute,
+    run: own[nth],
+    call,
+  }
+}
+
+// The host's ranking decides, and then the longest wait. After 30 minutes, only the wait does.
+fn Sighting.turn(self, minute: Int) -> (Int, Int, u64) {
+  (if minute - @due_out >= 30 { -1 } else { @rank }, @due_out, @lot)
+}
+
+fn Sighting.route(self) -> Span { @wants else panic("its run goes on") }
+
+// The causes that it would be fair to record for a train that's ready. If there are none, it can go.
+fn fair_causes(places: Line, this: Sighting, all: [Sighting], minute: Int) -> List<Cause> {
+  route = this.route()
+  on_track = all.filter(other => other.has.overlaps(route))
+  if not on_track.is_empty() { return on_track.map(other => Cause.single_track(other.train)) }
+
+  filling = filling_route(places, this, all)
+  if not filling.is_empty() { return filling.map(other => Cause.no_room(other.train)) }
+
+  if is_facing_full_place(places, this, all) and not is_yard(places, route.to) {
+    joined = all.filter(other => other.has.to == route.to and other.heading == this.heading)
+    if not joined.is_empty() { return joined.map(other => Cause.would_lock(other.train)) }
+  }
+
+  rivals = all.filter(other => other.wants is some(wanted) and wanted.overlaps(route))
+  queuing = rivals.filter(rival => {
+    rival.is_ready
+      and rival.turn(minute) < this.turn(minute)
+      and all.any(other => other.has.overlaps(rival.route()))
+  })
+
+  if not queuing.is_empty() { return queuing.map(rival => Cause.gave_way(rival.train)) }
+
+  too_late = min(minute + this.running_minutes, this.due_out + 30)
+  rivals
+    .filter(rival => not rival.is_ready and rival.rank < this.rank and rival.due_out < too_late)
+    .map(rival => Cause.gave_way(rival.train))
+}
+
+// The trains to blame for each full place on a train's route.
+fn filling_route(places: Line, this: Sighting, all: [Sighting]) -> List<Sighting> {
+  var blamed = List<Sighting>()
+  for place in 1..places.size - 1 {
+    if not this.route().enters(place) { continue }
+    there = all.filter(other => other.has.to == place)
+    if there.size < 2 { continue }
+    same_way = there.filter(other => other.heading == this.heading)
+    blamed.append(if same_way.is_empty() { there } else { same_way })
+  }
+
+  blamed
+}
+
+fn is_facing_full_place(places: Line, this: Sighting, all: [Sighting]) -> Bool {
+  beyond = Span { from: this.route().to, to: if this.heading is :up { places.size - 1 } else { 0 } }
+  oncoming = all.filter(other => {
+    other.heading != this.heading
+      and beyond.enters(other.has.to)
+      and not is_yard(places, other.has.to)
+  })
+
+  oncoming.any(one => oncoming.count(other => other.has.to == one.has.to) == 2)
+}
+
+// In each minute, the first in turn of the trains that could go did go, and so on until none could.
+// Each of the rest was held, and a train that was really in its way was blamed.
+pub fn expect_right_trains_held(day: Day, runs: [Run]) {
+  var owns = List.filled(day.services.size, List<Int>())
+  for i, run in runs {
+    owns[day.services.find_where(it => it.train == run.train) else panic("no such train")].push(i)
+  }
+
+  for minute in busy_minutes(runs) {
+    var has_gone = List.filled(day.services.size, false)
+    loop {
+      seen = List.filled_by(
+        owns.size,
+        i => sight(day, day.services[i], runs, owns[i], minute, has_gone[i]),
+      )
+
+      all = seen.filter_map(it => it)
+      ready = all.filter(it => it.is_ready).sorted_by(it => it.turn(minute))
+      first = ready.first_where(it => fair_causes(day.places, it, all, minute).is_empty()) else {
+        for held in ready {
+          cause = runs[held.run].delays.first_where(it => it.from <= minute < it.until)?.cause
+          expect runs[held.run].actual[held.call].departs > minute
+          expect cause is some(given) and fair_causes(day.places, held, all, minute).has(given)
+        }
+
+        break
+      }
+
+      expect runs[first.run].actual[first.call].departs == minute
+      has_gone[seen.find_where(it => it?.train == first.train) else panic("it was seen")] = true
+    }
+  }
+}
+
+// The minutes in which any train left a place, or was held for another.
+fn busy_minutes(runs: [Run]) -> List<Int> {
+  var minutes = Set<Int>()
+  for run in runs {
+    for call in run.actual { minutes.add(call.departs) }
+    for delay in run.delays {
+      if delay.cause is :breakdown | :previous_run { continue }
+      for minute in delay.from..delay.until { minutes.add(minute) }
+    }
+  }
+
+  minutes.keys().sorted()
+}
