@@ -2,12 +2,12 @@
 // shares nothing with the signals or the journal, so it would notice if the dispatcher misused
 // them.
 import random
-import ./blame { Day, fits }
+import ./blame { Day, Span, fits }
 import ./dispatch { Run, Service }
 import ./line { Line, Place }
-import ./orders { Orders }
+import ./orders { Breakdown, Orders }
 import ./stock { Kind, Stock }
-import ./timetable { Departure, Stop, Timetable }
+import ./timetable { Call, Departure, Stop, Timetable }
 
 // How much there is in a generated day.
 data Scale { places: Int, trains: Int, most_departures: Int }
@@ -78,11 +78,19 @@ pub fn small_day(seed: u64) -> Day {
 
 test "a generated day keeps every rule" (seed: u64) { audit(small_day(seed)) }
 
-test "a generated day of any size keeps every rule" (seed: u64) {
-  set_time_limit(3m)
+fn day_of_any_size(seed: u64) -> Day {
   var rng = random.new(seed)
   scale = Scale { places: rng.between(2, 24), trains: rng.between(1, 32), most_departures: 12 }
-  audit(random_day(edit rng, scale))
+  random_day(edit rng, scale)
+}
+
+test "a generated day of any size keeps every rule" (seed: u64) {
+  set_time_limit(3m)
+  audit(day_of_any_size(seed))
+}
+
+test "a day on which an express is ready just at midnight keeps every rule" {
+  audit(day_of_any_size(6_320_509_667_033_855_699))
 }
 
 test "a day with 24 places and 32 trains keeps every rule" {
@@ -105,6 +113,8 @@ fn audit(day: Day) {
       expect_waits_fit(places, run, metres)
       expect_one_cause_a_minute(run)
       expect_fair_blame(run, runs)
+      expect_blamed_train_needed_the_route(places, run, metres, runs)
+      expect_seeded_breakdown(run, given.breakdown(number, run.train, i, places.size - 1))
       if i > 0 { expect_turned_round(own[i - 1], run) }
       uses.append(track_uses(places, run, metres))
     }
@@ -224,4 +234,52 @@ fn is_in_the_way(other: Run, minute: Int, run: Run, place: Int) -> Bool {
   if other.actual.size == 1 or left == other.actual[other.actual.size - 1] { return false }
 
   other.heading == run.heading or (left.place - place) * run.heading.step() > 0
+}
+
+// Whatever the rules of priority are, nobody is blamed who had nothing to do with it. The blamed
+// train went on to use the track or the place that the held one wanted. If it was said to have the
+// single track, it was first over it.
+fn expect_blamed_train_needed_the_route(places: Line, run: Run, metres: Int, runs: [Run]) {
+  for delay in run.delays {
+    blamed = delay.cause.blamed_train() else continue
+    route = blame.route_from(places, delay.place, run.heading, metres)
+    left = run.actual.first_where(call => call.place == delay.place)?.departs
+    var uses = List<Call>()
+    for other in runs.filter(it => it.train == blamed) {
+      // A train that was given way to may then have been canceled.
+      calls = if other.is_canceled() and delay.cause is :gave_way(_) {
+        other.booked
+      } else {
+        other.actual
+      }
+
+      for i in 1..calls.size {
+        is_wanted = match delay.cause {
+          :no_room(_) => route.enters(calls[i].place)
+          :would_lock(_) => calls[i].place == route.to and other.heading == run.heading
+          else => route.overlaps(Span { from: calls[i - 1].place, to: calls[i].place })
+        }
+
+        if is_wanted and (other.is_canceled() or calls[i].departs >= delay.until) {
+          uses.push(calls[i])
+        }
+      }
+    }
+
+    expect not uses.is_empty()
+    if delay.cause is :single_track(_) and not run.is_canceled() {
+      expect uses.any(call => left is some(minute) and call.arrives <= minute)
+    }
+  }
+}
+
+// A run that left had the breakdown that its luck gave it, and no other.
+fn expect_seeded_breakdown(run: Run, luck: Breakdown?) {
+  recorded = run.delays.filter(delay => delay.cause is :breakdown)
+  if luck is some(due) and not run.is_canceled() {
+    expect recorded.map(delay => (delay.place, delay.minutes()))
+      == [(run.booked[due.leg].place, due.minutes)]
+  } else {
+    expect recorded.is_empty()
+  }
 }

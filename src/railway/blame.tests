@@ -37,18 +37,25 @@ data Sighting {
   heading: Heading,
   rank: Int,
   lot: u64,
-  has: Span,     // It ends at the place where the train is waiting, or will next be able to.
+  has: Span,  // It ends at the place where the train is waiting, or will next be able to.
   wants: Span?,  // What it needs after that, unless its run ends there.
   due_out: Int,  // When it could leave that place, if nothing else went wrong.
   running_minutes: Int,  // How long it would then take over what it wants.
   is_ready: Bool,
-  run: Int,   // These two are positions in the day's runs, and in that run's calls.
+  run: Int,  // These two are positions in the day's runs, and in that run's calls.
   call: Int,
 }
 
 // Returns none once a train's work is over. `own` has the positions of its runs. If it leaves a
 // waiting place in this very minute, `has_gone` says whether that has happened yet.
-fn sight(day: Day, service: Service, runs: [Run], own: [Int], minute: Int, has_gone: Bool) -> Sighting? {
+fn sight(
+  day: Day,
+  service: Service,
+  runs: [Run],
+  own: [Int],
+  minute: Int,
+  has_gone: Bool,
+) -> Sighting? {
   nth = try own.find_where(i => runs[i].actual[runs[i].actual.size - 1].departs > minute)
   Run { train, heading, booked, actual, delays: _ } = runs[own[nth]]
   (places, metres) = (day.places, 20 * (service.stock.wagons + 1))
@@ -63,6 +70,8 @@ fn sight(day: Day, service: Service, runs: [Run], own: [Int], minute: Int, has_g
       previous = runs[own[nth - 1]].actual
       due_out = max(due_out, previous[previous.size - 1].departs + 10)
     }
+
+    if due_out >= 1_440 { return none }
   } else {
     left = actual[..call].find_last_where(at => at.departs <= minute) else panic("it has left")
     due_out += actual[left + 1].arrives - booked[left + 1].arrives
@@ -72,7 +81,12 @@ fn sight(day: Day, service: Service, runs: [Run], own: [Int], minute: Int, has_g
     }
   }
 
-  wants = if call < booked.size - 1 { some(route_from(places, place, heading, metres)) } else { none }
+  wants = if call < booked.size - 1 {
+    some(route_from(places, place, heading, metres))
+  } else {
+    none
+  }
+
   goal = booked.first_where(at => at.place == wants?.to) else booked[call]
   Sighting {
     train,
@@ -96,11 +110,14 @@ fn Sighting.turn(self, minute: Int) -> (Int, Int, u64) {
 
 fn Sighting.route(self) -> Span { @wants else panic("its run goes on") }
 
-// The causes that it would be fair to record for a train that's ready. If there are none, it can go.
+// The causes that it would be fair to record for a train that's ready. If there are none, it can
+// go.
 fn fair_causes(places: Line, this: Sighting, all: [Sighting], minute: Int) -> List<Cause> {
   route = this.route()
   on_track = all.filter(other => other.has.overlaps(route))
-  if not on_track.is_empty() { return on_track.map(other => Cause.single_track(other.train)) }
+  if not on_track.is_empty() {
+    return on_track.map(other => Cause.single_track(other.train))
+  }
 
   filling = filling_route(places, this, all)
   if not filling.is_empty() { return filling.map(other => Cause.no_room(other.train)) }

@@ -163,3 +163,17 @@ test "a track that's freed goes to the most important train that's waiting for i
 
   expect runs[3].actual[1].departs == 110 and runs[2].actual[1].departs > 110
 }
+
+test "nobody is held for an express that can't turn round before midnight" {
+  // The express is held up by train 1, and gets to the far yard at 23:58.
+  trains = [
+    service(1, :up, [1_410], kind: :express),
+    service(2, :down, [1_415, 1_439], kind: :express),
+    service(3, :down, [1_439], kind: :goods),
+  ]
+
+  runs = calm_day(line_with([0]), trains)
+  expect runs.map(run => (run.train, run.is_canceled()))
+    == [(1, false), (2, false), (2, true), (3, false)]
+  expect runs[3].actual[0].departs == 1_439
+}
