@@ -39,6 +39,9 @@ pub type Obstacle =
 pub type Interlocking { pub readonly sidings: List<Int>, pub readonly trains: List<Authority> }
   claim @sidings.size >= 2
 
+  // Nothing that a train does changes the line.
+  claim every method { @sidings == old @sidings }
+
   // Each train's single track begins where trains can pass, and ends at a place that fits it.
   claim every train in @trains { is_well_placed(@sidings, train) }
 
@@ -86,6 +89,7 @@ fn bound_for(trains: [Authority], place: Int) -> Int {
 
 pub fn Interlocking.new(take sidings: List<Int>) -> Interlocking {
   require sidings.size >= 2
+  claim result.sidings == old sidings and result.trains.is_empty()
 
   Interlocking { sidings, trains: [] }
 }
@@ -93,6 +97,8 @@ pub fn Interlocking.new(take sidings: List<Int>) -> Interlocking {
 // Puts a train in the yard that it will leave with this heading.
 pub fn Interlocking.add_train(edit self, metres: Int, heading: Heading) {
   require metres > 0
+  spec start = if heading is :up { 0 } else { (old @sidings).size - 1 }
+  claim @trains == old @trains + [Authority { metres, heading, from: start, to: start }]
 
   yard = heading.origin(@sidings.size)
   @trains.push(Authority { metres, heading, from: yard, to: yard })
@@ -107,6 +113,7 @@ pub fn Interlocking.next_route(self, train: Int) -> Authority {
   claim is_well_placed(@sidings, result) and not result.is_standing()
   claim result.from == @trains[train].to and result.metres == @trains[train].metres
   claim result.heading == @trains[train].heading_after(@sidings.size)
+  claim every place in result.low() + 1..result.high() { @sidings[place] < result.metres }
 
   current = @trains[train]
   heading = current.heading_after(@sidings.size)
@@ -125,6 +132,7 @@ fn Authority.heading_after(self, place_count: Int) -> Heading {
 pub fn Interlocking.obstacle(self, route: Authority) -> Obstacle? {
   proved require is_well_placed(@sidings, route) and not route.is_standing()
   claim (result is none) == @is_clear(route)
+  claim if result is some(found) { @is_in_the_way(found, route) }
 
   if @trains.find_where(other => other.shares_track_with(route)) is some(other) {
     return :single_track(other)
@@ -136,11 +144,48 @@ pub fn Interlocking.obstacle(self, route: Authority) -> Obstacle? {
 }
 
 spec fn Interlocking.is_clear(self, route: Authority) -> Bool {
-  (every other in @trains { not other.shares_track_with(route) })
-    and (every place in 1..@sidings.size - 1 {
-      if route.enters(place) { bound_for(@trains, place) < 2 }
-    })
-    and not @would_lock(route)
+  @has_track_for(route) and @has_room_for(route) and not @joins_toward_full_place(route)
+}
+
+// Whether the train that's named really is in the way, and for that reason. A later reason is only
+// given if no earlier one applies.
+spec fn Interlocking.is_in_the_way(self, obstacle: Obstacle, route: Authority) -> Bool {
+  match obstacle {
+    :single_track(other) => @trains.get(other) is some(train) and train.shares_track_with(route)
+    :no_room(other) => @has_track_for(route)
+      and @trains.get(other) is some(train)
+      and route.enters(train.to)
+      and not @is_yard(train.to)
+      and bound_for(@trains, train.to) == 2
+      and (train.heading == route.heading or heading_for(@trains, train.to, route.heading) == 0)
+    :would_lock(other) => @has_track_for(route)
+      and @has_room_for(route)
+      and @joins_toward_full_place(route)
+      and @trains.get(other) is some(train)
+      and train.to == route.to
+      and train.heading == route.heading
+  }
+}
+
+spec fn Interlocking.has_track_for(self, route: Authority) -> Bool {
+  every other in @trains { not other.shares_track_with(route) }
+}
+
+spec fn Interlocking.has_room_for(self, route: Authority) -> Bool {
+  every place in 1..@sidings.size - 1 {
+    if route.enters(place) { bound_for(@trains, place) < 2 }
+  }
+}
+
+spec fn Interlocking.joins_toward_full_place(self, route: Authority) -> Bool {
+  0 < route.to < @sidings.size - 1
+    and heading_for(@trains, route.to, route.heading) > 0
+    and match route.heading {
+      :up => any place in route.to + 1..@sidings.size - 1 {
+        heading_for(@trains, place, :down) >= 2
+      }
+      :down => any place in 1..route.to { heading_for(@trains, place, :up) >= 2 }
+    }
 }
 
 fn Authority.enters(self, place: Int) -> Bool { @low() <= place <= @high() and place != @from }
@@ -177,6 +222,7 @@ fn Interlocking.occupant(self, place: Int, heading: Heading) -> Int {
 pub fn Interlocking.release(edit self, train: Int) -> Obstacle? {
   require 0 <= train < @trains.size, @trains[train].is_standing()
   claim (result is none) == (old self).is_clear((old self).next_route(train))
+  claim if result is some(found) { @is_in_the_way(found, @next_route(train)) }
   claim @trains
     == if result is none {
       (old @trains).with_item_at(train, (old self).next_route(train))
@@ -193,6 +239,15 @@ pub fn Interlocking.release(edit self, train: Int) -> Obstacle? {
 // A train has run on past this place. If trains can pass there, it gives up the track behind it.
 pub fn Interlocking.pass(edit self, train: Int, place: Int) {
   require 0 <= train < @trains.size, @trains[train].low() < place < @trains[train].high()
+  spec was = (old @trains)[train]
+  spec kept = if (old @sidings)[place] > 0 { Authority { ..was, from: place } } else { was }
+
+  // It keeps its waiting place and all of the track ahead, and no other train is touched.
+  claim @trains == (old @trains).with_item_at(train, kept)
+  claim every leg: Int {
+    is_behind = if was.heading is :up { leg < place } else { leg >= place }
+    @trains[train].covers(leg) == (was.covers(leg) and not (is_behind and @sidings[place] > 0))
+  }
 
   if @sidings[place] > 0 { @trains[train].from = place }
 }
@@ -200,6 +255,14 @@ pub fn Interlocking.pass(edit self, train: Int, place: Int) {
 // A train has reached its waiting place, and gives up the track behind it.
 pub fn Interlocking.arrive(edit self, train: Int) {
   require 0 <= train < @trains.size
+  spec was = (old @trains)[train]
+  spec turns = not was.is_standing() and (old self).is_yard(was.to)
+  spec heading_now = if turns { was.heading.opposite() } else { was.heading }
+
+  // It keeps only its track at that place, and turns round only in a yard. No other train is
+  // touched.
+  claim @trains
+    == (old @trains).with_item_at(train, Authority { ..was, heading: heading_now, from: was.to })
 
   current = @trains[train]
   heading = current.heading_after(@sidings.size)
