@@ -34,6 +34,22 @@ pub type Journal {
   claim 1 <= @actual.size <= @booked.size
   claim is_runnable(@booked)
 
+  // The train calls where it's booked to, in order, and never cuts a stop short.
+  claim every i, call in @actual {
+    call.place == @booked[i].place and due_out(@booked, @actual, i) <= call.departs
+  }
+  claim @actual[0].arrives == @booked[0].arrives
+  claim every i in 1..@actual.size {
+    @actual[i - 1].departs < @actual[i].arrives <= @actual[i].departs
+  }
+
+  // Each minute that it stood somewhere for longer than it was booked to is in a delay there.
+  claim has_cause_for_each_wait(@booked, @actual, @delays)
+  claim every delay in @delays {
+    delay.place == @actual[@actual.size - 1].place
+      or delay.until < @actual[@actual.size - 1].arrives
+  }
+
   // The delays add up to exactly how late the train is.
   claim @actual[@actual.size - 1].departs
     == @booked[@actual.size - 1].departs + @delays.sum(delay => delay.until - delay.from)
@@ -52,6 +68,23 @@ pub type Journal {
     @actual[@actual.size - 1].arrives
       == @booked[@actual.size - 1].arrives + @delays.sum(delay => delay.until - delay.from)
   }
+
+// When a train could have left the place of its `i`th call, given when it got there.
+pub spec fn due_out(booked: [Call], actual: [Call], i: Int) -> Int {
+  require 0 <= i < actual.size <= booked.size
+
+  actual[i].arrives + booked[i].departs - booked[i].arrives
+}
+
+pub spec fn has_cause_for_each_wait(booked: [Call], actual: [Call], delays: [Delay]) -> Bool {
+  actual.size <= booked.size and every i, call in actual {
+    every minute in due_out(booked, actual, i)..call.departs {
+      any delay in delays {
+        delay.from <= minute < delay.until and delay.place == call.place
+      }
+    }
+  }
+}
 
 fn is_runnable(calls: [Call]) -> Bool {
   if calls.size < 2 { return false }
@@ -82,6 +115,17 @@ pub fn Journal.hold(edit self, minutes: Int, cause: Cause) {
   require minutes > 0, not @is_on_last_call()
   claim @minutes_late() == (old self).minutes_late() + minutes
 
+  // The minutes are put down to the cause that's given, and only the time of leaving changes.
+  claim @delays.last() is some(latest)
+    and latest.cause == cause
+    and latest.from <= (old self).current().departs
+    and latest.until == @current().departs
+  claim @booked == old @booked
+  claim @actual == (old @actual).with_item_at(@actual.size - 1, Call {
+    ..(old self).current(),
+    departs: @current().departs,
+  })
+
   here = @current()
   until = here.departs + minutes
   if @delays.last() is some(last) and last.until == here.departs and last.cause == cause {
@@ -97,6 +141,11 @@ pub fn Journal.hold(edit self, minutes: Int, cause: Cause) {
 pub fn Journal.advance(edit self, breakdown_minutes: Int) {
   require breakdown_minutes >= 0, not @is_on_last_call()
   claim @minutes_late() == (old self).minutes_late() + breakdown_minutes
+
+  // What's already recorded stands.
+  claim @booked == old @booked and @actual == old @actual + [@current()]
+  claim (old @delays).is_prefix_of(@delays)
+  claim @current().departs == due_out(@booked, @actual, @actual.size - 1)
 
   (here, next) = (@current(), @booked[@actual.size])
   running_minutes = next.arrives - @booked[@actual.size - 1].departs

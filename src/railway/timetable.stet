@@ -28,8 +28,27 @@ pub data Path { heading: Heading, calls: List<Call> }
 pub fn Path.departs(self) -> Int { @calls[0].departs }
 pub fn Path.arrives(self) -> Int { @calls[@calls.size - 1].arrives }
 
+// Whether it sets out during the day, and calls at every place from one yard to the other.
+pub spec fn Path.is_whole(self, place_count: Int) -> Bool {
+  @calls.size == place_count
+    and place_count >= 2
+    and 0 <= @calls[0].departs < midnight
+    and @calls[0].arrives == @calls[0].departs
+    and every i, call in @calls {
+      call.place == if @heading is :up { i } else { place_count - 1 - i }
+    }
+}
+
 // The times that the train would keep if it had the line to itself.
 pub fn Timetable.paths(self, places: Line, kind: Kind) -> List<Path> {
+  claim result.size == @departures.size
+  claim every i, path in result {
+    path.is_whole(places.size) and path.calls[0].departs == @departures[i].at
+  }
+
+  claim result.size == 0 or result[0].heading == @heading
+  claim every i in 1..result.size { result[i].heading != result[i - 1].heading }
+
   var paths = List<Path>(), heading = @heading
   for departure in @departures {
     paths.push(departure.path(places, kind, heading))
@@ -40,6 +59,9 @@ pub fn Timetable.paths(self, places: Line, kind: Kind) -> List<Path> {
 }
 
 fn Departure.path(self, places: Line, kind: Kind, heading: Heading) -> Path {
+  claim result.heading == heading and result.is_whole(places.size)
+  claim result.calls[0].departs == @at
+
   var place = heading.origin(places.size), minute: Int = @at
   var calls: List<Call> = [Call { place, arrives: minute, departs: minute }]
   for _ in 1..places.size {
