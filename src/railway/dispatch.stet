@@ -35,12 +35,12 @@ type Working {
   rank: Int,
   lot: u64,
   paths: List<Path>,
-  run: Int = 0,  // Which of the paths it's on. After the last, this is their count.
+  runs: List<Run> = [],  // Those that it has finished. It's on the path after them.
   journal: Journal,
   waited: Int = 0,  // How long it has been held at the place where it's standing.
 }
 
-fn Working.is_done(self) -> Bool { @run == @paths.size }
+fn Working.is_done(self) -> Bool { @runs.size == @paths.size }
 
 fn Working.arrives_at(self, now: Int) -> Bool {
   not @is_done() and @journal.has_left() and @journal.current().arrives == now
@@ -64,14 +64,40 @@ fn Working.expected_at(self, place: Int) -> Call {
   Call { place, arrives: booked.arrives + late, departs: booked.departs + late }
 }
 
-// A train has the same position in `workings` as it has in the signals.
-type Dispatcher {
-  day: Int,
-  given: Orders,
-  signals: Interlocking,
-  workings: List<Working> = [],
-  runs: List<Run> = [],
+fn Working.hold(edit self, cause: Cause) {
+  @journal.hold(1, cause)
+  @waited += 1
 }
+
+fn Working.advance(edit self, given: Orders, day: Int) {
+  leg = @journal.actual.size - 1
+  breakdown = given.breakdown(day, @service.train, @runs.size, @journal.booked.size - 1)
+  @journal.advance(if breakdown is some(found) and found.leg == leg { found.minutes } else { 0 })
+  @waited = 0
+}
+
+// Files the train's run, and begins its next, which it will be fit to leave on at `ready`.
+fn Working.end_run(edit self, ready: Int) {
+  @waited = 0
+  loop {
+    @runs.push(Run {
+      train: @service.train,
+      heading: @paths[@runs.size].heading,
+      booked: @journal.booked,
+      actual: @journal.actual,
+      delays: @journal.delays,
+    })
+
+    path = @paths.get(@runs.size) else return
+    @journal = Journal.new(path.calls)
+    late = min(ready, midnight) - path.departs()
+    if late > 0 { @journal.hold(late, :previous_run) }
+    if ready < midnight { return }
+  }
+}
+
+// A train has the same position in `workings` as it has in the signals.
+type Dispatcher { day: Int, given: Orders, signals: Interlocking, workings: List<Working> = [] }
 
 // Returns a run for every departure, in the order of their booked times.
 pub fn run_day(places: Line, services: [Service], given: Orders, day: Int) -> List<Run> {
@@ -96,7 +122,8 @@ pub fn run_day(places: Line, services: [Service], given: Orders, day: Int) -> Li
     now += 1
   }
 
-  dispatcher.runs.sorted_by(run => (run.booked[0].departs, run.train))
+  runs = dispatcher.workings.flat_map(working => working.runs)
+  runs.sorted_by(run => (run.booked[0].departs, run.train))
 }
 
 // Trains give up track before any is handed out, so one can leave in the minute that another comes.
@@ -109,9 +136,9 @@ fn Dispatcher.run_minute(edit self, now: Int) {
     journal = @workings[train].journal
     if not @signals.trains[train].is_standing() {
       @signals.pass(train, journal.current().place)
-      @advance(train)
+      @workings[train].advance(@given, @day)
     } else if now == midnight and not journal.has_left() {
-      @end_run(train, ready: midnight)
+      @workings[train].end_run(ready: midnight)
     } else {
       ready.push(train)
     }
@@ -127,13 +154,13 @@ fn Dispatcher.release_in_turn(edit self, take ready: List<Int>) {
   var waiting = ready, causes = @causes_to_hold(waiting)
   while causes.find_where(cause => cause is none) is some(first) {
     if @signals.release(waiting[first]) is not none { panic("the route was clear") }
-    @advance(waiting[first])
+    @workings[waiting[first]].advance(@given, @day)
     waiting.remove(first)
     causes = @causes_to_hold(waiting)
   }
 
   for i, train in waiting {
-    @hold(train, causes[i] else panic("it would have been released"))
+    @workings[train].hold(causes[i] else panic("it would have been released"))
   }
 }
 
@@ -187,45 +214,9 @@ fn Dispatcher.superior_approaching(self, train: Int, route: Authority, waiting: 
 fn Dispatcher.arrive(edit self, train: Int, now: Int) {
   if @workings[train].journal.current().place != @signals.trains[train].to { return }
   @signals.arrive(train)
-  if @workings[train].journal.is_on_last_call() { @end_run(train, ready: now + turnaround_minutes) }
-}
-
-// Files a train's run, and begins its next, which it will be fit to leave on at `ready`.
-fn Dispatcher.end_run(edit self, train: Int, ready: Int) {
-  edit working = @workings[train]
-  loop {
-    @runs.push(Run {
-      train: working.service.train,
-      heading: working.paths[working.run].heading,
-      booked: working.journal.booked,
-      actual: working.journal.actual,
-      delays: working.journal.delays,
-    })
-
-    working.run += 1
-    working.waited = 0
-    path = working.paths.get(working.run) else return
-    working.journal = Journal.new(path.calls)
-    late = min(ready, midnight) - path.departs()
-    if late > 0 { working.journal.hold(late, :previous_run) }
-    if ready < midnight { return }
+  if @workings[train].journal.is_on_last_call() {
+    @workings[train].end_run(ready: now + turnaround_minutes)
   }
-}
-
-fn Dispatcher.hold(edit self, train: Int, cause: Cause) {
-  @workings[train].journal.hold(1, cause)
-  @workings[train].waited += 1
-}
-
-fn Dispatcher.advance(edit self, train: Int) {
-  edit working = @workings[train]
-  leg = working.journal.actual.size - 1
-  leg_count = working.journal.booked.size - 1
-  breakdown = @given.breakdown(@day, working.service.train, working.run, leg_count)
-  working.journal.advance(
-    if breakdown is some(found) and found.leg == leg { found.minutes } else { 0 }
-  )
-  working.waited = 0
 }
 
 fn Dispatcher.cause_of(self, obstacle: Obstacle) -> Cause {
