@@ -1,5 +1,7 @@
 // Runs a whole day, a minute at a time. The dispatcher only chooses who goes first: the signals
 // decide who may go, and each run's journal keeps its times.
+part promises, proofs/dispatch
+
 import ./interlocking { Authority, Interlocking, Obstacle }
 import ./journal { Cause, Delay, Journal }
 import ./line { Heading, Line }
@@ -39,6 +41,20 @@ type Working {
   journal: Journal,
   waited: Int = 0,  // How long it has been held at the place where it's standing.
 }
+  claim @runs.size <= @paths.size
+  claim every path in @paths { path.is_whole(@journal.booked.size) }
+  claim every i in 1..@paths.size { @paths[i].heading != @paths[i - 1].heading }
+  claim @runs.size >= @paths.size or @journal.booked == @paths[@runs.size].calls
+
+  // No run sets out after midnight.
+  claim @journal.actual[0].departs <= midnight
+  claim @journal.actual[0].departs < midnight or not @journal.has_left()
+
+  claim every run in @runs {
+    run.train == @service.train
+      and run.is_seen_through(@journal.booked.size)
+      and run.is_accounted_for()
+  }
 
 fn Working.is_done(self) -> Bool { @runs.size == @paths.size }
 
@@ -65,11 +81,15 @@ fn Working.expected_at(self, place: Int) -> Call {
 }
 
 fn Working.hold(edit self, cause: Cause) {
+  proved require not @is_done() and (@journal.has_left() or @journal.current().departs < midnight)
+
   @journal.hold(1, cause)
   @waited += 1
 }
 
 fn Working.advance(edit self, given: Orders, day: Int) {
+  proved require not @is_done() and (@journal.has_left() or @journal.current().departs < midnight)
+
   leg = @journal.actual.size - 1
   breakdown = given.breakdown(day, @service.train, @runs.size, @journal.booked.size - 1)
   @journal.advance(if breakdown is some(found) and found.leg == leg { found.minutes } else { 0 })
@@ -78,6 +98,23 @@ fn Working.advance(edit self, given: Orders, day: Int) {
 
 // Files the train's run, and begins its next, which it will be fit to leave on at `ready`.
 fn Working.end_run(edit self, ready: Int) {
+  proved require not @is_done()
+  proved require @journal.is_on_last_call()
+    or (not @journal.has_left() and @journal.current().departs == midnight)
+  spec was = old self
+  claim @service == was.service
+    and @paths == was.paths
+    and @journal.booked.size == was.journal.booked.size
+  claim @runs.size > was.runs.size and was.runs.is_prefix_of(@runs)
+  claim @runs[was.runs.size].booked == was.journal.booked
+    and @runs[was.runs.size].actual == was.journal.actual
+  claim every i in was.runs.size + 1..@runs.size { @runs[i].actual.size == 1 }
+  claim @is_done()
+    or (ready < midnight
+      and @runs.size == was.runs.size + 1
+      and not @journal.has_left()
+      and ready <= @journal.current().departs)
+
   @waited = 0
   loop {
     @runs.push(Run {
@@ -97,17 +134,80 @@ fn Working.end_run(edit self, ready: Int) {
 }
 
 // A train has the same position in `workings` as it has in the signals.
-type Dispatcher { day: Int, given: Orders, signals: Interlocking, workings: List<Working> = [] }
+type Dispatcher {
+  day: Int,
+  given: Orders,
+  signals: Interlocking,
+  workings: List<Working>,
+  now: Int = 0,
+}
+  claim @now >= 0 and @workings.size == @signals.trains.size
+  claim every train, working in @workings {
+    @signals.trains.get(train) is some(authority)
+      and working.is_in_step(@signals.sidings, authority, @now)
+  }
 
 // Returns a run for every departure, in the order of their booked times.
 pub fn run_day(places: Line, services: [Service], given: Orders, day: Int) -> List<Run> {
-  signals = Interlocking.new(places.map(place => Int(place.siding)))
-  var dispatcher = Dispatcher { day, given, signals }
-  for service in services {
+  // No run is lost, each that sets out gets to the other end, and every lost minute has one cause.
+  claim result.size == services.sum(service => service.timetable.departures.size)
+  claim every run in result { run.is_seen_through(places.size) and run.is_accounted_for() }
+
+  // A train is only ever held at a place that fits it.
+  claim every run in result { run.waits_where_it_fits(places, services) }
+
+  var dispatcher = Dispatcher.new(places, services, given, day)
+  spec first = dispatcher
+  while not dispatcher.workings.all(working => working.is_done()) {
+    invariant dispatcher.has_same_work(first)
+
+    dispatcher.run_minute()
+  }
+
+  prove dispatcher.workings.map(it => it.runs.size) == first.workings.map(it => it.paths.size)
+  prove dispatcher.is_for(places, services)
+  runs = dispatcher.finished_runs()
+  prove every run in runs {
+    run.is_seen_through(places.size)
+      and run.is_accounted_for()
+      and run.waits_where_it_fits(places, services)
+  } by {
+    finished_run_is_sound(dispatcher, places, services, run)
+  }
+
+  runs
+}
+
+fn Dispatcher.finished_runs(self) -> List<Run> {
+  claim result.size == @workings.sum(working => working.runs.size)
+  claim every run in result { @has_run(run) }
+
+  runs = @workings.flat_map(working => working.runs)
+  runs.sorted_by(run => (run.booked[0].departs, run.train))
+}
+
+fn Dispatcher.new(places: Line, services: [Service], given: Orders, day: Int) -> Dispatcher {
+  claim result.is_for(places, services)
+  claim result.workings.sum(working => working.paths.size)
+    == services.sum(service => service.timetable.departures.size)
+
+  var signals = Interlocking.new(places.map(place => Int(place.siding)))
+  var workings = List<Working>()
+  for done, service in services {
+    invariant signals.sidings == places.map(place => Int(place.siding))
+    invariant workings.size == signals.trains.size
+    invariant every train, working in workings {
+      working.is_in_step(signals.sidings, signals.trains[train], 0)
+    }
+
+    invariant every working in workings { services.has(working.service) }
+    invariant workings.sum(working => working.paths.size)
+      == services[..done].sum(it => it.timetable.departures.size)
+
     paths = service.timetable.paths(places, service.stock.kind)
     first = paths.first() else continue
-    dispatcher.signals.add_train(service.stock.metres(), first.heading)
-    dispatcher.workings.push(Working {
+    signals.add_train(service.stock.metres(), first.heading)
+    workings.push(Working {
       service,
       rank: given.rank(service.stock.kind),
       lot: orders.lot(day, service.train),
@@ -116,52 +216,97 @@ pub fn run_day(places: Line, services: [Service], given: Orders, day: Int) -> Li
     })
   }
 
-  var now = 0
-  while not dispatcher.workings.all(working => working.is_done()) {
-    dispatcher.run_minute(now)
-    now += 1
-  }
-
-  runs = dispatcher.workings.flat_map(working => working.runs)
-  runs.sorted_by(run => (run.booked[0].departs, run.train))
+  Dispatcher { day, given, signals, workings }
 }
 
 // Trains give up track before any is handed out, so one can leave in the minute that another comes.
-fn Dispatcher.run_minute(edit self, now: Int) {
+fn Dispatcher.run_minute(edit self) {
+  claim @has_same_work(old self)
+
   var ready = List<Int>()
   for train in 0..@workings.size {
-    if @workings[train].arrives_at(now) { @arrive(train, now) }
-    if not @workings[train].is_ready_at(now) { continue }
+    invariant @has_same_work(old self) and @has_only_waiting(ready, train)
 
-    journal = @workings[train].journal
-    if not @signals.trains[train].is_standing() {
-      @signals.pass(train, journal.current().place)
-      @workings[train].advance(@given, @day)
-    } else if now == midnight and not journal.has_left() {
-      @workings[train].end_run(ready: midnight)
-    } else {
-      ready.push(train)
-    }
+    if @move_on(train) { ready.push(train) }
   }
 
   ready.sort_by(train => @workings[train].turn())
   @release_in_turn(ready)
+  @now += 1
+}
+
+// Does whatever a train needs no release for. Returns true if it's then ready for one.
+fn Dispatcher.move_on(edit self, train: Int) -> Bool {
+  require 0 <= train < @workings.size
+  claim @changes_only(old self, train)
+  claim if result { @is_waiting(train) } else { @is_settled(train) }
+
+  if @workings[train].arrives_at(@now) { @arrive(train) }
+  if not @workings[train].is_ready_at(@now) { return false }
+
+  if not @signals.trains[train].is_standing() {
+    @signals.pass(train, @workings[train].journal.current().place)
+    @workings[train].advance(@given, @day)
+    false
+  } else if @now == midnight and not @workings[train].journal.has_left() {
+    @workings[train].end_run(ready: midnight)
+    false
+  } else {
+    true
+  }
+}
+
+fn Dispatcher.arrive(edit self, train: Int) {
+  proved require 0 <= train < @workings.size and @workings[train].arrives_at(@now)
+  claim @changes_only(old self, train)
+  claim @signals.trains[train].is_standing()
+    or @workings[train].journal.current().place != @signals.trains[train].to
+
+  if @workings[train].journal.current().place != @signals.trains[train].to { return }
+  @signals.arrive(train)
+  if @workings[train].journal.is_on_last_call() {
+    @workings[train].end_run(ready: @now + turnaround_minutes)
+  }
 }
 
 // A train that leaves a place makes room there, so after each release the first in turn is asked
 // again. Those that are left are held for the minute.
 fn Dispatcher.release_in_turn(edit self, take ready: List<Int>) {
+  proved require @has_only_waiting(ready, @workings.size)
+  claim @has_same_work(old self) and @now == old @now
+  claim every train in 0..@workings.size { @is_settled(train) }
+
   var waiting = ready, causes = @causes_to_hold(waiting)
   while causes.find_where(cause => cause is none) is some(first) {
-    if @signals.release(waiting[first]) is not none { panic("the route was clear") }
-    @workings[waiting[first]].advance(@given, @day)
+    invariant @has_same_work(old self) and @now == old @now
+    invariant @has_only_waiting(waiting, @workings.size)
+
+    @release(waiting[first])
     waiting.remove(first)
     causes = @causes_to_hold(waiting)
   }
 
   for i, train in waiting {
-    @workings[train].hold(causes[i] else panic("it would have been released"))
+    invariant @has_same_work(old self) and @now == old @now
+    invariant @has_only_waiting(waiting[i..], @workings.size)
+
+    @hold(train, causes[i] else panic("it would have been released"))
   }
+}
+
+fn Dispatcher.release(edit self, train: Int) {
+  proved require @is_waiting(train)
+  claim @changes_only(old self, train) and @is_settled(train)
+
+  if @signals.release(train) is not none { panic("the route was clear") }
+  @workings[train].advance(@given, @day)
+}
+
+fn Dispatcher.hold(edit self, train: Int, cause: Cause) {
+  proved require @is_waiting(train)
+  claim @changes_only(old self, train) and @is_settled(train)
+
+  @workings[train].hold(cause)
 }
 
 // Why each of these trains can't go now, or none if it can.
@@ -209,14 +354,6 @@ fn Dispatcher.superior_approaching(self, train: Int, route: Authority, waiting: 
   }
 
   none
-}
-
-fn Dispatcher.arrive(edit self, train: Int, now: Int) {
-  if @workings[train].journal.current().place != @signals.trains[train].to { return }
-  @signals.arrive(train)
-  if @workings[train].journal.is_on_last_call() {
-    @workings[train].end_run(ready: now + turnaround_minutes)
-  }
 }
 
 fn Dispatcher.cause_of(self, obstacle: Obstacle) -> Cause {

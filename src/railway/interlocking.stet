@@ -188,7 +188,7 @@ spec fn Interlocking.joins_toward_full_place(self, route: Authority) -> Bool {
     }
 }
 
-fn Authority.enters(self, place: Int) -> Bool { @low() <= place <= @high() and place != @from }
+pub fn Authority.enters(self, place: Int) -> Bool { @low() <= place <= @high() and place != @from }
 
 fn Interlocking.first_full_place(self, route: Authority) -> Int? {
   for place in 1..@sidings.size - 1 {
