@@ -140,6 +140,7 @@ type Dispatcher {
   signals: Interlocking,
   workings: List<Working>,
   now: Int = 0,
+  past: ProofOnly<List<Interlocking>> = proof_only([]),  // The signals at the end of each minute.
 }
   claim @now >= 0 and @workings.size == @signals.trains.size
   claim every train, working in @workings {
@@ -147,8 +148,24 @@ type Dispatcher {
       and working.is_in_step(@signals.sidings, authority, @now)
   }
 
+  // In each minute so far, every train's times put it where its signals let it be.
+  claim @past.size == @now
+  claim every signals in @past { @signals.has_same_trains(signals) }
+  claim every train, working in @workings { working.kept_to(@past, train, @now) }
+
 // Returns a run for every departure, in the order of their booked times.
 pub fn run_day(places: Line, services: [Service], given: Orders, day: Int) -> List<Run> {
+  // Two trains are never on the same stretch of single track, and three never stand at one place.
+  claim every a in result {
+    every b in result { never_share_a_stretch(a, b, places, services) }
+  }
+
+  claim every a in result {
+    every b in result {
+      every c in result { never_crowd_a_place(a, b, c, places) }
+    }
+  }
+
   // No run is lost, each that sets out gets to the other end, and every lost minute has one cause.
   claim result.size == services.sum(service => service.timetable.departures.size)
   claim every run in result { run.is_seen_through(places.size) and run.is_accounted_for() }
@@ -167,14 +184,7 @@ pub fn run_day(places: Line, services: [Service], given: Orders, day: Int) -> Li
   prove dispatcher.workings.map(it => it.runs.size) == first.workings.map(it => it.paths.size)
   prove dispatcher.is_for(places, services)
   runs = dispatcher.finished_runs()
-  prove every run in runs {
-    run.is_seen_through(places.size)
-      and run.is_accounted_for()
-      and run.waits_where_it_fits(places, services)
-  } by {
-    finished_run_is_sound(dispatcher, places, services, run)
-  }
-
+  proof runs_are_sound(dispatcher, places, services, runs)
   runs
 }
 
@@ -198,6 +208,10 @@ fn Dispatcher.new(places: Line, services: [Service], given: Orders, day: Int) ->
     invariant workings.size == signals.trains.size
     invariant every train, working in workings {
       working.is_in_step(signals.sidings, signals.trains[train], 0)
+    }
+
+    invariant every working in workings {
+      working.runs.is_empty() and not working.journal.has_left()
     }
 
     invariant every working in workings { services.has(working.service) }
@@ -232,6 +246,14 @@ fn Dispatcher.run_minute(edit self) {
 
   ready.sort_by(train => @workings[train].turn())
   @release_in_turn(ready)
+  @end_minute()
+}
+
+fn Dispatcher.end_minute(edit self) {
+  proved require every train in 0..@workings.size { @is_settled(train) }
+  claim @workings == old @workings and @signals == old @signals and @now == old @now + 1
+
+  @past = proof_only(@past + [@signals])
   @now += 1
 }
 

@@ -27,7 +27,10 @@ pub fn Authority.shares_track_with(self, other: Authority) -> Bool {
 }
 
 // Whether this has the track from the place `leg` to the one above it.
-spec fn Authority.covers(self, leg: Int) -> Bool { @from <= leg < @to or @to <= leg < @from }
+pub spec fn Authority.covers(self, leg: Int) -> Bool { @from <= leg < @to or @to <= leg < @from }
+
+// Whether this has a track at a place, to wait on or to run through on.
+pub spec fn Authority.holds(self, place: Int) -> Bool { place == @to or @low() < place < @high() }
 
 // Each case has the train that's in the way.
 pub type Obstacle =
@@ -85,6 +88,12 @@ fn heading_for(trains: [Authority], place: Int, heading: Heading) -> Int {
 
 fn bound_for(trains: [Authority], place: Int) -> Int {
   heading_for(trains, place, :up) + heading_for(trains, place, :down)
+}
+
+pub spec fn Interlocking.has_same_trains(self, other: Interlocking) -> Bool {
+  @sidings == other.sidings
+    and @trains.size == other.trains.size
+    and every i, train in @trains { train.metres == other.trains[i].metres }
 }
 
 pub fn Interlocking.new(take sidings: List<Int>) -> Interlocking {
@@ -267,6 +276,42 @@ pub fn Interlocking.arrive(edit self, train: Int) {
   current = @trains[train]
   heading = current.heading_after(@sidings.size)
   @trains[train] = Authority { ..current, heading, from: current.to }
+}
+
+// A train that has any of a stretch of single track has all of it, so no other train has any.
+pub proof fn stretch_has_one_train(signals: Interlocking, a: Int, b: Int, leg_a: Int, leg_b: Int) {
+  require 0 <= a < signals.trains.size, 0 <= b < signals.trains.size
+  require signals.trains[a].covers(leg_a), signals.trains[b].covers(leg_b)
+  require every place in min(leg_a, leg_b) + 1..max(leg_a, leg_b) + 1 {
+    signals.sidings.get(place) == 0
+  }
+
+  claim a == b
+
+  prove signals.trains[a].covers(leg_b)
+  prove signals.trains[a].shares_track_with(signals.trains[b])
+}
+
+pub proof fn place_has_two_trains(signals: Interlocking, a: Int, b: Int, c: Int, place: Int) {
+  require 0 < place < signals.sidings.size - 1
+  require 0 <= a < signals.trains.size and signals.trains[a].holds(place)
+  require 0 <= b < signals.trains.size and signals.trains[b].holds(place)
+  require 0 <= c < signals.trains.size and signals.trains[c].holds(place)
+  claim a == b or b == c or a == c
+
+  trains = signals.trains
+  prove bound_for(trains, place) == trains.count(train => train.to == place)
+  if a != b and b != c and a != c {
+    prove trains[a].to == place or trains[b].to == place
+    prove trains[b].to == place or trains[c].to == place
+    prove trains[a].to == place or trains[c].to == place
+    without_a = trains.with_item_at(a, Authority { ..trains[a], to: 0 })
+    without_b = without_a.with_item_at(b, Authority { ..trains[b], to: 0 })
+    without_c = without_b.with_item_at(c, Authority { ..trains[c], to: 0 })
+    prove without_c.count(train => train.to == place) >= 0
+    prove bound_for(trains, place)
+      >= Int(trains[a].to == place) + Int(trains[b].to == place) + Int(trains[c].to == place)
+  }
 }
 
 // The line never locks up. Whenever all the trains are standing, and any of them is out on the

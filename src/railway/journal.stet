@@ -38,6 +38,7 @@ pub type Journal {
   claim every i, call in @actual {
     call.place == @booked[i].place and due_out(@booked, @actual, i) <= call.departs
   }
+  claim every call in @actual { @booked[0].departs <= call.departs }
   claim @actual[0].arrives == @booked[0].arrives
   claim every i in 1..@actual.size {
     @actual[i - 1].departs < @actual[i].arrives <= @actual[i].departs

@@ -11,6 +11,52 @@ spec fn Run.fits_at(self, place: Int, places: Line, services: [Service]) -> Bool
   }
 }
 
+// Whether its times put it on the single track between the place `leg` and the one above it. A
+// train that stands where it doesn't fit is on the track to each side.
+spec fn Run.is_on(self, leg: Int, minute: Int, places: Line, services: [Service]) -> Bool {
+  any i in 1..@actual.size {
+    (left, call) = (@actual[i - 1], @actual[i])
+    is_running = left.departs <= minute < call.arrives and leg == min(left.place, call.place)
+    overhangs = call.arrives <= minute < call.departs
+      and not @fits_at(call.place, places, services)
+      and call.place - 1 <= leg <= call.place
+    is_running or overhangs
+  }
+}
+
+spec fn Run.stands_at(self, place: Int, minute: Int) -> Bool {
+  any i in 1..@actual.size {
+    @actual[i].place == place and @actual[i].arrives <= minute < @actual[i].departs
+  }
+}
+
+// Whether there's nowhere to pass between these two legs.
+spec fn is_one_stretch(places: Line, leg: Int, other: Int) -> Bool {
+  every place in min(leg, other) + 1..max(leg, other) + 1 { places.get(place)?.siding == 0 }
+}
+
+spec fn never_share_a_stretch(a: Run, b: Run, places: Line, services: [Service]) -> Bool {
+  every minute: Int {
+    every leg: Int {
+      every other: Int {
+        if a.is_on(leg, minute, places, services) and b.is_on(other, minute, places, services) {
+          a.train == b.train or not is_one_stretch(places, leg, other)
+        }
+      }
+    }
+  }
+}
+
+spec fn never_crowd_a_place(a: Run, b: Run, c: Run, places: Line) -> Bool {
+  every minute: Int {
+    every place in 1..places.size - 1 {
+      if a.stands_at(place, minute) and b.stands_at(place, minute) and c.stands_at(place, minute) {
+        a.train == b.train or b.train == c.train or a.train == c.train
+      }
+    }
+  }
+}
+
 // Either it was still in its yard at midnight, or it left before then and got to the other end.
 spec fn Run.is_seen_through(self, place_count: Int) -> Bool {
   @booked.size == place_count
@@ -24,7 +70,7 @@ spec fn Run.is_seen_through(self, place_count: Int) -> Bool {
       call.place == if @heading is :up { i } else { place_count - 1 - i }
     })
     and every i in 1..@actual.size {
-      @actual[i - 1].departs < @actual[i].arrives <= @actual[i].departs
+      0 <= @actual[i - 1].departs < @actual[i].arrives <= @actual[i].departs
     }
 }
 

@@ -41,6 +41,37 @@ spec fn waits_fit(booked: [Call], actual: [Call], sidings: [Int], metres: Int) -
   }
 }
 
+// Whether these calls put a train within its authority in this minute. The last call is in a yard,
+// which needs none.
+spec fn is_within(calls: [Call], place_count: Int, minute: Int, authority: Authority) -> Bool {
+  every i in 1..calls.size {
+    (left, call) = (calls[i - 1], calls[i])
+    (if left.departs <= minute < call.arrives { authority.covers(min(left.place, call.place)) })
+      and if i < place_count - 1 and call.arrives <= minute < call.departs {
+        authority.holds(call.place)
+      }
+  }
+}
+
+spec fn kept_to(calls: [Call], place_count: Int, past: [Interlocking], train: Int) -> Bool {
+  every minute, signals in past {
+    0 <= train < signals.trains.size
+      and is_within(calls, place_count, minute, signals.trains[train])
+  }
+}
+
+// Whether the train had nothing left to do on this run by `now`.
+spec fn Run.is_over_by(self, now: Int) -> Bool {
+  every i in 1..@actual.size { @actual[i - 1].departs <= now and @actual[i].arrives <= now }
+}
+
+spec fn Working.kept_to(self, past: [Interlocking], train: Int, now: Int) -> Bool {
+  place_count = @journal.booked.size
+  (@is_done() or kept_to(@journal.actual, place_count, past, train)) and every run in @runs {
+    run.is_over_by(now) and kept_to(run.actual, place_count, past, train)
+  }
+}
+
 // It's standing, and has to be released or held in this minute.
 spec fn Dispatcher.is_waiting(self, train: Int) -> Bool {
   0 <= train < @workings.size
@@ -106,4 +137,124 @@ proof fn finished_run_is_sound(
   require dispatcher.is_for(places, services), dispatcher.has_run(run)
   claim run.is_seen_through(places.size) and run.is_accounted_for()
   claim run.waits_where_it_fits(places, services)
+}
+
+// The position of the train that made this run.
+spec fn Dispatcher.maker_of(self, run: Run) -> Int {
+  require @has_run(run)
+  claim 0 <= result < @workings.size and @workings[result].runs.has(run)
+
+  @workings.find_where(working => working.runs.has(run)) else 0
+}
+
+proof fn had_the_leg(
+  dispatcher: Dispatcher,
+  places: Line,
+  services: [Service],
+  run: Run,
+  leg: Int,
+  minute: Int,
+) {
+  require dispatcher.is_for(places, services), dispatcher.has_run(run)
+  require run.is_on(leg, minute, places, services)
+  claim 0 <= minute < dispatcher.now
+    and dispatcher.past[minute].trains[dispatcher.maker_of(run)].covers(leg)
+
+  train = dispatcher.maker_of(run)
+  prove run.is_seen_through(places.size) and run.is_over_by(dispatcher.now)
+  prove 0 <= minute < dispatcher.now
+  signals = dispatcher.past[minute]
+  prove is_within(run.actual, places.size, minute, signals.trains[train])
+  prove signals.trains[train].metres == dispatcher.workings[train].service.stock.metres()
+  prove run.fits_at(signals.trains[train].to, places, services)
+}
+
+proof fn had_the_place(dispatcher: Dispatcher, run: Run, place: Int, minute: Int) {
+  require dispatcher.has_run(run), 0 < place < dispatcher.signals.sidings.size - 1
+  require run.stands_at(place, minute)
+  claim 0 <= minute < dispatcher.now
+    and dispatcher.past[minute].trains[dispatcher.maker_of(run)].holds(place)
+}
+
+proof fn runs_keep_apart(
+  dispatcher: Dispatcher,
+  places: Line,
+  services: [Service],
+  a: Run,
+  b: Run,
+) {
+  require dispatcher.is_for(places, services), dispatcher.has_run(a), dispatcher.has_run(b)
+  claim never_share_a_stretch(a, b, places, services)
+
+  prove every minute: Int {
+    every leg: Int {
+      every other: Int {
+        if a.is_on(leg, minute, places, services)
+            and b.is_on(other, minute, places, services)
+            and is_one_stretch(places, leg, other) {
+          a.train == b.train
+        }
+      }
+    }
+  } by {
+    had_the_leg(dispatcher, places, services, a, leg, minute)
+    had_the_leg(dispatcher, places, services, b, other, minute)
+    interlocking.stretch_has_one_train(
+      dispatcher.past[minute],
+      dispatcher.maker_of(a),
+      dispatcher.maker_of(b),
+      leg,
+      other,
+    )
+  }
+}
+
+proof fn runs_leave_room(dispatcher: Dispatcher, places: Line, a: Run, b: Run, c: Run) {
+  require dispatcher.signals.sidings.size == places.size
+  require dispatcher.has_run(a), dispatcher.has_run(b), dispatcher.has_run(c)
+  claim never_crowd_a_place(a, b, c, places)
+
+  prove every minute: Int {
+    every place in 1..places.size - 1 {
+      if a.stands_at(place, minute) and b.stands_at(place, minute) and c.stands_at(place, minute) {
+        a.train == b.train or b.train == c.train or a.train == c.train
+      }
+    }
+  } by {
+    had_the_place(dispatcher, a, place, minute)
+    had_the_place(dispatcher, b, place, minute)
+    had_the_place(dispatcher, c, place, minute)
+    interlocking.place_has_two_trains(
+      dispatcher.past[minute],
+      dispatcher.maker_of(a),
+      dispatcher.maker_of(b),
+      dispatcher.maker_of(c),
+      place,
+    )
+  }
+}
+
+proof fn runs_are_sound(dispatcher: Dispatcher, places: Line, services: [Service], runs: [Run]) {
+  require dispatcher.is_for(places, services), every run in runs { dispatcher.has_run(run) }
+  claim every run in runs {
+    run.is_seen_through(places.size)
+      and run.is_accounted_for()
+      and run.waits_where_it_fits(places, services)
+  } by {
+    finished_run_is_sound(dispatcher, places, services, run)
+  }
+
+  claim every a in runs {
+    every b in runs { never_share_a_stretch(a, b, places, services) }
+  } by {
+    runs_keep_apart(dispatcher, places, services, a, b)
+  }
+
+  claim every a in runs {
+    every b in runs {
+      every c in runs { never_crowd_a_place(a, b, c, places) }
+    }
+  } by {
+    runs_leave_room(dispatcher, places, a, b, c)
+  }
 }
