@@ -303,6 +303,8 @@ fn Dispatcher.release_in_turn(edit self, take ready: List<Int>) {
     invariant @has_same_work(old self) and @now == old @now
     invariant @has_only_waiting(waiting, @workings.size)
 
+    invariant causes == @causes_to_hold(waiting)
+
     @release(waiting[first])
     waiting.remove(first)
     causes = @causes_to_hold(waiting)
@@ -312,12 +314,14 @@ fn Dispatcher.release_in_turn(edit self, take ready: List<Int>) {
     invariant @has_same_work(old self) and @now == old @now
     invariant @has_only_waiting(waiting[i..], @workings.size)
 
+    invariant every j in i..waiting.size { @is_true_cause(waiting[j], causes[j]) }
+
     @hold(train, causes[i] else panic("it would have been released"))
   }
 }
 
 fn Dispatcher.release(edit self, train: Int) {
-  proved require @is_waiting(train)
+  proved require @is_waiting(train) and @is_true_cause(train, none)
   claim @changes_only(old self, train) and @is_settled(train)
 
   if @signals.release(train) is not none { panic("the route was clear") }
@@ -325,7 +329,8 @@ fn Dispatcher.release(edit self, train: Int) {
 }
 
 fn Dispatcher.hold(edit self, train: Int, cause: Cause) {
-  proved require @is_waiting(train)
+  proved require @is_waiting(train) and @is_true_cause(train, cause)
+  claim @signals == old @signals and @workings[train].journal.delays.last()?.cause == cause
   claim @changes_only(old self, train) and @is_settled(train)
 
   @workings[train].hold(cause)
@@ -336,10 +341,22 @@ fn Dispatcher.hold(edit self, train: Int, cause: Cause) {
 // Giving way can't lock up the line. It's only ever to a train that isn't ready yet, or to one
 // that's waiting for a moving train, and both of those end by themselves.
 fn Dispatcher.causes_to_hold(self, waiting: [Int]) -> List<Cause?> {
+  proved require every train in waiting { 0 <= train < @workings.size }
+  claim result.size == waiting.size
+  claim every i, cause in result { @is_true_cause(waiting[i], cause) }
+
   // Single track is kept for the first train that's queuing for it. Otherwise a long train, which
   // needs several stretches at once, would never find them all free.
   var queue = List<(Int, Authority)>(), causes = List<Cause?>()
-  for train in waiting {
+  for i, train in waiting {
+    invariant causes.size == i
+    invariant every j, cause in causes { @is_true_cause(waiting[j], cause) }
+    invariant every entry in queue {
+      0 <= entry.0 < @workings.size
+        and entry.1 == @signals.next_route(entry.0)
+        and not @signals.is_clear(entry.1)
+    }
+
     route = @signals.next_route(train)
     if @signals.obstacle(route) is some(obstacle) {
       if obstacle is :single_track(_) { queue.push((train, route)) }
@@ -357,6 +374,14 @@ fn Dispatcher.causes_to_hold(self, waiting: [Int]) -> List<Cause?> {
 // Finds a train of a higher priority that will want some of this route before `train` has cleared
 // it. This is what lets an express overtake.
 fn Dispatcher.superior_approaching(self, train: Int, route: Authority, waiting: [Int]) -> Int? {
+  claim if result is some(other) {
+    0 <= other < @workings.size
+      and not @workings[other].is_done()
+      and not waiting.has(other)
+      and @workings[other].rank < @workings[train].rank
+      and @signals.next_route(other).shares_track_with(route)
+  }
+
   working = @workings[train]
   if working.is_overdue() { return none }
 

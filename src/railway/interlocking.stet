@@ -119,6 +119,8 @@ pub fn Interlocking.is_yard(self, place: Int) -> Bool { place == 0 or place == @
 // fits it. A train that's bound for a yard will turn round there.
 pub fn Interlocking.next_route(self, train: Int) -> Authority {
   require 0 <= train < @trains.size
+  claim never panics
+  claim terminates
   claim is_well_placed(@sidings, result) and not result.is_standing()
   claim result.from == @trains[train].to and result.metres == @trains[train].metres
   claim result.heading == @trains[train].heading_after(@sidings.size)
@@ -127,7 +129,11 @@ pub fn Interlocking.next_route(self, train: Int) -> Authority {
   current = @trains[train]
   heading = current.heading_after(@sidings.size)
   var to = current.to + heading.step()
-  while not @is_yard(to) and @sidings[to] < current.metres { to += heading.step() }
+  while not @is_yard(to) and @sidings[to] < current.metres {
+    decreases if heading is :up { @sidings.size - to } else { to }
+
+    to += heading.step()
+  }
 
   Authority { metres: current.metres, heading, from: current.to, to }
 }
@@ -152,13 +158,13 @@ pub fn Interlocking.obstacle(self, route: Authority) -> Obstacle? {
   none
 }
 
-spec fn Interlocking.is_clear(self, route: Authority) -> Bool {
+pub spec fn Interlocking.is_clear(self, route: Authority) -> Bool {
   @has_track_for(route) and @has_room_for(route) and not @joins_toward_full_place(route)
 }
 
 // Whether the train that's named really is in the way, and for that reason. A later reason is only
 // given if no earlier one applies.
-spec fn Interlocking.is_in_the_way(self, obstacle: Obstacle, route: Authority) -> Bool {
+pub spec fn Interlocking.is_in_the_way(self, obstacle: Obstacle, route: Authority) -> Bool {
   match obstacle {
     :single_track(other) => @trains.get(other) is some(train) and train.shares_track_with(route)
     :no_room(other) => @has_track_for(route)

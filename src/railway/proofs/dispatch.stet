@@ -101,6 +101,24 @@ spec fn Dispatcher.has_only_waiting(self, trains: [Int], end: Int) -> Bool {
     and every train in 0..end { @is_settled(train) or trains.has(train) }
 }
 
+// Whether the signals bear out this reason for holding a train, or with none, let it go.
+spec fn Dispatcher.is_true_cause(self, train: Int, cause: Cause?) -> Bool {
+  if not (0 <= train < @workings.size) { return false }
+  route = @signals.next_route(train)
+  given = cause else return @signals.is_clear(route)
+  any other, blamed in @workings {
+    given.blamed_train() == blamed.service.train and match given {
+      :single_track(_) => @signals.is_in_the_way(:single_track(other), route)
+      :no_room(_) => @signals.is_in_the_way(:no_room(other), route)
+      :would_lock(_) => @signals.is_in_the_way(:would_lock(other), route)
+      :gave_way(_) => other != train
+        and @signals.is_clear(route)
+        and @signals.next_route(other).shares_track_with(route)
+      :breakdown | :previous_run => false
+    }
+  }
+}
+
 // Whether nothing has changed but where the trains are.
 spec fn Dispatcher.has_same_work(self, other: Dispatcher) -> Bool {
   @signals.sidings == other.signals.sidings
