@@ -1,6 +1,6 @@
 // Runs a whole day, a minute at a time. The dispatcher only chooses who goes first: the signals
 // decide who may go, and each run's journal keeps its times.
-part promises, proofs/dispatch
+part promises, proofs/dispatch, proofs/progress
 
 import ./interlocking { Authority, Interlocking, Obstacle }
 import ./journal { Cause, Delay, Journal }
@@ -117,6 +117,8 @@ fn Working.end_run(edit self, ready: Int) {
 
   @waited = 0
   loop {
+    decreases @paths.size - @runs.size
+
     @runs.push(Run {
       train: @service.train,
       heading: @paths[@runs.size].heading,
@@ -155,6 +157,9 @@ type Dispatcher {
 
 // Returns a run for every departure, in the order of their booked times.
 pub fn run_day(places: Line, services: [Service], given: Orders, day: Int) -> List<Run> {
+  // The day ends, so neither the signals nor giving way can lock up the line.
+  claim terminates
+
   // Two trains are never on the same stretch of single track, and three never stand at one place.
   claim every a in result {
     every b in result { never_share_a_stretch(a, b, places, services) }
@@ -178,7 +183,11 @@ pub fn run_day(places: Line, services: [Service], given: Orders, day: Int) -> Li
   while not dispatcher.workings.all(working => working.is_done()) {
     invariant dispatcher.has_same_work(first)
 
+    decreases (dispatcher.steps_left(), dispatcher.idle_minutes())
+
+    spec was = dispatcher
     dispatcher.run_minute()
+    proof day_nears_its_end(was, dispatcher)
   }
 
   prove dispatcher.workings.map(it => it.runs.size) == first.workings.map(it => it.paths.size)
@@ -235,11 +244,16 @@ fn Dispatcher.new(places: Line, services: [Service], given: Orders, day: Int) ->
 
 // Trains give up track before any is handed out, so one can leave in the minute that another comes.
 fn Dispatcher.run_minute(edit self) {
-  claim @has_same_work(old self)
+  claim @has_same_work(old self) and @now == old @now + 1
+  claim @follows(old self)
+  claim if (old self).is_all_due() { @has_moved(old self) }
 
   var ready = List<Int>()
   for train in 0..@workings.size {
     invariant @has_same_work(old self) and @has_only_waiting(ready, train)
+
+    invariant @now == old @now and @follows(old self)
+    invariant @has_moved(old self) or identical(@workings, old @workings)
 
     if @move_on(train) { ready.push(train) }
   }
@@ -261,6 +275,7 @@ fn Dispatcher.end_minute(edit self) {
 fn Dispatcher.move_on(edit self, train: Int) -> Bool {
   require 0 <= train < @workings.size
   claim @changes_only(old self, train)
+  claim @has_moved(old self) or identical(@workings, old @workings)
   claim if result { @is_waiting(train) } else { @is_settled(train) }
 
   if @workings[train].arrives_at(@now) { @arrive(train) }
@@ -281,6 +296,7 @@ fn Dispatcher.move_on(edit self, train: Int) -> Bool {
 fn Dispatcher.arrive(edit self, train: Int) {
   proved require 0 <= train < @workings.size and @workings[train].arrives_at(@now)
   claim @changes_only(old self, train)
+  claim @has_moved(old self) or identical(@workings, old @workings)
   claim @signals.trains[train].is_standing()
     or @workings[train].journal.current().place != @signals.trains[train].to
 
@@ -297,12 +313,18 @@ fn Dispatcher.release_in_turn(edit self, take ready: List<Int>) {
   proved require @has_only_waiting(ready, @workings.size)
   claim @has_same_work(old self) and @now == old @now
   claim every train in 0..@workings.size { @is_settled(train) }
+  claim @follows(old self)
+  claim if (old self).is_all_waiting(old ready) { @has_moved(old self) }
 
   var waiting = ready, causes = @causes_to_hold(waiting)
+  proof if @is_all_waiting(waiting) { some_train_can_go(self, waiting) }
   while causes.find_where(cause => cause is none) is some(first) {
     invariant @has_same_work(old self) and @now == old @now
     invariant @has_only_waiting(waiting, @workings.size)
 
+    invariant @follows(old self)
+    invariant @has_moved(old self) or not (old self).is_all_waiting(old ready) or causes.has(none)
+    decreases waiting.size
     invariant causes == @causes_to_hold(waiting)
 
     @release(waiting[first])
@@ -314,6 +336,8 @@ fn Dispatcher.release_in_turn(edit self, take ready: List<Int>) {
     invariant @has_same_work(old self) and @now == old @now
     invariant @has_only_waiting(waiting[i..], @workings.size)
 
+    invariant @follows(old self)
+    invariant @has_moved(old self) or not (old self).is_all_waiting(old ready)
     invariant every j in i..waiting.size { @is_true_cause(waiting[j], causes[j]) }
 
     @hold(train, causes[i] else panic("it would have been released"))
@@ -322,7 +346,7 @@ fn Dispatcher.release_in_turn(edit self, take ready: List<Int>) {
 
 fn Dispatcher.release(edit self, train: Int) {
   proved require @is_waiting(train) and @is_true_cause(train, none)
-  claim @changes_only(old self, train) and @is_settled(train)
+  claim @changes_only(old self, train) and @is_settled(train) and @has_moved(old self)
 
   if @signals.release(train) is not none { panic("the route was clear") }
   @workings[train].advance(@given, @day)
@@ -344,12 +368,23 @@ fn Dispatcher.causes_to_hold(self, waiting: [Int]) -> List<Cause?> {
   proved require every train in waiting { 0 <= train < @workings.size }
   claim result.size == waiting.size
   claim every i, cause in result { @is_true_cause(waiting[i], cause) }
+  claim if @is_all_waiting(waiting) {
+    every i, cause in result {
+      cause is none or not @signals.is_clear(@signals.next_route(waiting[i]))
+    }
+  }
 
   // Single track is kept for the first train that's queuing for it. Otherwise a long train, which
   // needs several stretches at once, would never find them all free.
   var queue = List<(Int, Authority)>(), causes = List<Cause?>()
   for i, train in waiting {
     invariant causes.size == i
+    invariant if @is_all_waiting(waiting) {
+      queue.is_empty() and every j, cause in causes {
+        cause is none or not @signals.is_clear(@signals.next_route(waiting[j]))
+      }
+    }
+
     invariant every j, cause in causes { @is_true_cause(waiting[j], cause) }
     invariant every entry in queue {
       0 <= entry.0 < @workings.size

@@ -331,7 +331,7 @@ pub proof fn never_locks_up(signals: Interlocking, out: Int) {
   prove signals.has_way_out(free)
 }
 
-spec fn Interlocking.has_way_out(self, train: Authority) -> Bool {
+pub spec fn Interlocking.has_way_out(self, train: Authority) -> Bool {
   every to in 0..@sidings.size {
     if train.has_ahead(to) { @is_clear(Authority { ..train, to }) }
   }

@@ -130,7 +130,7 @@ spec fn Dispatcher.has_same_work(self, other: Dispatcher) -> Bool {
 }
 
 spec fn Dispatcher.changes_only(self, was: Dispatcher, train: Int) -> Bool {
-  @has_same_work(was) and @now == was.now and every other in 0..@workings.size {
+  @has_same_work(was) and @now == was.now and @follows(was) and every other in 0..@workings.size {
     other == train
       or (identical(@workings[other], was.workings[other])
         and @signals.trains[other] == was.signals.trains[other])
