@@ -5,7 +5,7 @@ part fleet, season, works
 import error
 import time
 import ./names { Name }
-import ./railway/line { Line, Metres }
+import ./railway/line { Line, Metres, Place }
 import ./railway/orders { Orders }
 import ./railway/report { Entry, Report }
 import ./railway/stock { Stock }

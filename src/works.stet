@@ -8,10 +8,25 @@ const extension = Work { metres: 100, price: 2_500 }
 // `metres` is how long the siding will be.
 pub data Work { metres: Metres, price: Int }
 
+// The price list as README.md gives it. The claims below and `State.rules` check the work against
+// these two, so `next_work` mustn't call them.
+pub fn length_after_work(siding: Metres) -> Int {
+  if siding == 0 { 200 } else { min(siding + 100, 600) }
+}
+
+pub fn price_of_work(siding: Metres) -> Int {
+  if siding == 0 { 6_000 } else { 2_500 }
+}
+
 // There's none at a yard, or where the siding already fits every train.
 pub fn Game.next_work(self, place: Int) -> Work? {
   require 0 <= place < @places.size
   claim if result is some(work) { work.metres > @places[place].siding and work.price > 0 }
+  claim (result is not none) == (0 < place < @places.size - 1 and @places[place].siding < 600)
+  claim if result is some(work) {
+    work.metres == length_after_work(@places[place].siding)
+      and work.price == price_of_work(@places[place].siding)
+  }
 
   siding = @places[place].siding
   if place == 0 or place == @places.size - 1 or siding == line.max_siding { return none }
@@ -23,6 +38,46 @@ pub fn Game.next_work(self, place: Int) -> Work? {
 // or repeated request can't go toward the work after it.
 pub fn Game.pledge(edit self, member: Str, place: Int, metres: Int, crowns: Int) {
   require 0 <= place < @places.size, crowns >= 0
+  spec was = old self
+  spec siding = was.places[place].siding
+  spec pooled = was.owners.sum(owner => owner.pledge_at(place))
+  claim if fails { identical(self, was) }
+
+  // Only that siding and the owners' money can change.
+  claim identical(self, Game { ..was, places: @places, owners: @owners })
+  claim @places
+    == was.places.with_item_at(place, Place { ..was.places[place], siding: @places[place].siding })
+  claim @owners.size == was.owners.size and every seat, owner in @owners {
+    identical(owner, Owner { ..was.owners[seat], cash: owner.cash, pledges: owner.pledges })
+      and (owner.member == member or owner.cash == was.owners[seat].cash)
+  }
+
+  // The siding grows just when this pledge makes up its price, and then to the length that was
+  // named. That's the next on the price list, and it takes the pledges and the cash that it needs.
+  claim if succeeds {
+    seat = was.seat_of(member)
+    raise = crowns - was.owners[seat].pledge_at(place)
+    @owners[seat].cash == was.owners[seat].cash - raise
+      and if pooled + raise == price_of_work(siding) {
+        @places[place].siding == metres
+          and metres == length_after_work(siding)
+          and every owner in @owners { owner.pledge_at(place) == 0 }
+      } else {
+        @places == was.places and every other, owner in @owners {
+          owner.pledge_at(place)
+            == if other == seat { crowns } else { was.owners[other].pledge_at(place) }
+        }
+      }
+  }
+
+  // While the season lasts, a pledge for the next work is accepted if it's a lower one, or if the
+  // work needs it and its owner has the cash.
+  claim if not was.season.is_over()
+      and was.has_owner(member)
+      and was.next_work(place)?.metres == metres {
+    raise = crowns - was.owner(member).pledge_at(place)
+    succeeds == (raise <= 0 or raise <= min(price_of_work(siding) - pooled, was.owner(member).cash))
+  }
 
   @check_playing()
   seat = @seat_of(member)
