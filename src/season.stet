@@ -26,6 +26,8 @@ fn Game.check_playing(self) {
 
 // The next night follows from this one and not from the clock, so none is skipped after an outage.
 pub fn Game.run_night(edit self) -> Report {
+  claim @has_run_day(old self, result) and @season.next_night == (old @season).next_night + 24h
+
   @season.next_night += 24h
   @run_day()
 }
@@ -33,6 +35,26 @@ pub fn Game.run_night(edit self) -> Report {
 // Runs the day at once if every owner is now ready for it. They name the day, so that a late or
 // repeated request can't run the one after.
 pub fn Game.set_ready(edit self, member: Str, day: Int, is_ready: Bool) -> Report? {
+  spec was = old self
+  claim if fails { identical(self, was) }
+  claim @season.next_night == was.season.next_night
+
+  // The day that's run is the one that was named, and it's run just when everyone has asked for it.
+  claim if succeeds {
+    seat = was.seat_of(member)
+    (result is not none)
+      == (is_ready and every other, owner in was.owners { other == seat or owner.is_ready })
+  }
+
+  claim if succeeds and result is some(report) { report.day == day and @has_run_day(was, report) }
+  claim if succeeds and result is none {
+    seat = was.seat_of(member)
+    identical(self, Game {
+      ..was,
+      owners: was.owners.with_item_at(seat, Owner { ..was.owners[seat], is_ready }),
+    })
+  }
+
   @check_playing()
   next = @season.days_run + 1
   if day != next {
@@ -45,6 +67,7 @@ pub fn Game.set_ready(edit self, member: Str, day: Int, is_ready: Bool) -> Repor
 
 fn Game.run_day(edit self) -> Report {
   require not @season.is_over()
+  claim @has_run_day(old self, result) and @season.next_night == (old @season).next_night
 
   report = @next_report(@orders)
   for edit owner in @owners {
@@ -54,6 +77,20 @@ fn Game.run_day(edit self) -> Report {
 
   @season.days_run += 1
   report
+}
+
+// Whether this is `was` a day later, with every owner paid their profit in that day's report.
+spec fn Game.has_run_day(self, was: Game, report: Report) -> Bool {
+  identical(self, Game { ..was, season: @season, owners: @owners })
+    and @season.days == was.season.days
+    and @season.days_run == was.season.days_run + 1
+    and report.day == @season.days_run
+    and @owners.size == was.owners.size
+    and every seat, owner in @owners {
+      earlier = was.owners[seat]
+      identical(owner, Owner { ..earlier, cash: owner.cash, is_ready: false })
+        and owner.cash == earlier.cash + report.profit_of(earlier.company)
+    }
 }
 
 // How the next day would go if nothing broke down and nobody changed their plans.

@@ -14,14 +14,13 @@ pub data PaidRun { run: Run, takings: Takings }
 pub data Report { day: Int, place_names: List<Text>, entries: List<Entry>, runs: List<PaidRun> }
 
 pub fn Report.new(places: Line, trains: [(Entry, Timetable)], given: Orders, day: Int) -> Report {
-  entries = trains.map(((entry, _)) => entry)
-  services = trains.map(((entry, timetable)) => Service {
-    train: entry.train,
-    stock: entry.stock,
-    timetable,
-  })
+  // Its runs are the dispatcher's, so all that's proved of those is true of a report.
+  claim result.day == day
+  claim result.runs.map(paid => paid.run)
+    == dispatch.run_day(places, services_of(trains), given, day)
 
-  runs = dispatch.run_day(places, services, given, day)
+  entries = trains.map(((entry, _)) => entry)
+  runs = dispatch.run_day(places, services_of(trains), given, day)
   takings = earnings.takings(places, runs, train => find_entry(entries, train).stock)
   Report {
     day,
@@ -29,6 +28,10 @@ pub fn Report.new(places: Line, trains: [(Entry, Timetable)], given: Orders, day
     entries,
     runs: List.filled_by(runs.size, i => PaidRun { run: runs[i], takings: takings[i] }),
   }
+}
+
+fn services_of(trains: [(Entry, Timetable)]) -> List<Service> {
+  trains.map(((entry, timetable)) => Service { train: entry.train, stock: entry.stock, timetable })
 }
 
 pub fn Report.entry(self, train: Int) -> read Entry { find_entry(@entries, train) }
