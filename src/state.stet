@@ -3,6 +3,7 @@ import error
 import server/saved_state { Tx }
 import server/store
 import ./game { Game, Owner }
+import ./ledger
 import ./names { Name }
 import ./railway/report { Report }
 
@@ -150,12 +151,34 @@ pub State is saved_state.Stored {
       was.owners.all(
         owner => owner.member == member or {
           new_game is some(now)
-            and is_left_alone(owner, was, now, after.earned(id, was, now, owner))
+            and ledger.is_left_alone(owner, was, now, after.earned(id, was, now, owner.member))
         }
       )
     })
 
     tx.guard_rule("nobody else spends an owner's money or moves their trains", only_own)
+
+    only_works = all_edits(before, after, (_, was, now) => ledger.keeps_to_works(was, now))
+    tx.guard_rule("a line only changes by a siding's next work", only_works)
+
+    is_paid_for = all_edits(before, after, (id, was, now) => {
+      ledger.pays_own_way(member, was, now, after.earned(id, was, now, member))
+    })
+
+    tx.guard_rule(
+      "a member gets what they earned, and pays for what they buy and build",
+      is_paid_for,
+    )
+
+    equal_start = games.all_changes(before.games, (_, old_game, new_game) => {
+      now = new_game else return true
+      now.owners.all(
+        owner => ledger.is_new_company(owner)
+          or (old_game is some(was) and was.has_owner(owner.member))
+      )
+    })
+
+    tx.guard_rule("every company starts with the same capital", equal_start)
 
     one_day = all_edits(before, after, (id, was, now) => {
       day = now.season.days_run
@@ -194,8 +217,9 @@ fn all_edits(before: State, after: State, rule: fn(Text, Game, Game) -> Bool) ->
 fn is_due(game: Game, now: Moment) -> Bool { game.season.due() is some(night) and night <= now }
 
 // What an owner made on the day that this change ran, if it ran one.
-fn State.earned(self, id: Str, was: Game, now: Game, owner: Owner) -> Int {
+fn State.earned(self, id: Str, was: Game, now: Game, member: Str) -> Int {
   if now.season.days_run == was.season.days_run { return 0 }
+  owner = was.owners.first_where(it => it.member == member) else return 0
   @reports.read((id, now.season.days_run), report => report.profit_of(owner.company)) else 0
 }
 
@@ -204,18 +228,4 @@ fn keeps_hosts_choices(was: Game, now: Game) -> Bool {
     and was.orders == now.orders
     and now.invited.all(guest => was.invited.has(guest))
     and now.owners.all(owner => was.has_owner(owner.member) or was.invited.has(owner.member))
-}
-
-// All that may happen to an owner is that they're paid for a day, or that a pledge of theirs is
-// spent on a longer siding.
-fn is_left_alone(owner: Owner, was: Game, now: Game, earned: Int) -> Bool {
-  later = now.owners.first_where(other => other.member == owner.member) else return false
-  for place, old_place in was.places {
-    is_built = now.places.get(place) is some(new_place) and new_place.siding > old_place.siding
-    if later.pledge_at(place) != (if is_built { 0 } else { owner.pledge_at(place) }) {
-      return false
-    }
-  }
-
-  later.cash == owner.cash + earned and later.trains == owner.trains
 }

@@ -3,6 +3,7 @@
 import ./game { Season }
 import ./railway/line
 import ./railway/stock { Stock }
+import ./railway/timetable { Departure, Timetable }
 
 // Its first night is 24 hours after the epoch.
 fn season() -> Season { Season.new(30, 0, Moment.epoch()) }
@@ -16,27 +17,49 @@ fn State.run_a_night(edit self, id: Str) {
   @run_night(edit tx, id)
 }
 
-// Returns whether the rules let `member` make this edit to a State that has Ann's game, which Bo
-// has joined and pledged money in, and Cy is invited to. Its second night is due after 48 hours.
+// Returns the rule that's broken if `member` makes this edit to a State that has Ann's game. Bo has
+// joined it and pledged 1,000 crowns for a siding at place 1, and Cy is invited. Ann and Bo each
+// run a train at a profit. Its second night is due after 48 hours.
+fn broken_rule(
+  member: Str,
+  make_edit: fn(edit State) fails error.Error,
+  after_hours: Int = 0,
+  is_bo_ready: Bool = false,
+) -> Text? {
+  var before = State {}, game = anns_game()
+  for guest in ["bo", "cy"] { game.invite("ann", guest) }
+  game.join("bo", "Bo & Co")
+  game.pledge("bo", 1, 200, 1_000)
+  for (owner, at) in [("ann", 480), ("bo", 720)] {
+    number = game.buy_train(owner, "Tank", Stock { kind: :local, wagons: 2 }).number
+    _ = game.set_timetable(owner, number, Timetable { departures: [Departure { at }] })
+  }
+
+  before.add_game("g", game)
+  before.run_a_night("g")
+  _ = before.games.update("g", stored => stored.owners[1].is_ready = is_bo_ready)
+  var after = copy before, tx = saved_state.fake_tx(member, Moment.epoch() + 1h * after_hours)
+  make_edit(edit after)
+  saved_state.run_rules(before, after, edit tx)
+  tx.broken_rule.map(rule => "{rule}")
+}
+
 fn is_allowed(
   member: Str,
   make_edit: fn(edit State) fails error.Error,
   after_hours: Int = 0,
 ) -> Bool {
-  var before = State {}, game = anns_game()
-  for guest in ["bo", "cy"] { game.invite("ann", guest) }
-  game.join("bo", "Bo & Co")
-  game.pledge("bo", 1, 200, 1_000)
-  before.add_game("g", game)
-  before.run_a_night("g")
-  var after = copy before, tx = saved_state.fake_tx(member, Moment.epoch() + 1h * after_hours)
-  make_edit(edit after)
-  saved_state.run_rules(before, after, edit tx)
-  tx.broken_rule is none
+  broken_rule(member, make_edit, after_hours) is none
 }
 
 fn may_edit(member: Str, change: fn(edit Game) fails error.Error) -> Bool {
   is_allowed(member, state => { _ = state.games.update("g", game => change(edit game)) })
+}
+
+// Whether the edit is refused by the rule whose name has these words.
+fn breaks(words: Str, member: Str, change: fn(edit Game) fails error.Error) -> Bool {
+  broken = broken_rule(member, state => { _ = state.games.update("g", game => change(edit game)) })
+  broken is some(rule) and rule.contains(words)
 }
 
 test "only its owners, their guests and its own night can change a game" {
@@ -50,7 +73,10 @@ test "only the host decides how a game is run" {
   expect not may_edit("bo", game => game.invited.push("di"))
   expect not may_edit("bo", game => game.orders.seed = 1)
   expect not may_edit("bo", game => game.owners.reverse())
-  expect not may_edit("bo", game => game.owners.push(Owner { ..game.owners[1], member: "di" }))
+  expect breaks("only the host", "bo", game => game.owners.push(Owner {
+    ..game.owners[1],
+    member: "di",
+  }))
 }
 
 test "nobody else spends an owner's money or moves their trains" {
@@ -61,6 +87,80 @@ test "nobody else spends an owner's money or moves their trains" {
   expect not is_allowed("ann", state => state.delete_game("g", Moment.epoch()))
   expect not may_edit("ann", game => game.owners[1].pledges.clear())
   expect may_edit("ann", game => game.pledge("ann", 1, 200, 5_000))
+  expect breaks("nobody else", "ann", game => game.owners[1].company = "Ann's Other Co")
+  expect breaks("nobody else", "ann", game => game.owners[1].is_ready = true)
+}
+
+test "a line only changes by a siding's next work" {
+  expect may_edit("ann", game => game.pledge("ann", 2, 300, 2_500))
+  expect breaks("a line only", "ann", game => {
+    game.pledge("ann", 1, 200, 5_000)
+    game.places[1].siding = each(100, 300)
+  })
+
+  expect breaks("a line only", "ann", game => game.places[2].siding = 100)
+  expect breaks("a line only", "ann", game => game.places[2].passengers += 1)
+}
+
+test "a siding isn't built, and a rival's pledge isn't taken, unless the whole price is paid" {
+  // Bo's 1,000 crowns leave 5,000 to pay.
+  paid = each(0, 4_999, 5_000, 5_001)
+  is_refused = breaks("buy and build", "ann", game => {
+    game.places[1].siding = 200
+    game.owners[1].pledges[1] = 0
+    game.owners[0].cash -= paid
+  })
+
+  expect is_refused == (paid != 5_000)
+}
+
+test "no siding comes free with joining, leaving or a night" {
+  expect breaks("buy and build", "cy", game => {
+    game.join("cy", "Cy & Co")
+    game.places[2].siding = 300
+  })
+
+  expect breaks("buy and build", "bo", game => {
+    game.leave("bo")
+    game.places[2].siding = 300
+  })
+
+  expect not is_allowed("", state => {
+    state.run_a_night("g")
+    _ = state.games.update("g", game => game.places[2].siding = 300)
+  }, 48)
+}
+
+test "a member's own money only moves by what they buy, sell and pledge" {
+  expect may_edit("bo", game => game.sell_train("bo", 2))
+  expect may_edit("bo", game => game.pledge("bo", 1, 200, each(0, 2_000)))
+  expect breaks("buy and build", "bo", game => game.owners[1].cash += each(-1, 1))
+  expect breaks("buy and build", "bo", game => game.owners[1].pledges[1] = each(0, 2_000))
+  expect breaks("buy and build", "bo", game => game.owners[1].trains[0].stock.wagons += 1)
+  expect breaks("buy and build", "bo", game => game.owners[1].trains.clear())
+}
+
+test "the owner whose readiness runs the day is paid what its report says" {
+  extra = each(-1, 0, 1)
+  broken = broken_rule("ann", is_bo_ready: true, make_edit: state => {
+    expect state.set_ready(saved_state.fake_tx("ann", Moment.epoch()), "g", 2, true)
+    expect state.report_for("ann", "g", 2).profit_of("Ann & Co") > 0
+    _ = state.games.update("g", game => game.owners[0].cash += extra)
+  })
+
+  expect (broken is some(rule) and rule.contains("what they earned")) == (extra != 0)
+  expect (broken is none) == (extra == 0)
+}
+
+test "every company starts with the same capital" {
+  expect breaks("same capital", "cy", game => {
+    game.join("cy", "Cy & Co")
+    game.owners[2].cash += 1
+  })
+
+  var rich = anns_game()
+  rich.owners[0].cash += 1
+  expect not is_allowed("ann", state => state.add_game("h", rich))
 }
 
 test "days are run one at a time, when due or agreed, and each has a report" {

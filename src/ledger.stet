@@ -1,0 +1,82 @@
+// What a change may do to a game's money, trains and sidings. `State.rules` holds every change to
+// these. They compare the game as it was with the game as it is now, and call none of its moves.
+import ./game { Game, Owner, Train, length_after_work, price_of_work, starting_cash }
+import ./railway/line { Place }
+
+fn is_built(was: Game, now: Game, place: Int) -> Bool {
+  was.places.get(place)?.siding != now.places.get(place)?.siding
+}
+
+// The line stays as it was laid, except that a siding between the yards may have its next work
+// done.
+pub fn keeps_to_works(was: Game, now: Game) -> Bool {
+  was.places.size == now.places.size and every place, earlier in was.places {
+    later = now.places[place]
+    later == Place { ..earlier, siding: later.siding }
+      and (later.siding == earlier.siding or later.siding == length_after_work(earlier.siding))
+  }
+}
+
+// All that someone else's change may do to an owner is to pay them for a day, which ends their
+// readiness for it, or to spend a pledge of theirs on the work that it was for.
+pub fn is_left_alone(owner: Owner, was: Game, now: Game, earned: Int) -> Bool {
+  later = now.owners.first_where(other => other.member == owner.member) else return false
+  is_same_day = now.season.days_run == was.season.days_run
+  later.company == owner.company
+    and later.cash == owner.cash + earned
+    and later.trains == owner.trains
+    and later.is_ready == (owner.is_ready and is_same_day)
+    and every place in 0..was.places.size {
+      later.pledge_at(place) == if is_built(was, now, place) { 0 } else { owner.pledge_at(place) }
+    }
+}
+
+// The member who makes a change gets what they earned, and pays for the trains that they bought.
+// They also pay all that their rivals hadn't pledged of any work that was done.
+pub fn pays_own_way(member: Str, was: Game, now: Game, earned: Int) -> Bool {
+  earlier = was.owners.first_where(owner => owner.member == member)
+  later = now.owners.first_where(owner => owner.member == member)
+  match (earlier, later) {
+    (some(before), some(after)) => {
+      spent = fleet_cost(before, after) + share_of_works(member, was, now)
+      funds(after, now) == funds(before, was) + earned - spent
+    }
+    else => was.places == now.places
+  }
+}
+
+// Whoever joins a game, or starts one, brings the same capital and nothing else.
+pub fn is_new_company(owner: Owner) -> Bool {
+  owner.cash == starting_cash and owner.pledges.is_empty() and owner.trains.is_empty()
+}
+
+fn funds(owner: Owner, game: Game) -> Int {
+  var total = owner.cash
+  for place in 0..game.places.size { total += owner.pledge_at(place) }
+  total
+}
+
+// What was paid for trains, less what was got for them. A train whose wagons change counts as one
+// that was sold and one that was bought.
+fn fleet_cost(before: Owner, after: Owner) -> Int {
+  bought = after.trains.sum(train => if has_train(before, train) { 0 } else { train.stock.price() })
+  sold =
+    before.trains.sum(train => if has_train(after, train) { 0 } else { train.stock.resale_price() })
+  bought - sold
+}
+
+fn has_train(owner: Owner, train: Train) -> Bool {
+  owner.trains.any(other => other.number == train.number and other.stock == train.stock)
+}
+
+fn share_of_works(member: Str, was: Game, now: Game) -> Int {
+  var total = 0
+  for place, earlier in was.places {
+    if not is_built(was, now, place) { continue }
+    pledged =
+      was.owners.sum(owner => if owner.member == member { 0 } else { owner.pledge_at(place) })
+    total += price_of_work(earlier.siding) - pledged
+  }
+
+  total
+}
