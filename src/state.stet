@@ -2,7 +2,7 @@
 import error
 import server/saved_state { Tx }
 import server/store
-import ./game { Game, Owner }
+import ./game { Game, Season }
 import ./ledger
 import ./names { Name }
 import ./railway/report { Report }
@@ -181,11 +181,21 @@ pub State is saved_state.Stored {
     tx.guard_rule("every company starts with the same capital", equal_start)
 
     one_day = all_edits(before, after, (id, was, now) => {
-      day = now.season.days_run
+      Season { days, days_run, next_night } = was.season
       is_agreed = was.owners.all(owner => owner.is_ready or owner.member == member)
-      is_time = is_due(was, tx.now) or is_agreed
-      day == was.season.days_run
-        or (day == was.season.days_run + 1 and is_time and reports.has((id, day)))
+
+      // A night that didn't move on would be due again, and one that moved alone would be skipped.
+      is_time = if now.season.next_night == next_night {
+        is_agreed
+      } else {
+        is_due(was, tx.now) and now.season.next_night == next_night + 24h
+      }
+
+      now.season == was.season
+        or (now.season.days == days
+          and now.season.days_run == days_run + 1
+          and is_time
+          and reports.has((id, days_run + 1)))
     })
 
     tx.guard_rule("days are run one at a time, when due or agreed, and each has a report", one_day)

@@ -1,6 +1,6 @@
 // These tests break each rule in `State.rules` on purpose. The routes never do, so nothing else
 // would notice if a rule were weakened or removed.
-import ./game { Season }
+import ./game { Owner }
 import ./railway/line
 import ./railway/stock { Stock }
 import ./railway/timetable { Departure, Timetable }
@@ -175,6 +175,15 @@ test "days are run one at a time, when due or agreed, and each has a report" {
   expect not is_allowed("", state => for _ in 0..2 { state.run_a_night("g") }, 99)
   expect not is_allowed("", state => {
     _ = state.games.update("g", game => { _ = game.run_night() })
+  }, 48)
+}
+
+test "a night moves on by 24 hours when it's run, and at no other time" {
+  expect breaks("one at a time", "ann", game => game.season.next_night += each(-1h, 24h))
+  expect breaks("one at a time", "ann", game => game.season.days = each(1, 31))
+  expect not is_allowed(each("", "ann"), state => {
+    state.run_a_night("g")
+    _ = state.games.update("g", game => game.season.next_night += each(-24h, 24h))
   }, 48)
 }
 
