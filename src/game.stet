@@ -4,6 +4,7 @@ part fleet, season, works
 
 import error
 import time
+import ./ledger
 import ./names { Name }
 import ./railway/line { Line, Metres, Place }
 import ./railway/orders { Orders }

@@ -3,6 +3,27 @@
 import ./game { Game, Owner, Train, length_after_work, price_of_work, starting_cash }
 import ./railway/line { Place }
 
+// Pay goes by a company's name, and blame by a train's number, so neither may be shared.
+pub fn is_well_formed(game: Game) -> Bool {
+  not game.owners.is_empty() and every seat, owner in game.owners {
+    has_distinct_numbers(owner.trains)
+      and owner.trains.all(train => train.number <= game.trains_bought)
+      and every earlier in 0..seat { are_apart(game.owners[earlier], owner) }
+  }
+}
+
+fn has_distinct_numbers(trains: [Train]) -> Bool {
+  every later in 0..trains.size {
+    every earlier in 0..later { trains[earlier].number != trains[later].number }
+  }
+}
+
+fn are_apart(a: Owner, b: Owner) -> Bool {
+  a.member != b.member
+    and a.company != b.company
+    and a.trains.all(one => b.trains.all(other => one.number != other.number))
+}
+
 fn is_built(was: Game, now: Game, place: Int) -> Bool {
   was.places.get(place)?.siding != now.places.get(place)?.siding
 }

@@ -61,6 +61,7 @@ pub fn State.join_game(edit self, tx: Tx, id: Str, company: Name) -> Game {
   claim if succeeds { result.has_owner(tx.user_id) }
 
   var game = error.found(@games.get(id))
+  check_well_formed(game)
   game.join(tx.user_id, company)
   @games.put(id, game)
   game
@@ -75,9 +76,15 @@ pub fn State.edit_game<T: Owned>(
   change: fn(edit Game) -> T fails error.Error,
 ) -> T {
   var game = @game_for(tx.user_id, id)
+  check_well_formed(game)
   answer = change(edit game)
   if game.owners.is_empty() { @delete_game(id, tx.now) } else { @games.put(id, game) }
   answer
+}
+
+// The rules are proved from any stored rows at all, so each change first tests what they rely on.
+fn check_well_formed(game: Game) {
+  if not ledger.is_well_formed(game) { panic("the rules only let a well-formed game be saved") }
 }
 
 fn State.delete_game(edit self, id: Str, now: Moment) {
@@ -90,6 +97,7 @@ pub fn State.sweep_times(self) -> store.Times<Text> { @sweeps.times(it => it.due
 // Removes a few of a deleted game's reports. A whole season of large ones would hold up other
 // writers for half a second.
 pub fn State.sweep(edit self, edit tx: Tx, id: Str) {
+  if @games.has(id) { panic("only a deleted game is swept away") }
   for key in @reports.all().under(id).limit(10).keys() { @reports.remove(key) }
   if @reports.count_under(id) == 0 {
     @sweeps.remove(id)
@@ -102,8 +110,13 @@ pub fn State.sweep(edit self, edit tx: Tx, id: Str) {
 pub fn State.nights(self) -> store.Times<Text> { @games.times(it => it.night) }
 
 // The day's report is saved in the change that pays for it.
-pub fn State.run_night(edit self, edit _tx: Tx, id: Str) {
+pub fn State.run_night(edit self, edit tx: Tx, id: Str) {
   var game = @games.get(id) else panic("a game that's due is there")
+  if tx.user_id != "" or not is_due(game, tx.now) {
+    panic("a night is run by its job, when it's due")
+  }
+
+  check_well_formed(game)
   report = game.run_night()
   @reports.insert((id, report.day), report)
   @games.put(id, game)
@@ -120,7 +133,13 @@ pub fn State.set_ready(edit self, tx: Tx, id: Str, day: Int, is_ready: Bool) -> 
 pub fn State.remove_member(edit self, edit tx: Tx, _member_id: Str) {
   // A new table won't compile until it's listed here.
   State { games: _, reports: _, sweeps: _ } = self
-  for id in @game_ids_of(tx.user_id) { @edit_game(tx, id, game => game.leave(tx.user_id)) }
+  for id in @game_ids_of(tx.user_id) {
+    invariant every other: Text {
+      if @games.row(other) is some(game) { (old self).games.row(other)?.season == game.season }
+    }
+
+    @edit_game(tx, id, game => game.leave(tx.user_id))
+  }
 }
 
 pub State is saved_state.Stored {
@@ -137,14 +156,27 @@ pub State is saved_state.Stored {
       game.has_owner(member) or game.invited.has(member) or (member == "" and is_due(game, tx.now))
     })
 
-    tx.guard_rule("only its owners, their guests and its own night can change a game", only_owners)
+    kept_only_owners = tx.keeps_rule(
+      "only its owners, their guests and its own night can change a game",
+      only_owners,
+    )
+    proved require kept_only_owners
+
+    well_formed = games.all_changes(before.games, (_, _, new_game) => {
+      ledger.is_well_formed(new_game else return true)
+    })
+
+    kept_well_formed =
+      tx.keeps_rule("no two owners or trains of a game can be mistaken for each other", well_formed)
+    proved require kept_well_formed
 
     only_host = all_edits(
       before,
       after,
       (_, was, now) => was.is_host(member) or keeps_hosts_choices(was, now),
     )
-    tx.guard_rule("only the host decides how a game is run", only_host)
+    kept_only_host = tx.keeps_rule("only the host decides how a game is run", only_host)
+    proved require kept_only_host
 
     only_own = games.all_changes(before.games, (id, old_game, new_game) => {
       was = old_game else return true
@@ -159,7 +191,8 @@ pub State is saved_state.Stored {
     tx.guard_rule("nobody else spends an owner's money or moves their trains", only_own)
 
     only_works = all_edits(before, after, (_, was, now) => ledger.keeps_to_works(was, now))
-    tx.guard_rule("a line only changes by a siding's next work", only_works)
+    kept_only_works = tx.keeps_rule("a line only changes by a siding's next work", only_works)
+    proved require kept_only_works
 
     is_paid_for = all_edits(before, after, (id, was, now) => {
       ledger.pays_own_way(member, was, now, after.earned(id, was, now, member))
@@ -178,7 +211,8 @@ pub State is saved_state.Stored {
       )
     })
 
-    tx.guard_rule("every company starts with the same capital", equal_start)
+    kept_equal_start = tx.keeps_rule("every company starts with the same capital", equal_start)
+    proved require kept_equal_start
 
     one_day = all_edits(before, after, (id, was, now) => {
       Season { days, days_run, next_night } = was.season
@@ -198,14 +232,20 @@ pub State is saved_state.Stored {
           and reports.has((id, days_run + 1)))
     })
 
-    tx.guard_rule("days are run one at a time, when due or agreed, and each has a report", one_day)
+    kept_one_day = tx.keeps_rule(
+      "days are run one at a time, when due or agreed, and each has a report",
+      one_day,
+    )
+    proved require kept_one_day
 
     reports_stand = reports.all_changes(before.reports, ((id, day), old_report, new_report) => {
       if new_report is none { return not games.has(id) }
       old_report is none and games.get(id)?.season.days_run == day
     })
 
-    tx.guard_rule("a report is written once, and kept as long as its game", reports_stand)
+    kept_reports_stand =
+      tx.keeps_rule("a report is written once, and kept as long as its game", reports_stand)
+    proved require kept_reports_stand
 
     game_count = games.count_by(it => it.member, member)
     tx.guard_rule(

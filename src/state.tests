@@ -12,8 +12,9 @@ fn anns_game() -> Game {
   Game.new("Hills", line.the_hills, season(), 0, "ann", "Ann & Co")
 }
 
+// Runs the night as if it were long overdue, so that it's left to the rules to refuse an early one.
 fn State.run_a_night(edit self, id: Str) {
-  var tx = saved_state.fake_tx("", Moment.epoch())
+  var tx = saved_state.fake_tx("", Moment.epoch() + 24h * 365)
   @run_night(edit tx, id)
 }
 
@@ -68,14 +69,22 @@ test "only its owners, their guests and its own night can change a game" {
   expect not is_allowed("di", state => state.games.remove("g"))
 }
 
+test "no two owners or trains of a game can be mistaken for each other" {
+  expect breaks("mistaken", "bo", game => game.owners[1].company = "Ann & Co")
+  expect breaks("mistaken", "bo", game => game.owners[1].member = "ann")
+  expect breaks("mistaken", "bo", game => game.owners[1].trains[0].number = each(1, 3))
+  expect breaks("mistaken", "bo", game => game.owners[1].trains.push(copy game.owners[1].trains[0]))
+  expect breaks("mistaken", "bo", game => game.owners.clear())
+}
+
 test "only the host decides how a game is run" {
   expect may_edit("ann", game => game.invited.push("di"))
   expect not may_edit("bo", game => game.invited.push("di"))
   expect not may_edit("bo", game => game.orders.seed = 1)
   expect not may_edit("bo", game => game.owners.reverse())
   expect breaks("only the host", "bo", game => game.owners.push(Owner {
-    ..game.owners[1],
     member: "di",
+    company: "Di & Co",
   }))
 }
 
