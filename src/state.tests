@@ -1,8 +1,9 @@
 // These tests break each rule in `State.rules` on purpose. The routes never do, so nothing else
 // would notice if a rule were weakened or removed.
+import random
 import ./game { Owner }
 import ./railway/line
-import ./railway/stock { Stock }
+import ./railway/stock { Kind, Stock }
 import ./railway/timetable { Departure, Timetable }
 
 // Its first night is 24 hours after the epoch.
@@ -224,4 +225,65 @@ test "a removed member's game is deleted, and nobody else's is" {
   for _ in 0..3 { state.sweep(edit tx, "a") }
   expect state.sweeps.size() == 0
   expect state.games.all().keys() == ["b"] and state.reports.all().keys() == [("b", 1)]
+}
+
+// Makes a move as the routes would. It may be refused.
+fn State.make_random_move(edit self, edit rng: random.Rng, edit tx: Tx) {
+  member = tx.user_id
+  game = @games.get("g") else panic("Ann never leaves")
+  number = rng.between(1, game.trains_bought + 1)
+  match rng.below(10) {
+    0 => _ = @join_game(tx, "g", "{member} rail")
+    1 => @edit_game(tx, "g", it => if member == "ann" {
+      for guest in ["bo", "cy"] {
+        if not it.has_owner(guest) { it.invite(member, guest) }
+      }
+    } else if rng.chance(0.3) {
+      it.leave(member)
+    })
+    2 => {
+      stock = Stock { kind: Kind.all[rng.below(3)], wagons: rng.between(1, 3) }
+      _ = @edit_game(tx, "g", it => it.buy_train(member, "Tank", stock))
+    }
+    3 => @edit_game(tx, "g", it => it.sell_train(member, number))
+    4 | 5 => {
+      plan = Timetable { departures: [Departure { at: rng.between(400, 500) }] }
+      _ = @edit_game(tx, "g", it => it.set_timetable(member, number, plan))
+    }
+    6 | 7 => {
+      place = [1, 2][rng.below(2)]
+      work = game.next_work(place) else return
+      rest = work.price
+        - game.owners.sum(it => if it.member == member { 0 } else { it.pledge_at(place) })
+      crowns = [0, rest / 2, rest, rest + 1][rng.below(4)]
+      @edit_game(tx, "g", it => it.pledge(member, place, work.metres, crowns))
+    }
+    else => _ = @set_ready(tx, "g", game.season.days_run + 1, rng.chance(0.9))
+  }
+}
+
+// The rules about money aren't proved for every route, so a mistake in one could stop fair play, or
+// a game's nights.
+test "the rules let through every move that a game accepts, and every night" (seed: u64) {
+  var rng = random.new(seed), state = State {}, now = Moment.epoch()
+  state.add_game("g", anns_game())
+  for _ in 0..80 {
+    night = state.games.get("g")?.season.due() else break
+    is_night = rng.chance(0.05)
+    if is_night { now = night }
+    member = if is_night { "" } else { ["ann", "bo", "cy"][rng.below(3)] }
+    var after = copy state, tx = saved_state.fake_tx(member, now)
+    if is_night {
+      after.run_night(edit tx, "g")
+    } else {
+      after.make_random_move(edit rng, edit tx) catch refusal {
+        expect 400 <= refusal.status < 500
+        continue
+      }
+    }
+
+    saved_state.run_rules(state, after, edit tx)
+    expect tx.broken_rule is none
+    state = after
+  }
 }
