@@ -17,6 +17,7 @@ import ./routes/games
 import ./routes/owners
 import ./routes/pledges
 import ./routes/trains
+import ./secrecy
 import ./state { database }
 
 fn add_routes(edit router: http.Router<Text>) {

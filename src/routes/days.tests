@@ -148,6 +148,17 @@ test "two games with the same seed have the same breakdowns" with scenarios {
   })
 }
 
+test "until its host chooses a seed, each game has breakdowns of its own" with scenarios {
+  with_server(() => {
+    (ann, bo) = (sign_up("ann"), sign_up("bo"))
+    games = [start_rivals(ann, bo), start_rivals(ann, bo)]
+    for game in games { _ = ann.patch("{game}/orders", `{"breakdown_percent":100}`) }
+    wait(15h)
+    bodies = games.map(game => ann.get("{game}/days/1").body)
+    expect bodies.all(body => body.contains("Broke down")) and bodies[0] != bodies[1]
+  })
+}
+
 test "a day is run early once every owner is ready, and the night then runs the next"
     with scenarios {
   with_server(() => {

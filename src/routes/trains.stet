@@ -40,15 +40,18 @@ data TrainView is Json {
   timetable: TimetableBody,
 }
 
-data TrainList is Json { trains: List<TrainView> }
+pub data TrainList is Json { trains: List<TrainView> }
 
 fn list(caller: SignedIn<Text>, request: Request, id: Str) -> TrainList {
-  database.read(request, state => {
-    game = state.game_for(caller.id, id)
-    TrainList {
-      trains: game.owners.flat_map(owner => owner.trains.map(train => view(game, owner, train))),
-    }
-  })
+  database.read(request, state => of_fleets(state.game_for(caller.id, id)))
+}
+
+pub fn of_fleets(game: Game) -> TrainList {
+  TrainList {
+    trains: game.owners.flat_map(
+      owner => owner.trains.map(train => view(game.places, owner, train))
+    ),
+  }
 }
 
 data NewTrain is Json { name: Name, kind: Kind, wagons: Wagons }
@@ -56,7 +59,7 @@ data NewTrain is Json { name: Name, kind: Kind, wagons: Wagons }
 fn buy(caller: SignedIn<Text>, request: Request, id: Str, new: NewTrain) -> Response {
   database.write(request, caller, (state, tx) => state.edit_game(tx, id, game => {
     train = game.buy_train(tx.user_id, new.name, Stock { kind: new.kind, wagons: new.wagons })
-    Created(view(game, game.owner(tx.user_id), train)).respond()
+    Created(view(game.places, game.owner(tx.user_id), train)).respond()
   }))
 }
 
@@ -76,7 +79,7 @@ fn set_timetable(
 ) -> Response {
   database.write(request, caller, (state, tx) => state.edit_game(tx, id, game => {
     train = game.set_timetable(tx.user_id, number, body.read(game.places))
-    http.json_of(200, view(game, game.owner(tx.user_id), train))
+    http.json_of(200, view(game.places, game.owner(tx.user_id), train))
   }))
 }
 
@@ -104,8 +107,7 @@ fn DepartureBody.read(self, places: Line, field: Str) -> Departure {
   Departure { at, stops }
 }
 
-fn view(game: Game, owner: Owner, train: Train) -> TrainView {
-  places = game.places
+fn view(places: Line, owner: Owner, train: Train) -> TrainView {
   departures = train.timetable.departures.map(departure => DepartureBody {
     at: clock(departure.at),
     stops: departure.stops.map(stop => StopBody {
