@@ -19,7 +19,7 @@ fn random_line(edit rng: random.Rng, count: Int) -> Line {
   for i in 0..count {
     is_yard = i == 0 or i == count - 1
     siding = if is_yard { 0 } else { [0, 100, 100, 200, 200, 600][rng.below(6)] }
-    places.push(Place { name: "Place {i}", km, siding })
+    places.push(Place { name: "Place {i}", km, siding, passengers: 60, tonnes: 30 })
     km += rng.between(1, widest_gap)
   }
 

@@ -1,0 +1,80 @@
+// What's proved and audited of a day's runs is only of use if owners are shown those same runs.
+import /src/railway/audit
+import /src/railway/report { Entry }
+
+fn generated_report(seed: u64) -> Report {
+  day = audit.small_day(seed)
+  trains = day.services.map(service => {
+    (train, stock) = (service.train, service.stock)
+    (Entry { train, name: "Tank", company: "Co {train % 3}", stock }, service.timetable)
+  })
+
+  Report.new(day.places, trains, day.given, day.number)
+}
+
+fn minute_of(time: Str) -> Int? {
+  (hours, minutes) = time.cut(':')
+  60 * (try hours.to_int()) + (try (try minutes).to_int())
+}
+
+fn cause_in(shown: DelayView) -> Cause? {
+  match (shown.cause[..], shown.by) {
+    ("breakdown", none) => :breakdown
+    ("previous_run", none) => :previous_run
+    ("single_track", some(by)) => :single_track(by)
+    ("no_room", some(by)) => :no_room(by)
+    ("would_lock", some(by)) => :would_lock(by)
+    ("gave_way", some(by)) => :gave_way(by)
+    else => none
+  }
+}
+
+test "a sheet shows each run's own times, delays and causes" (seed: u64) {
+  day = generated_report(seed)
+  sheet = of_report(day)
+  expect sheet.runs.map(shown => shown.train) == day.runs.map(paid => paid.run.train)
+  for i, shown in sheet.runs {
+    run = day.runs[i].run
+    expect shown.times.size == run.booked.size and shown.delays.size == run.delays.size
+    for j, time in shown.times {
+      (booked, actual) = (run.booked[j], if run.actual.size > 1 { run.actual.get(j) } else { none })
+      expect time.place == "Place {booked.place}"
+      expect minute_of(time.booked_arrival) == booked.arrives
+      expect minute_of(time.booked_departure) == booked.departs
+      expect minute_of(time.arrival else "") == actual?.arrives
+      expect minute_of(time.departure else "") == actual?.departs
+    }
+
+    for j, delay in shown.delays {
+      Delay { from, until, place, cause } = run.delays[j]
+      expect minute_of(delay.at) == from and delay.minutes == until - from
+      expect delay.place == "Place {place}" and cause_in(delay) == cause
+      expect delay.account.contains(if delay.by is some(by) { "No. {by} " } else { delay.place })
+    }
+  }
+}
+
+// The minutes that the runs which pass the first test lost to the trains which pass the second.
+fn Sheet.minutes_lost(self, is_held: fn(RunView) -> Bool, is_blamed: fn(Int) -> Bool) -> Int {
+  @runs.filter(run => is_held(run)).sum(run => {
+    run.delays.sum(delay => if delay.by is some(by) and is_blamed(by) { delay.minutes } else { 0 })
+  })
+}
+
+test "a sheet's totals add up to the runs and delays that it shows" (seed: u64) {
+  sheet = of_report(generated_report(seed))
+  expect sheet.hold_ups.sum(held => held.minutes) == sheet.minutes_lost(_ => true, _ => true)
+  for held in sheet.hold_ups {
+    expect held.minutes == sheet.minutes_lost(run => run.train == held.train, by => by == held.by)
+  }
+
+  for shown in sheet.companies {
+    own = sheet.runs.filter(run => run.company == shown.company)
+    expect shown.profit == own.sum(run => run.fares - run.refunds - run.costs)
+    expect shown.minutes_late == own.sum(run => run.delays.sum(delay => delay.minutes))
+    expect shown.minutes_inflicted == sheet.minutes_lost(
+      run => run.company != shown.company,
+      by => "Co {by % 3}" == shown.company,
+    )
+  }
+}
