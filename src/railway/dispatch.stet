@@ -41,7 +41,11 @@ type Working {
   journal: Journal,
   waited: Int = 0,  // How long it has been held at the place where it's standing.
 }
-  claim @runs.size <= @paths.size
+  claim @runs.size <= @paths.size and @paths.size == @service.timetable.departures.size
+  claim every i, path in @paths {
+    path.calls.first()?.departs == @service.timetable.departures[i].at
+  }
+  claim every i, run in @runs { run.booked == @paths[i].calls }
   claim every path in @paths { path.is_whole(@journal.booked.size) }
   claim every i in 1..@paths.size { @paths[i].heading != @paths[i - 1].heading }
   claim @runs.size >= @paths.size or @journal.booked == @paths[@runs.size].calls
@@ -171,8 +175,11 @@ pub fn run_day(places: Line, services: [Service], given: Orders, day: Int) -> Li
     }
   }
 
-  // No run is lost, each that sets out gets to the other end, and every lost minute has one cause.
+  // Each departure has a run, and there are no others.
+  claim every service in services { service.has_its_runs(result) }
   claim result.size == services.sum(service => service.timetable.departures.size)
+
+  // Each run that sets out gets to the other end, and every minute that it loses has one cause.
   claim every run in result { run.is_seen_through(places.size) and run.is_accounted_for() }
 
   // A train is only ever held at a place that fits it.
@@ -193,6 +200,7 @@ pub fn run_day(places: Line, services: [Service], given: Orders, day: Int) -> Li
   prove dispatcher.workings.map(it => it.runs.size) == first.workings.map(it => it.paths.size)
   prove dispatcher.is_for(places, services)
   runs = dispatcher.finished_runs()
+  proof every_departure_is_run(dispatcher, places, services, runs)
   proof runs_are_sound(dispatcher, places, services, runs)
   runs
 }
@@ -200,6 +208,9 @@ pub fn run_day(places: Line, services: [Service], given: Orders, day: Int) -> Li
 fn Dispatcher.finished_runs(self) -> List<Run> {
   claim result.size == @workings.sum(working => working.runs.size)
   claim every run in result { @has_run(run) }
+  claim every working in @workings {
+    every run in working.runs { result.has(run) }
+  }
 
   runs = @workings.flat_map(working => working.runs)
   runs.sorted_by(run => (run.booked[0].departs, run.train))
@@ -224,6 +235,7 @@ fn Dispatcher.new(places: Line, services: [Service], given: Orders, day: Int) ->
     }
 
     invariant every working in workings { services.has(working.service) }
+    invariant every earlier in services[..done] { is_worked(earlier, workings) }
     invariant workings.sum(working => working.paths.size)
       == services[..done].sum(it => it.timetable.departures.size)
 

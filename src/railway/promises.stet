@@ -2,6 +2,14 @@
 // owners are shown, and not of the signals.
 part of dispatch
 
+spec fn Service.has_its_runs(self, runs: [Run]) -> Bool {
+  every departure in @timetable.departures {
+    any run in runs {
+      run.train == @train and run.booked.first()?.departs == departure.at
+    }
+  }
+}
+
 // Whether a place is a yard, or has a siding that's long enough for the train of this run.
 spec fn Run.fits_at(self, place: Int, places: Line, services: [Service]) -> Bool {
   place == 0 or place == places.size - 1 or any service in services {

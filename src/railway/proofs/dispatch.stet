@@ -139,7 +139,12 @@ spec fn Dispatcher.changes_only(self, was: Dispatcher, train: Int) -> Bool {
 
 spec fn Dispatcher.is_for(self, places: Line, services: [Service]) -> Bool {
   @signals.sidings == places.map(place => Int(place.siding))
-    and every working in @workings { services.has(working.service) }
+    and (every working in @workings { services.has(working.service) })
+    and every service in services { is_worked(service, @workings) }
+}
+
+spec fn is_worked(service: Service, workings: [Working]) -> Bool {
+  service.timetable.departures.is_empty() or any working in workings { working.service == service }
 }
 
 spec fn Dispatcher.has_run(self, run: Run) -> Bool {
@@ -275,4 +280,26 @@ proof fn runs_are_sound(dispatcher: Dispatcher, places: Line, services: [Service
   } by {
     runs_leave_room(dispatcher, places, a, b, c)
   }
+}
+
+proof fn every_departure_is_run(
+  dispatcher: Dispatcher,
+  places: Line,
+  services: [Service],
+  runs: [Run],
+) {
+  require dispatcher.is_for(places, services)
+  require every working in dispatcher.workings {
+    working.is_done() and every run in working.runs { runs.has(run) }
+  }
+
+  claim every service in services { service.has_its_runs(runs) }
+
+  prove every working in dispatcher.workings {
+    every i, departure in working.service.timetable.departures {
+      runs.has(working.runs[i]) and working.runs[i].booked.first()?.departs == departure.at
+    }
+  }
+
+  prove every working in dispatcher.workings { working.service.has_its_runs(runs) }
 }
