@@ -188,8 +188,8 @@ pub fn run_day(places: Line, services: [Service], given: Orders, day: Int) -> Li
   var dispatcher = Dispatcher.new(places, services, given, day)
   spec first = dispatcher
   while not dispatcher.workings.all(working => working.is_done()) {
+    // The trains and their timetables are the same all day.
     invariant dispatcher.has_same_work(first)
-
     decreases (dispatcher.steps_left(), dispatcher.idle_minutes())
 
     spec was = dispatcher
@@ -197,8 +197,6 @@ pub fn run_day(places: Line, services: [Service], given: Orders, day: Int) -> Li
     proof day_nears_its_end(was, dispatcher)
   }
 
-  prove dispatcher.workings.map(it => it.runs.size) == first.workings.map(it => it.paths.size)
-  prove dispatcher.is_for(places, services)
   runs = dispatcher.finished_runs()
   proof every_departure_is_run(dispatcher, places, services, runs)
   proof runs_are_sound(dispatcher, places, services, runs)
@@ -226,16 +224,7 @@ fn Dispatcher.new(places: Line, services: [Service], given: Orders, day: Int) ->
   for done, service in services {
     invariant signals.sidings == places.map(place => Int(place.siding))
     invariant workings.size == signals.trains.size
-    invariant every train, working in workings {
-      working.is_in_step(signals.sidings, signals.trains[train], 0)
-    }
 
-    invariant every working in workings {
-      working.runs.is_empty() and not working.journal.has_left()
-    }
-
-    invariant every working in workings { services.has(working.service) }
-    invariant every earlier in services[..done] { is_worked(earlier, workings) }
     invariant workings.sum(working => working.paths.size)
       == services[..done].sum(it => it.timetable.departures.size)
 

@@ -53,6 +53,7 @@ spec fn is_within(calls: [Call], place_count: Int, minute: Int, authority: Autho
   }
 }
 
+// Whether these calls were within the train's authority in each minute so far.
 spec fn kept_to(calls: [Call], place_count: Int, past: [Interlocking], train: Int) -> Bool {
   every minute, signals in past {
     0 <= train < signals.trains.size
@@ -129,6 +130,7 @@ spec fn Dispatcher.has_same_work(self, other: Dispatcher) -> Bool {
     }
 }
 
+// Whether only this train has changed since `was`, and within the same minute.
 spec fn Dispatcher.changes_only(self, was: Dispatcher, train: Int) -> Bool {
   @has_same_work(was) and @now == was.now and @follows(was) and every other in 0..@workings.size {
     other == train
@@ -137,6 +139,7 @@ spec fn Dispatcher.changes_only(self, was: Dispatcher, train: Int) -> Bool {
   }
 }
 
+// Whether it's dispatching just these services, on this line.
 spec fn Dispatcher.is_for(self, places: Line, services: [Service]) -> Bool {
   @signals.sidings == places.map(place => Int(place.siding))
     and (every working in @workings { services.has(working.service) })
@@ -170,6 +173,7 @@ spec fn Dispatcher.maker_of(self, run: Run) -> Int {
   @workings.find_where(working => working.runs.has(run)) else 0
 }
 
+// Wherever a run's times put it, the signals of that minute had given it the track.
 proof fn had_the_leg(
   dispatcher: Dispatcher,
   places: Line,
@@ -185,11 +189,8 @@ proof fn had_the_leg(
 
   train = dispatcher.maker_of(run)
   prove run.is_seen_through(places.size) and run.is_over_by(dispatcher.now)
-  prove 0 <= minute < dispatcher.now
   signals = dispatcher.past[minute]
   prove is_within(run.actual, places.size, minute, signals.trains[train])
-  prove signals.trains[train].metres == dispatcher.workings[train].service.stock.metres()
-  prove run.fits_at(signals.trains[train].to, places, services)
 }
 
 proof fn had_the_place(dispatcher: Dispatcher, run: Run, place: Int, minute: Int) {

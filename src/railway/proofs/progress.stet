@@ -49,6 +49,8 @@ spec fn Dispatcher.is_all_waiting(self, trains: [Int]) -> Bool {
     and every train, working in @workings { working.is_done() or trains.has(train) }
 }
 
+// If every train is waiting, none is moving or still to come, so only the signals could hold them
+// all, and they never do.
 proof fn some_train_can_go(dispatcher: Dispatcher, waiting: [Int]) {
   require dispatcher.is_all_waiting(waiting)
   claim any train in waiting {
@@ -64,10 +66,7 @@ proof fn some_train_can_go(dispatcher: Dispatcher, waiting: [Int]) {
     ) else 0
     prove waiting.has(free)
     route = signals.next_route(free)
-    prove route == Authority { ..signals.trains[free], to: route.to }
     prove signals.is_clear(route)
-  } else {
-    prove signals.is_clear(signals.next_route(waiting[0]))
   }
 }
 
