@@ -4,7 +4,11 @@
 - SPEC.md says that the host sets the priorities, but not what they're of. Here the host ranks the
   kinds of train, so that a host who also plays can't favor one owner by name.
 - A host who chooses the seed could work out the breakdowns to come. Is that acceptable if they also
-  play? Until they choose one it's random, and it's never shown to anyone.
+  play? Until they choose one it's random, and it's never shown to anyone. But rivals could
+  find a small seed, such as 1, by trying each against a day's breakdowns. Should one be refused?
+- When a long train's route has two trains on it, should the nearer be blamed? Here it's the one
+  whose owner joined first, so the host's `minutes_inflicted` can be higher than a rival's for the
+  same play.
 - Should an owner pay the rivals that they hold up? Here they don't, and the report only names them.
 - SPEC.md gives no prices, fares or end to a game. Those in README.md are our own.
 
@@ -16,6 +20,8 @@
 5. Nobody else spends my money, and pooled money either builds the siding or stays mine.
 6. Each day is dispatched and paid exactly once, and its report never changes.
 7. Only a game's owners can see it, and only its host sets its priorities and breakdowns.
+8. A siding grows only when its whole price has been paid, and by the length that was paid for.
+9. Until a day is run, no reply depends on the seed.
 
 ## Other rules
 - Each day starts with an empty line, and each train at the yard that its timetable names.
@@ -28,6 +34,9 @@
   anywhere ahead of them.
 - If several trains are in the way, one is blamed: the one that has the single track, or else one at
   the full place, preferring one that's going the same way.
+- A train gives way by when the other is expected, which allows for all of a breakdown from the
+  moment that the other sets out on that leg. It doesn't give way to a run that's sure to be
+  canceled.
 - Equal trains that have waited equally long are ordered by a lot that changes each day.
 - A run breaks down at most once, between two places, for 10 to 45 minutes. Its luck depends only on
   the host's seed and rate, the day, the train's number and which of its runs it is.

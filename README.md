@@ -92,23 +92,67 @@ day wins, counting cash, pledges and what their trains would sell for.
 
 ## What's proved, and what's tested
 
-**Proved,** for every line and every train:
-- The signals never give two trains the same single track, or a place more trains than tracks, and
-  only release a train toward a yard or a siding that fits it.
-- The signals can't lock up the line. Whenever every train is standing and some are out on the line,
-  one of those has a clear way to every place ahead, and a clear route is never refused.
-- A run's recorded delays don't overlap, each has one cause, and they add up to how late it is.
-- A pledge never touches another owner's cash, or spends cash that its owner lacks. Finished work
-  takes exactly its price, and until then the pool lets a pledge be taken back in full.
-- A refund is never over half of the fares, and a train sells for less than it cost.
+**Proved of the times and delays in a report,** for every line, timetable, priority and seed:
+- Two trains are never on the same stretch of single track. One that stands where it doesn't fit
+  counts as being on the track to each side. Three never stand at one place between the yards.
+- A train is only ever held in a yard, or in a siding that fits it.
+- Dispatching a day never goes on forever. Each departure has a run, which either gets to the other
+  end or was still in its yard at midnight.
+- Each minute that a run is held is in exactly one delay, which has one cause and names that place.
+  A run's delays don't overlap, and they add up to how late it is.
+
+These are proved of a day that's dispatched without a panic. That there's never one is only tested,
+as are the booked times, giving the dispatcher the game's own trains, and turning a report into the
+JSON that owners get.
+
+**Proved of the signals and the dispatcher:**
+- A train is only released on a clear route, to the first place that fits it. Passing a place or
+  arriving gives up only the track behind it, and touches no other train.
+- When the dispatcher holds a train for a minute, the signals bear out the cause. The train that's
+  blamed has some of the single track, or has a track at a full place on the route, or is the one
+  that it would join in front of two oncoming trains. One that's given way to wants some of the same
+  track next. That it deserved to go first is only tested.
+
+**Proved of the moves:**
+- A siding grows just when a pledge makes up its price, and then to the length that was named, which
+  is the next on the price list. Until then, and while the season lasts, a pledge can be taken back
+  in full. A pledge never touches another owner's cash, or spends cash that its owner lacks.
+- Buying a train takes its price and selling gives its resale price, which is less. Neither touches
+  another owner, and only a train's owner can sell or timetable it.
+- Running a day adds to each owner's cash their profit in its report. It's run early just when every
+  owner is ready. A refund is never over half of the fares, but the fares, the costs and their
+  totals are only tested.
+- The seed makes no difference to the game, the trains or the forecast that owners are shown, or to
+  whether and how a move is refused. It only changes what a move does if that runs a day. This
+  covers the views and moves that src/secrecy.stet lists, and says nothing of what a day's
+  breakdowns give away afterward.
 - Looking up a game or a report succeeds only for a member who plays that game.
 
-**Checked on every change** before it's saved: nobody else spends your money or moves your trains,
-only the host changes the orders or invites, days are run one at a time and each has a report, and
-a report is never rewritten.
+**Proved for every route and job,** and also checked before each change is saved:
+- Only its owners, their guests and its own night change a game, and only its host changes the
+  orders or invites.
+- A line only changes by a siding's next work, and every company starts with the same capital.
+- No two owners of a game share an account or a company's name, and no two trains a number.
+- Days are run one at a time, when due or agreed, and each has a report, which is never rewritten.
+  The next night moves on by 24 hours when a night is run, and at no other time.
 
-**Only tested:** that the dispatcher moves trains as the signals allow and finishes each day, and
-that it blames the right train. Thousands of generated days are audited for those from their times
-alone. Priorities, breakdowns, fares, building the siding that was paid for, the routes and their
-JSON, and paying a day exactly once through crashes and disk faults are tested too. test/largest.py
-plays the largest games on the built server.
+Those proofs rest on three things that are checked as a change begins: its game is well formed, a
+night is due when it's run, and a game that's being swept away has been deleted.
+
+**Checked before each change is saved,** but not proved for every route:
+- Nobody else spends your money, moves your trains, renames your company or says that you're ready.
+  They can only take your pledge by building the siding that it's for.
+- The cash and pledges of whoever makes the change move by exactly what they earned, bought and
+  sold, and by all that their rivals hadn't pledged of any siding that grew.
+
+**Only tested:**
+- Who goes first. Thousands of generated days, of up to 24 places and 32 trains and on any day of a
+  season, are audited a minute at a time from their times alone. Each train that could go went in
+  its turn, each that was held couldn't go, and its delay has the right cause and a train that was
+  in its way. Its breakdown was the seeded one.
+- That the routes pass on the real caller, and send the times, causes and totals of the report.
+- That no reply of the whole server depends on the seed before the night, or on a stranger's game.
+- That the two checks on money let fair play through, and that a day is paid exactly once through
+  crashes and disk faults.
+
+test/largest.py plays the largest games on the built server.
