@@ -177,3 +177,17 @@ test "nobody is held for an express that can't turn round before midnight" {
     == [(1, false), (2, false), (2, true), (3, false)]
   expect runs[3].actual[0].departs == 1_439
 }
+
+test "nobody is held for a train that's shut in its yard until midnight" {
+  // Train 1 has the far stretch from 23:30 until 00:20. Train 2 is too long to wait at the siding,
+  // so it can't set out, but train 3 can.
+  trains = [
+    service(1, :up, [1_400], stops: [Stop { place: 2, minutes: 30 }]),
+    service(2, :up, [each(1_415, 1_425)], wagons: 9),
+    service(3, :up, [1_420], kind: :goods),
+  ]
+
+  runs = calm_day(line_with([100, 0]), trains)
+  expect runs.filter(run => run.is_canceled()).map(run => run.train) == [2]
+  expect runs.first_where(run => run.train == 3)?.actual[0].departs == 1_420
+}
