@@ -13,7 +13,7 @@ import ./timetable { Call, Departure, Stop, Timetable }
 data Scale { places: Int, trains: Int, most_departures: Int }
 
 // Many short sidings and bunched departures, so that trains get in each other's way.
-fn random_line(edit rng: random.Rng, count: Int) -> Line {
+pub fn random_line(edit rng: random.Rng, count: Int) -> Line {
   widest_gap = min([3, 20, 20][rng.below(3)], line.max_km / (count - 1))
   var places = List<Place>(), km = 0
   for i in 0..count {
@@ -26,7 +26,7 @@ fn random_line(edit rng: random.Rng, count: Int) -> Line {
   places
 }
 
-fn random_service(
+pub fn random_service(
   edit rng: random.Rng,
   places: Line,
   train: Int,
