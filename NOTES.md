@@ -36,7 +36,8 @@
   the full place, preferring one that's going the same way.
 - A train gives way by when the other is expected, which allows for all of a breakdown from the
   moment that the other sets out on that leg. It doesn't give way to a run that's sure to be
-  canceled.
+  canceled because its train can't turn round before midnight, or because it's in its yard and
+  another train has some of its route until then.
 - Equal trains that have waited equally long are ordered by a lot that changes each day.
 - A run breaks down at most once, between two places, for 10 to 45 minutes. Its luck depends only on
   the host's seed and rate, the day, the train's number and which of its runs it is.

@@ -38,6 +38,7 @@ data Sighting {
   rank: Int,
   lot: u64,
   has: Span,  // It ends at the place where the train is waiting, or will next be able to.
+  keeps: Span,  // What it will still have of that at 23:59, if nothing else goes wrong.
   wants: Span?,  // What it needs after that, unless its run ends there.
   due_out: Int,  // When it could leave that place, if nothing else went wrong.
   running_minutes: Int,  // How long it would then take over what it wants.
@@ -64,7 +65,7 @@ fn sight(
   ) else panic("the run isn't over")
 
   place = actual[call].place
-  var has = Span { from: place, to: place }, due_out = booked[call].departs
+  var has = Span { from: place, to: place }, keeps = has, due_out = booked[call].departs
   if call == 0 {
     if nth > 0 {
       previous = runs[own[nth - 1]].actual
@@ -74,10 +75,17 @@ fn sight(
     if due_out >= 1_440 { return none }
   } else {
     left = actual[..call].find_last_where(at => at.departs <= minute) else panic("it has left")
-    due_out += actual[left + 1].arrives - booked[left + 1].arrives
+    late = actual[left + 1].arrives - booked[left + 1].arrives
+    due_out += late
     if minute < actual[call].arrives {
       has.from = actual[..left + 1].last_where(at => fits(places, at.place, 1))?.place
         else panic("it began at a yard")
+      if booked[call].arrives + late >= 1_440 {
+        passed = booked[left + 1..call].last_where(
+          at => fits(places, at.place, 1) and at.departs + late < 1_440
+        )
+        keeps.from = passed?.place else has.from
+      }
     }
   }
 
@@ -94,6 +102,7 @@ fn sight(
     rank: day.given.priorities.find(service.stock.kind) else panic("every kind is ranked"),
     lot: orders.lot(day.number, train),
     has,
+    keeps,
     wants,
     due_out,
     running_minutes: goal.arrives - booked[call].departs,
@@ -109,6 +118,10 @@ fn Sighting.turn(self, minute: Int) -> (Int, Int, u64) {
 }
 
 fn Sighting.route(self) -> Span { @wants else panic("its run goes on") }
+
+fn Sighting.is_shut_in(self, all: [Sighting]) -> Bool {
+  @call == 0 and all.any(other => other.keeps.overlaps(@route()))
+}
 
 // The causes that it would be fair to record for a train that's ready. If there are none, it can
 // go.
@@ -127,7 +140,10 @@ fn fair_causes(places: Line, this: Sighting, all: [Sighting], minute: Int) -> Li
     if not joined.is_empty() { return joined.map(other => Cause.would_lock(other.train)) }
   }
 
-  rivals = all.filter(other => other.wants is some(wanted) and wanted.overlaps(route))
+  rivals = all.filter(
+    other => other.wants is some(wanted) and wanted.overlaps(route) and not other.is_shut_in(all)
+  )
+
   queuing = rivals.filter(rival => {
     rival.is_ready
       and rival.turn(minute) < this.turn(minute)

@@ -395,7 +395,7 @@ fn Dispatcher.causes_to_hold(self, waiting: [Int]) -> List<Cause?> {
 
     route = @signals.next_route(train)
     if @signals.obstacle(route) is some(obstacle) {
-      if obstacle is :single_track(_) { queue.push((train, route)) }
+      if obstacle is :single_track(_) and not @is_shut_in(train) { queue.push((train, route)) }
       causes.push(@cause_of(obstacle))
     } else {
       queuing = queue.first_where(((_, wanted)) => wanted.shares_track_with(route))?.0
@@ -431,12 +431,29 @@ fn Dispatcher.superior_approaching(self, train: Int, route: Authority, waiting: 
     ends_run = @signals.is_yard(authority.to) and not authority.is_standing()
     if not ends_run
         and superior.expected_at(authority.to).departs < deadline
-        and @signals.next_route(other).shares_track_with(route) {
+        and @signals.next_route(other).shares_track_with(route)
+        and not @is_shut_in(other) {
       return other
     }
   }
 
   none
+}
+
+// Whether a train is in its yard, and another has some of its route until midnight. Its run is then
+// sure to be canceled, so no track is kept for it.
+fn Dispatcher.is_shut_in(self, train: Int) -> Bool {
+  if @workings[train].journal.has_left() { return false }
+
+  route = @signals.next_route(train)
+  for other, authority in @signals.trains {
+    if not authority.shares_track_with(route) { continue }
+    call = @workings[other].expected_at(authority.leaves_at(route))
+    freed_at = if call.place == authority.to { call.arrives } else { call.departs }
+    if freed_at >= midnight { return true }
+  }
+
+  false
 }
 
 fn Dispatcher.cause_of(self, obstacle: Obstacle) -> Cause {

@@ -18,6 +18,12 @@ fn Authority.has_ahead(self, place: Int) -> Bool {
   if @heading is :up { place > @to } else { place < @to }
 }
 
+// Where a train with this authority will give up the last of its part of a route: at the route's
+// far end if it runs on past that, and otherwise at its own waiting place.
+pub fn Authority.leaves_at(self, route: Authority) -> Int {
+  if @heading is :up { min(@to, route.high()) } else { max(@to, route.low()) }
+}
+
 pub fn Authority.shares_track_with(self, other: Authority) -> Bool {
   claim result == any leg: Int { @covers(leg) and other.covers(leg) }
 
