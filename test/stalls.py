@@ -39,22 +39,43 @@ def start_game(token, names):
     return game
 
 
-def expect_no_slower(token, games, what, method, path, body):
-    """Sends a request that's refused to a game on a short line, and to one on a long line."""
+def refused_moves(letters, yard):
+    """Each field that names a place, filled as far as its route allows, and the most names."""
+    def fill(size):
+        return letters * (size // len(letters.encode()))
+
+    def timetable(yard, stops, count):
+        departure = {"at": "08:00", "stops": [{"place": stop} for stop in stops]}
+        return "PUT", "/trains/1/timetable", {"from": yard, "departures": [departure] * count}
+
+    return {
+        "a long yard": timetable(fill(250_000), [], 0),
+        "a long stop": timetable(yard, [fill(250_000)], 1),
+        "the most stops": timetable(yard, [yard] * 24, 12),
+        "padded stops": timetable(yard, [yard + " " * 600] * 24, 12),
+        "a long pledge": ("POST", "/pledges", {"place": fill(65_000), "metres": 200, "crowns": 1}),
+    }
+
+
+def time_on_each(token, games, method, path, body):
     tries = [[call(token, method, game + path, body) for game in games] for _ in range(7)]
     assert all(status == 400 for pair in tries for status, _, _ in pair), tries
-    short, long = (min(pair[i][2] for pair in tries) for i in range(2))
-    assert long < 3 * short + 0.01, f"{what}: {short:.3f} s on 2 places, and {long:.3f} s on 24"
+    return [min(pair[i][2] for pair in tries) for i in range(len(games))]
 
 
 server = subprocess.Popen([os.environ["PROGRAM"]], stdout=subprocess.PIPE)
 try:
     server.stdout.readline()  # It prints a line when it's ready.
     token = call(None, "POST", "/join", {"name": "ann", "password": "a long password"})[1]["token"]
-    names = [f"Place {i}" for i in range(24)]
-    games = [start_game(token, [names[0], names[-1]]), start_game(token, names)]
-    body = {"from": "é" * 125_000, "departures": []}
-    expect_no_slower(token, games, "a long yard", "PUT", "/trains/1/timetable", body)
+    slower = []
+    for letters in ["a", "é", "ΐ", "한", "a\u0301\u0316"]:
+        names = [(f"{i:02}" + letters * 38)[:40] for i in range(24)]
+        games = [start_game(token, [names[0], names[-1]]), start_game(token, names)]
+        for what, move in refused_moves(letters, names[-1]).items():
+            short, long = time_on_each(token, games, *move)
+            if long > 3 * short + 0.01:
+                slower.append(f"{what} of {letters!a}: {short:.3f} s on 2 places, {long:.3f} on 24")
+    assert not slower, "\n".join(slower)
 finally:
     server.terminate()
     server.wait()
