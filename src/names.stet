@@ -10,8 +10,11 @@ fn is_name(text: Str) -> Bool {
     and not text.char_list().any(char => char.is_unsafe_to_print())
 }
 
-// Whether a reader could take one name for the other.
-pub fn look_alike(a: Str, b: Str) -> Bool { unicode.name_key(a) == unicode.name_key(b) }
+// Names that a reader could take for each other have the same key. A key is slow to make, so to
+// compare many names, make each one's just once.
+pub fn key(name: Str) -> Text { unicode.name_key(name) }
+
+pub fn look_alike(a: Str, b: Str) -> Bool { key(a) == key(b) }
 
 test is_name {
   "Pen-y-bryn" => true

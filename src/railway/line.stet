@@ -36,7 +36,7 @@ fn is_in_order(places: [Place]) -> Bool {
 }
 
 fn has_distinct_names(places: [Place]) -> Bool {
-  places.all(place => places.count(other => names.look_alike(place.name, other.name)) == 1)
+  Set.of(places.map(place => names.key(place.name))).size == places.size
 }
 
 fn has_bare_ends(places: [Place]) -> Bool {
@@ -59,9 +59,14 @@ pub fn Heading.origin(self, place_count: Int) -> Int {
   if self is :up { 0 } else { place_count - 1 }
 }
 
-pub fn find_place(line: Line, name: Str) -> Int? {
-  line.find_where(place => names.look_alike(place.name, name))
+// Finds a line's places by their names, in any case.
+pub type Directory { keys: List<Text> }
+
+pub fn Directory.new(line: Line) -> Directory {
+  Directory { keys: line.map(place => names.key(place.name)) }
 }
+
+pub fn Directory.find(self, name: Str) -> Int? { @keys.find(names.key(name)) }
 
 pub fn km_between(line: Line, a: Int, b: Int) -> Int { (line[a].km - line[b].km).abs() }
 

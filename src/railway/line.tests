@@ -13,5 +13,5 @@ test "a line has two yards, and its places are in order and can be told apart" {
   expect not is_line([("A", 0, 0), ("B", 1, 100)])
 }
 
-expect find_place(the_hills, "summit") == 5 and find_place(the_hills, "Atlantis") is none
+expect Directory(the_hills).find("summit") == 5 and Directory(the_hills).find("Atlantis") is none
 expect km_between(the_hills, 5, 2) == 14 and km_between(the_hills, 2, 5) == 14

@@ -3,7 +3,7 @@ import error
 import json { Json }
 import server/http { Request, Response, SignedIn }
 import server/verbs { Verbs }
-import /src/railway/line { Metres }
+import /src/railway/line { Directory, Metres }
 import /src/state { database }
 import ./views
 
@@ -16,7 +16,7 @@ data Pledge is Json { place: Text, metres: Metres, crowns: Crowns }
 
 fn pledge(caller: SignedIn<Text>, request: Request, id: Str, wanted: Pledge) -> Response {
   database.write(request, caller, (state, tx) => state.edit_game(tx, id, game => {
-    found = line.find_place(game.places, wanted.place)
+    found = Directory(game.places).find(wanted.place)
     place = error.check_field("place", found, "isn't on the line")
     game.pledge(tx.user_id, place, wanted.metres, wanted.crowns)
     http.json_of(200, views.of_place(game, place))

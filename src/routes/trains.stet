@@ -6,7 +6,7 @@ import server/http { Created, Reply, Request, Response, SignedIn }
 import server/verbs { Verbs }
 import /src/game { Game, Owner, Train }
 import /src/names { Name }
-import /src/railway/line { Heading, Line }
+import /src/railway/line { Directory, Heading, Line }
 import /src/railway/stock { Kind, Stock, Wagons }
 import /src/railway/timetable { Departure, Stop, StopMinutes, Timetable, clock, max_departures }
 import /src/state { database }
@@ -84,22 +84,23 @@ fn set_timetable(
 }
 
 fn TimetableBody.read(self, places: Line) -> Timetable {
-  yard = line.find_place(places, @from)
+  directory = Directory(places)
+  yard = directory.find(@from)
   heading = Heading.all.first_where(way => some(way.origin(places.size)) == yard)
   Timetable {
     heading: error.check_field("from", heading, "must be one end of the line"),
     departures: List.filled_by(
       @departures.size,
-      i => @departures[i].read(places, "departures[{i}]"),
+      i => @departures[i].read(directory, "departures[{i}]"),
     ),
   }
 }
 
-fn DepartureBody.read(self, places: Line, field: Str) -> Departure {
+fn DepartureBody.read(self, directory: Directory, field: Str) -> Departure {
   at = error.check_field("{field}.at", timetable.parse_clock(@at), "must be a time such as 06:30")
   var stops = List<Stop>()
   for i, stop in @stops {
-    found = line.find_place(places, stop.place)
+    found = directory.find(stop.place)
     place = error.check_field("{field}.stops[{i}].place", found, "isn't on the line")
     stops.push(Stop { place, minutes: stop.minutes })
   }
