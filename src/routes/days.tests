@@ -203,3 +203,26 @@ test "a forecast is the day as it would go with no breakdowns, and changes nothi
     expect bo.get("{game}/days/1").body == expected
   })
 }
+
+// Trains 1 and 2 are both on the route of train 3, which is too long to wait at Loop.
+fn hold_ups_behind(first: TestClient, second: TestClient, host: TestClient, game: Str) -> Text {
+  run_local(first, game, "Foot", "08:00")
+  run_local(second, game, "Foot", "08:25")
+  expect host.post("{game}/trains", `{"name":"Tub","kind":"goods","wagons":9}`).status() == 201
+  plan = `{"from":"Foot","departures":[{"at":"08:26"}]}`
+  expect host.put("{game}/trains/3/timetable", plan).status() == 200
+  host.get("{game}/forecast").json_at("hold_ups")
+}
+
+test "the same trains get the same blame, whichever owner is the host" with scenarios {
+  with_server(() => {
+    (ann, bo) = (sign_up("ann"), sign_up("bo"))
+    accounts = [(ann, bo), (bo, ann)].map(((host, guest)) => {
+      game = start_game(host)
+      add_owner(host, game, guest)
+      hold_ups_behind(ann, bo, host, game)
+    })
+
+    expect accounts[0].contains("held up No. 3 Tub") and accounts[0] == accounts[1]
+  })
+}
