@@ -47,3 +47,12 @@ test "a train that's shut in its yard until midnight changes nobody else's day" 
   expect runs.filter(run => run.train != 2)
     == dispatch.run_day(places, services.filter(it => it.train != 2), given, number)
 }
+
+// A game lists its trains by owner, in the order that they joined.
+test "the order that the trains are listed in changes no time and no blame" (seed: u64) {
+  Day { number, places, services, given } = audit.small_day(seed)
+  var rng = random.new(seed), shuffled = copy services
+  rng.shuffle(edit shuffled)
+  expect dispatch.run_day(places, shuffled, given, number)
+    == dispatch.run_day(places, services, given, number)
+}
