@@ -6,9 +6,6 @@
 - A host who chooses the seed could work out the breakdowns to come. Is that acceptable if they also
   play? Until they choose one it's random, and it's never shown to anyone. But rivals could
   find a small seed, such as 1, by trying each against a day's breakdowns. Should one be refused?
-- When a long train's route has two trains on it, should the nearer be blamed? Here it's the one
-  whose owner joined first, so the host's `minutes_inflicted` can be higher than a rival's for the
-  same play.
 - Should an owner pay the rivals that they hold up? Here they don't, and the report only names them.
 - SPEC.md gives no prices, fares or end to a game. Those in README.md are our own.
 
@@ -33,7 +30,8 @@
 - Two trains that face the same way may share a place, unless two oncoming trains fill a place
   anywhere ahead of them.
 - If several trains are in the way, one is blamed: the one that has the single track, or else one at
-  the full place, preferring one that's going the same way.
+  the full place, preferring one that's going the same way. If that leaves several, the day's lot
+  decides.
 - A train gives way by when the other is expected, which allows for all of a breakdown from the
   moment that the other sets out on that leg. It doesn't give way to a run that's sure to be
   canceled because its train can't turn round before midnight, or because it's in its yard and

@@ -221,12 +221,19 @@ fn Dispatcher.new(places: Line, services: [Service], given: Orders, day: Int) ->
 
   var signals = Interlocking.new(places.map(place => Int(place.siding)))
   var workings = List<Working>()
-  for done, service in services {
+
+  // Of several trains that are in the way, the first is blamed, so their order is drawn by lot.
+  drawn = services.sorted_by(service => orders.lot(day, service.train))
+  prove every service in services { drawn.has(service) }
+  prove every service in drawn { services.has(service) }
+  for done, service in drawn {
+    invariant every working in workings { services.has(working.service) }
+    invariant every i in 0..done { is_worked(drawn[i], workings) }
     invariant signals.sidings == places.map(place => Int(place.siding))
     invariant workings.size == signals.trains.size
 
     invariant workings.sum(working => working.paths.size)
-      == services[..done].sum(it => it.timetable.departures.size)
+      == drawn[..done].sum(it => it.timetable.departures.size)
 
     paths = service.timetable.paths(places, service.stock.kind)
     first = paths.first() else continue
