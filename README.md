@@ -82,8 +82,9 @@ day wins, counting cash, pledges and what their trains would sell for.
   siding costs 6,000, and each 100 m more costs 2,500, up to 600 m. It's built as soon as the
   pledges reach its price.
 - **Takings.** A train loads at its yard and its booked stops, and takes everything to the far end.
-  The first to call gets the custom. Passengers come from 06:00 to 22:00 and give up after two
-  hours, and goods wait all day. A run costs a crown per vehicle per 10 km, and one per 3 minutes.
+  The first to leave a place gets its custom, even if another got there first. Passengers come from
+  06:00 to 22:00 and give up after two hours, and goods wait all day. A run costs a crown per
+  vehicle per 10 km, and one per 3 minutes.
 - **Priority.** The host's ranking of kinds decides who goes first, and then the longest wait. A
   lesser train is also held for a more important one that's due within 30 minutes. Once it has
   been held that long, it goes ahead of every kind.
@@ -150,6 +151,7 @@ night is due when it's run, and a game that's being swept away has been deleted.
   season, are audited a minute at a time from their times alone. Each train that could go went in
   its turn, each that was held couldn't go, and its delay has the right cause and a train that was
   in its way. Its breakdown was the seeded one.
+- The fares. On generated days they match a model that boards each passenger and tonne in turn.
 - That the routes pass on the real caller, and send the times, causes and totals of the report.
 - That no reply of the whole server depends on the seed before the night, or on a stranger's game.
 - That the two checks on money let fair play through, and that a day is paid exactly once through

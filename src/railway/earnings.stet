@@ -1,5 +1,5 @@
 // What each run earns. Passengers and goods gather at each place, and go to the end of the line on
-// the first train that calls with room for them. So a train that runs just ahead of a rival's takes
+// the first train to leave with room for them. So a train that runs just ahead of a rival's takes
 // its custom, and one that's held up may find the platform empty.
 import ./dispatch { Run }
 import ./line { Heading, Line, Place }

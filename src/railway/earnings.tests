@@ -1,3 +1,4 @@
+import ./audit
 import ./dispatch { Service }
 import ./orders { Orders }
 import ./stock { Wagons }
@@ -71,5 +72,75 @@ test "nobody is carried twice, or in a train that's full" (trips: Trips) {
   expect loads.sum() <= (60 + 30) * 16 + 60 * 24
   for i, trip in trips.sorted_by(trip => trip.at) {
     expect 0 <= loads[i] <= trip.wagons * trip.kind.capacity
+  }
+}
+
+test "a train that's overtaken at a stop loses its custom to the one that leaves first" {
+  services = [(480, 30), (500, 1)].map(((at, minutes)) => Service {
+    train: at,
+    stock: Stock { kind: :local, wagons: 4 },
+    timetable: Timetable { departures: [Departure { at, stops: [Stop { place: 1, minutes }] }] },
+  })
+
+  runs = dispatch.run_day(places, services, Orders { breakdown_percent: 0, seed: 0 }, 1)
+  expect runs.map(run => (run.actual[1].arrives, run.actual[1].departs)) == [(500, 551), (520, 521)]
+
+  // At Loop the second takes the 60 who are waiting, and the first gets the 15 who come after.
+  expect takings(places, runs, _ => services[0].stock).map(run => run.carried)
+    == [120 + 15, 20 + 60]
+}
+
+// The minute at which each passenger or tonne turns up at a place, for one direction.
+fn turning_up(place: Place, is_goods: Bool) -> List<Int> {
+  (hourly, opens, hours) = if is_goods {
+    (place.tonnes, 0, 24)
+  } else {
+    (place.passengers, 360, 16)
+  }
+
+  List.filled_by(hourly * hours, i => opens + (60 * (i + 1)).ceil_div(hourly))
+}
+
+// Boards them one at a time, as README.md tells it. Returns how far each of a run's load goes.
+fn journeys(line: Line, runs: [Run], stocks: [Stock]) -> List<List<Int>> {
+  var loads = List.filled(runs.size, List<Int>()), boarded = Set<(Int, Int, Bool, Int)>()
+  var leavings = List<(Int, Int, Int)>()
+  for run, it in runs {
+    for i, call in it.actual[..it.actual.size - 1] {
+      if i == 0 or it.booked[i].departs != it.booked[i].arrives {
+        leavings.push((call.departs, run, call.place))
+      }
+    }
+  }
+
+  for (minute, run, place) in leavings.sorted() {
+    (stock, end) = (stocks[run], runs[run].booked[line.size - 1].place)
+    is_goods = stock.kind is :goods
+    for who, came in turning_up(line[place], is_goods) {
+      is_there = came <= minute and (is_goods or minute < came + 120)
+      has_room = loads[run].size < stock.wagons * stock.kind.capacity
+      if is_there and has_room and boarded.add((place, end, is_goods, who)) {
+        loads[run].push((line[end].km - line[place].km).abs())
+      }
+    }
+  }
+
+  loads
+}
+
+test "on a generated day, each run is paid for just those who boarded it" (seed: u64) {
+  day = audit.small_day(seed)
+  runs = dispatch.run_day(day.places, day.services, day.given, day.number)
+  fleet = Map.of(day.services, service => (service.train, service.stock))
+  stocks = runs.map(run => fleet[run.train])
+  paid = takings(day.places, runs, train => fleet[train])
+  for run, load in journeys(day.places, runs, stocks) {
+    rate = match stocks[run].kind {
+      :express => 32
+      :local => 20
+      :goods => 14
+    }
+
+    expect (paid[run].carried, paid[run].fares) == (load.size, load.sum() * rate / 1_000)
   }
 }
