@@ -6,6 +6,13 @@
 - A host who chooses the seed could work out the breakdowns to come. Is that acceptable if they also
   play? Until they choose one it's random, and it's never shown to anyone. But rivals could
   find a small seed, such as 1, by trying each against a day's breakdowns. Should one be refused?
+- Should the dispatcher look further ahead? It only gives way to a train that wants the same track
+  next. On the usual line, a 200 m goods train that leaves Aberlyn at 07:43 holds an 08:00 express
+  from Highcross for 31 minutes, which costs it half of its fares. A trial that looked 30 minutes
+  ahead cut an express's mean delay from 1.7 minutes to 1.0 in two-train games, but with four or
+  seven trains every kind ran later.
+- Should custom go to the first train to arrive? Here it's the first to leave, so an express that
+  overtakes a local at a stop takes its passengers too.
 - Should an owner pay the rivals that they hold up? Here they don't, and the report only names them.
 - SPEC.md gives no prices, fares or end to a game. Those in README.md are our own.
 

@@ -85,9 +85,11 @@ day wins, counting cash, pledges and what their trains would sell for.
   The first to leave a place gets its custom, even if another got there first. Passengers come from
   06:00 to 22:00 and give up after two hours, and goods wait all day. A run costs a crown per
   vehicle per 10 km, and one per 3 minutes.
-- **Priority.** The host's ranking of kinds decides who goes first, and then the longest wait. A
-  lesser train is also held for a more important one that's due within 30 minutes. Once it has
-  been held that long, it goes ahead of every kind.
+- **Priority.** The host's ranking of kinds decides who goes first, and then the longest wait. Track
+  is kept for a train that's queuing for it, and once one has been held at a place for 30 minutes,
+  it goes ahead of every kind. Until then it's also held for a more important train that will want
+  the same track next, before it could clear it. The dispatcher looks no further ahead, so a
+  goods train can get in the way of an express that's further off, or has yet to turn round.
 - **Causes.** A delay is a `breakdown`, a late `previous_run`, or another train's doing: it had the
   `single_track`, it left `no_room` ahead, joining it `would_lock` the line, or yours `gave_way`.
 

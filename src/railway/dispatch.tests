@@ -120,6 +120,12 @@ test "a train only gives way to one that will come within half an hour" {
     == [(1, 0, 29, :gave_way(2)), (1, 0, 40, :single_track(2))]
 }
 
+test "a train doesn't give way to one that has another stretch to run first" {
+  // The express will want the goods train's stretch at 68, but at 60 it has yet to leave its yard.
+  trains = [service(1, :up, [60], kind: :goods), service(2, :down, [61], kind: :express)]
+  expect delays_of(calm_day(line_with([100]), trains)) == [(2, 1, 7, :single_track(1))]
+}
+
 test "the line is kept for a long train that's queuing for it" {
   trains = [service(1, :up, [50]), service(2, :up, [61], wagons: 9), service(3, :up, [62])]
   runs = calm_day(line_with([100]), trains)
