@@ -37,6 +37,7 @@ pub fn Game.buy_train(edit self, member: Str, name: Name, stock: Stock) -> Train
 pub fn Game.sell_train(edit self, member: Str, number: Int) {
   spec was = old self
   claim if fails { identical(self, was) }
+  claim if ledger.is_well_formed(was) { ledger.is_well_formed(self) }
 
   // Only its owner can sell a train, and they get its resale price.
   claim if succeeds {

@@ -126,6 +126,8 @@ pub fn Game.join(edit self, member: Str, company: Name) {
 
 // If the host leaves, their invitations lapse, and whoever has played longest takes over.
 pub fn Game.leave(edit self, member: Str) {
+  claim if ledger.is_well_formed(old self) { @owners.is_empty() or ledger.is_well_formed(self) }
+
   if @is_host(member) { @invited.clear() }
   @owners.retain(owner => owner.member != member)
 }
