@@ -393,6 +393,7 @@ fn Dispatcher.causes_to_hold(self, waiting: [Int]) -> List<Cause?> {
       }
     }
 
+    // The signals bear out each cause so far, and each train in the queue is blocked.
     invariant every j, cause in causes { @is_true_cause(waiting[j], cause) }
     invariant every entry in queue {
       0 <= entry.0 < @workings.size

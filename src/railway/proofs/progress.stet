@@ -65,6 +65,8 @@ proof fn some_train_can_go(dispatcher: Dispatcher, waiting: [Int]) {
       train => not signals.is_yard(train.to) and signals.has_way_out(train)
     ) else 0
     prove waiting.has(free)
+
+    // It has a way to every place ahead, and its next route goes to one of them.
     route = signals.next_route(free)
     prove signals.is_clear(route)
   }
