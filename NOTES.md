@@ -4,8 +4,20 @@
 - SPEC.md says that the host sets the priorities, but not what they're of. Here the host ranks the
   kinds of train, so that a host who also plays can't favor one owner by name.
 - A host who chooses the seed could work out the breakdowns to come. Is that acceptable if they also
-  play? Until they choose one it's random, and it's never shown to anyone. But rivals could
-  find a small seed, such as 1, by trying each against a day's breakdowns. Should one be refused?
+  play? Until they choose one it's random, and it's never shown to anyone. But a rival can find a
+  small seed by trying each in a game of their own, and 1234 takes 9 seconds. Should one be refused?
+- Should a guest who comes back get fresh capital? Here they do, so a host can invite a friend over
+  and over, and have every siding built for nothing.
+- Should the final standings be kept? Here a winner who leaves drops out of them, and a member who
+  has 20 games has to leave one to start another.
+- Should being ready lapse when a rival changes a timetable, or the host changes the orders? Here it
+  doesn't, so the last owner to be ready can change their plans and run the day at once.
+- Should there be a limit on what's stored? Eight accounts can play the largest season in 23
+  seconds, which keeps 115 MB of reports, and they can have 20 such games.
+- Should names that only look the same be refused? Here a company can take a rival's name by adding
+  an invisible character.
+- When several trains are in the way, should the nearest be blamed, or the one that stays longest?
+  Here it's by lot, so a train can be blamed for minutes that would have been lost without it.
 - Should the dispatcher look further ahead? It only gives way to a train that wants the same track
   next. On the usual line, a 200 m goods train that leaves Aberlyn at 07:43 holds an 08:00 express
   from Highcross for 31 minutes, which costs it half of its fares. A trial that looked 30 minutes
@@ -26,6 +38,7 @@
 7. Only a game's owners can see it, and only its host sets its priorities and breakdowns.
 8. A siding grows only when its whole price has been paid, and by the length that was paid for.
 9. Until a day is run, no reply depends on the seed.
+10. The order that the owners joined in changes no train's times, takings or blame.
 
 ## Other rules
 - Each day starts with an empty line, and each train at the yard that its timetable names.

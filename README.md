@@ -153,10 +153,13 @@ night is due when it's run, and a game that's being swept away has been deleted.
   season, are audited a minute at a time from their times alone. Each train that could go went in
   its turn, each that was held couldn't go, and its delay has the right cause and a train that was
   in its way. Its breakdown was the seeded one.
+- That the order that the owners joined in changes no time and no blame, and that a train that's
+  shut in its yard until midnight changes nobody else's day.
 - The fares. On generated days they match a model that boards each passenger and tonne in turn.
 - That the routes pass on the real caller, and send the times, causes and totals of the report.
 - That no reply of the whole server depends on the seed before the night, or on a stranger's game.
 - That the two checks on money let fair play through, and that a day is paid exactly once through
   crashes and disk faults.
 
-test/largest.py plays the largest games on the built server.
+test/largest.py plays the largest games on the built server, and test/stalls.py times the moves that
+name the most places, or the longest names.
