@@ -1,5 +1,5 @@
 import tasks
-import server/scenarios { becomes_true, checkpoint }
+import server/scenarios { becomes_true, checkpoint, kill, start }
 import /src/scenes { sign_up, start_game, with_server }
 
 test "an invitation from the host lets someone join, once" with scenarios {
@@ -19,6 +19,29 @@ test "an invitation from the host lets someone join, once" with scenarios {
     expect bo.post("{game}/leave", "").status() == 204
     expect bo.get(game).status() == 404 and scenes.join(bo, game).status() == 404
     expect bo.get("/games").int_at("games.size") == 0
+  })
+}
+
+fn is_refused_as_left(reply: scenarios.Reply) -> Bool {
+  reply.status() == 409 and reply.text_at("error") == "has_left"
+}
+
+test "nobody who has left a game can be invited back, even its old host" with scenarios {
+  with_server(() => {
+    (ann, bo, cy) = (sign_up("ann"), sign_up("bo"), sign_up("cy"))
+    game = start_game(ann)
+    scenes.add_owner(ann, game, bo)
+    expect bo.post("{game}/leave", "").status() == 204
+    expect is_refused_as_left(scenes.invite(ann, game, "bo"))
+    kill()
+    start([])
+    expect is_refused_as_left(scenes.invite(ann, game, "bo"))
+    expect scenes.join(bo, game).status() == 404
+    scenes.add_owner(ann, start_game(ann), bo)
+
+    scenes.add_owner(ann, game, cy)
+    expect ann.post("{game}/leave", "").status() == 204
+    for name in ["ann", "bo"] { expect is_refused_as_left(scenes.invite(cy, game, name)) }
   })
 }
 
