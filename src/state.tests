@@ -227,30 +227,61 @@ test "a removed member's game is deleted, and nobody else's is" {
   expect state.games.all().keys() == ["b"] and state.reports.all().keys() == [("b", 1)]
 }
 
+// The rest play seasons at random, and judge each from its whole history. `State.rules` only sees
+// one change at a time, so it could miss a harm that takes several.
+const accounts: List<Text> = ["ann", "bo", "cy", "di", "ed", "flo"]
+
+// `weight` is how often it's tried.
+table Move       | weight: Int {
+  invite         | 4
+  join           | 4
+  leave          | 1
+  delete_account | 1
+  give_orders    | 1
+  buy_train      | 4
+  sell_train     | 3
+  set_timetable  | 6
+  pledge         | 8
+  be_ready       | 20
+  be_unready     | 1
+  night          | 2
+}
+
+// A move that was accepted, and the game before and after it.
+data Turn { member: Text, move: Move, was: Game, now: Game }
+
+fn pick(edit rng: random.Rng, members: [Text]) -> Text { members[rng.below(members.size)] }
+
 // Makes a move as the routes would. It may be refused.
-fn State.make_random_move(edit self, edit rng: random.Rng, edit tx: Tx) {
+fn State.make_move(edit self, edit rng: random.Rng, edit tx: Tx, game: Game, move: Move) {
   member = tx.user_id
-  game = @games.get("g") else panic("Ann never leaves")
   number = rng.between(1, game.trains_bought + 1)
-  match rng.below(10) {
-    0 => _ = @join_game(tx, "g", "{member} rail")
-    1 => @edit_game(tx, "g", it => if member == "ann" {
-      for guest in ["bo", "cy"] {
-        if not it.has_owner(guest) { it.invite(member, guest) }
-      }
-    } else if rng.chance(0.3) {
-      it.leave(member)
-    })
-    2 => {
+  match move {
+    :invite => {
+      guest = pick(edit rng, accounts)
+      @edit_game(tx, "g", it => it.invite(member, guest))
+    }
+    :join => _ = @join_game(tx, "g", "{member} rail")
+    :leave => @edit_game(tx, "g", it => it.leave(member))
+    :delete_account => @remove_member(edit tx, member)
+    :give_orders => {
+      var given = copy game.orders
+      given.seed = rng.below(2)
+      @edit_game(tx, "g", it => it.give_orders(member, given))
+    }
+    :buy_train => {
       stock = Stock { kind: Kind.all[rng.below(3)], wagons: rng.between(1, 3) }
       _ = @edit_game(tx, "g", it => it.buy_train(member, "Tank", stock))
     }
-    3 => @edit_game(tx, "g", it => it.sell_train(member, number))
-    4 | 5 => {
-      plan = Timetable { departures: [Departure { at: rng.between(400, 500) }] }
+    :sell_train => @edit_game(tx, "g", it => it.sell_train(member, number))
+    :set_timetable => {
+      plan = Timetable {
+        departures: [Departure { at: [450, rng.between(400, 500)][rng.below(2)] }],
+      }
+
       _ = @edit_game(tx, "g", it => it.set_timetable(member, number, plan))
     }
-    6 | 7 => {
+    :pledge => {
       place = [1, 2][rng.below(2)]
       work = game.next_work(place) else return
       rest = work.price
@@ -258,32 +289,62 @@ fn State.make_random_move(edit self, edit rng: random.Rng, edit tx: Tx) {
       crowns = [0, rest / 2, rest, rest + 1][rng.below(4)]
       @edit_game(tx, "g", it => it.pledge(member, place, work.metres, crowns))
     }
-    else => _ = @set_ready(tx, "g", game.season.days_run + 1, rng.chance(0.9))
+    :be_ready | :be_unready => _ = @set_ready(tx, "g", game.season.days_run + 1, move is :be_ready)
+    :night => @run_night(edit tx, "g")
   }
 }
 
-// The rules about money aren't proved for every route, so a mistake in one could stop fair play, or
-// a game's nights.
-test "the rules let through every move that a game accepts, and every night" (seed: u64) {
-  var rng = random.new(seed), state = State {}, now = Moment.epoch()
-  state.add_game("g", anns_game())
-  for _ in 0..80 {
-    night = state.games.get("g")?.season.due() else break
-    is_night = rng.chance(0.05)
-    if is_night { now = night }
-    member = if is_night { "" } else { ["ann", "bo", "cy"][rng.below(3)] }
-    var after = copy state, tx = saved_state.fake_tx(member, now)
-    if is_night {
-      after.run_night(edit tx, "g")
-    } else {
-      after.make_random_move(edit rng, edit tx) catch refusal {
-        expect 400 <= refusal.status < 500
-        continue
-      }
+// Ann starts the game. Every turn has to pass the rules, and the last owner never leaves.
+fn random_season(seed: u64) -> List<Turn> {
+  var rng = random.new(seed), state = State {}, time = Moment.epoch(), turns = List<Turn>()
+  var was = anns_game()
+  was.season.days = [2, 8, 30][rng.below(3)]
+  state.add_game("g", was)
+
+  moves = Move.all.flat_map(move => List.filled(move.weight, move))
+  for _ in 0..200 {
+    move = moves[rng.below(moves.size)]
+    owners = was.owners.map(owner => owner.member)
+    if move is :leave | :delete_account and owners.size == 1 { continue }
+    if move is :night { time = was.season.due() else continue }
+    member: Text = match move {
+      :night => ""
+      :join =>
+        pick(edit rng, if rng.chance(0.7) and was.invited != [] { was.invited } else { accounts })
+      else => pick(edit rng, owners)
+    }
+
+    var after = copy state, tx = saved_state.fake_tx(member, time)
+    after.make_move(edit rng, edit tx, was, move) catch refusal {
+      expect 400 <= refusal.status < 500
+      continue
     }
 
     saved_state.run_rules(state, after, edit tx)
     expect tx.broken_rule is none
     state = after
+
+    now = state.games.get("g") else panic("it still has an owner")
+    turns.push(Turn { member, move, was, now })
+    was = now
+  }
+
+  turns
+}
+
+// The rules about money aren't proved for every route, so a mistake in one could stop fair play, or
+// a game's nights.
+test "the rules let through every move that a game accepts, and every night" (seed: u64) {
+  expect not random_season(seed).is_empty()
+}
+
+test "no account is given starting capital twice in one game" (seed: u64) {
+  var funded: List<Text> = ["ann"]
+  for turn in random_season(seed) {
+    for owner in turn.now.owners {
+      if turn.was.has_owner(owner.member) { continue }
+      expect not funded.has(owner.member)
+      funded.push(owner.member)
+    }
   }
 }
