@@ -48,9 +48,9 @@ api $bo GET $game/days/1 | jq '.companies, .runs[].delays'
 | `POST /games` | `name`, `company`, and optionally `days` (30), `night_hour` (0, in UTC) and `places` | Starts a game, with you as its host |
 | `GET /games`, `GET /games/:id` | | Your games, or one with its line, pledges and standings |
 | `PATCH /games/:id/orders` | Any of `priorities` (`["express","local","goods"]`), `breakdown_percent` (5) and `seed` | The host's orders to the dispatcher |
-| `POST /games/:id/invitations` | `name` | The host invites an account. `DELETE` withdraws all that are open |
+| `POST /games/:id/invitations` | `name` | The host invites an account that has never played this game. `DELETE` withdraws all that are open |
 | `POST /games/:id/join` | `company` | Takes up an invitation |
-| `POST /games/:id/leave` | | Gives up your company |
+| `POST /games/:id/leave` | | Gives up your company for good. Inviting you back gets 409 `has_left` |
 | `GET /games/:id/trains` | | Everyone's trains and timetables |
 | `POST /games/:id/trains` | `name`, `kind`, `wagons` | Buys a train |
 | `DELETE /games/:id/trains/:number` | | Sells it, for three quarters of its price |

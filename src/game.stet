@@ -47,6 +47,7 @@ pub data Game {
   owners: List<Owner>,  // They're in the order that they joined, and the first is the host.
   invited: List<Text> = [],
   trains_bought: Int = 0,
+  leavers: Set<Text> = Set(),  // The members who have given up a company here.
 }
 
 pub fn Game.new(
@@ -61,6 +62,8 @@ pub fn Game.new(
 }
 
 pub fn Game.has_owner(self, member: Str) -> Bool { @owners.any(owner => owner.member == member) }
+
+pub fn Game.has_played(self, member: Str) -> Bool { @has_owner(member) or @leavers.has(member) }
 
 // A member's position among the owners.
 fn Game.seat_of(self, member: Str) -> Int {
@@ -84,12 +87,15 @@ pub fn Game.give_orders(edit self, member: Str, take given: Orders) {
   @orders = given
 }
 
-// An invitation is good for joining once, so that nobody can leave and come back for fresh capital
-// unless the host agrees.
+// Nobody who has left is asked back, since they'd get fresh capital.
 pub fn Game.invite(edit self, member: Str, guest: Str) {
   @check_host(member)
   if @has_owner(guest) {
     fail error.conflict("They're already playing.", code: "already_joined")
+  }
+
+  if @leavers.has(guest) {
+    fail error.conflict("They've left this game, and can't come back.", code: "has_left")
   }
 
   if @invited.has(guest) { return }
@@ -110,7 +116,7 @@ pub fn Game.join(edit self, member: Str, company: Name) {
     fail error.conflict("You're already playing.", code: "already_joined")
   }
 
-  if not @invited.has(member) { fail error.not_found() }
+  if not @invited.has(member) or @leavers.has(member) { fail error.not_found() }
   @check_playing()
   if @owners.size >= max_owners {
     fail error.conflict("A game has at most {max_owners} owners.", code: "game_full")
@@ -130,4 +136,5 @@ pub fn Game.leave(edit self, member: Str) {
 
   if @is_host(member) { @invited.clear() }
   @owners.retain(owner => owner.member != member)
+  @leavers.add(member)
 }

@@ -71,6 +71,13 @@ pub fn is_new_company(owner: Owner) -> Bool {
   owner.cash == starting_cash and owner.pledges.is_empty() and owner.trains.is_empty()
 }
 
+// Only someone who has never played the game gets a company, and it forgets nobody who has.
+pub fn funds_nobody_twice(was: Game, now: Game) -> Bool {
+  now.owners.all(owner => was.has_owner(owner.member) or not was.has_played(owner.member))
+    and was.owners.all(owner => now.has_played(owner.member))
+    and now.leavers.has_all(was.leavers)
+}
+
 fn funds(owner: Owner, game: Game) -> Int {
   var total = owner.cash
   for place in 0..game.places.size { total += owner.pledge_at(place) }

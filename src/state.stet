@@ -214,6 +214,10 @@ pub State is saved_state.Stored {
     kept_equal_start = tx.keeps_rule("every company starts with the same capital", equal_start)
     proved require kept_equal_start
 
+    one_start = all_edits(before, after, (_, was, now) => ledger.funds_nobody_twice(was, now))
+    kept_one_start = tx.keeps_rule("no account is given starting capital twice", one_start)
+    proved require kept_one_start
+
     one_day = all_edits(before, after, (id, was, now) => {
       Season { days, days_run, next_night } = was.season
       is_agreed = was.owners.all(owner => owner.is_ready or owner.member == member)

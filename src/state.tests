@@ -20,8 +20,8 @@ fn State.run_a_night(edit self, id: Str) {
 }
 
 // Returns the rule that's broken if `member` makes this edit to a State that has Ann's game. Bo has
-// joined it and pledged 1,000 crowns for a siding at place 1, and Cy is invited. Ann and Bo each
-// run a train at a profit. Its second night is due after 48 hours.
+// joined it and pledged 1,000 crowns for a siding at place 1, and Cy is invited. Ed has joined and
+// left. Ann and Bo each run a train at a profit. Its second night is due after 48 hours.
 fn broken_rule(
   member: Str,
   make_edit: fn(edit State) fails error.Error,
@@ -29,7 +29,9 @@ fn broken_rule(
   is_bo_ready: Bool = false,
 ) -> Text? {
   var before = State {}, game = anns_game()
-  for guest in ["bo", "cy"] { game.invite("ann", guest) }
+  for guest in ["bo", "cy", "ed"] { game.invite("ann", guest) }
+  game.join("ed", "Ed & Co")
+  game.leave("ed")
   game.join("bo", "Bo & Co")
   game.pledge("bo", 1, 200, 1_000)
   for (owner, at) in [("ann", 480), ("bo", 720)] {
@@ -171,6 +173,16 @@ test "every company starts with the same capital" {
   var rich = anns_game()
   rich.owners[0].cash += 1
   expect not is_allowed("ann", state => state.add_game("h", rich))
+}
+
+test "no account is given starting capital twice" {
+  expect breaks("twice", "ann", game => game.owners.push(Owner { member: "ed", company: "Ed Too" }))
+  expect breaks("twice", "ann", game => game.leavers.clear())
+  expect may_edit("bo", game => game.leave("bo"))
+  expect breaks("twice", "bo", game => {
+    game.leave("bo")
+    game.leavers.swap_remove("bo")
+  })
 }
 
 test "days are run one at a time, when due or agreed, and each has a report" {
