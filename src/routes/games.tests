@@ -1,4 +1,4 @@
-import server/scenarios { kill, start }
+import server/scenarios { TestClient, becomes_true, kill, start, wait }
 import /src/scenes { sign_up, start_game, with_server }
 
 test "a game survives a crash, and a stranger can't see it" with scenarios {
@@ -39,5 +39,51 @@ test "only the host sets the priorities and breakdowns, and the seed is never sh
     expect ann.patch(path, `{"priorities":["goods","local","express"]}`).status() == 200
     expect bo.get(game).json_at("orders")
       == `{"priorities":["goods","local","express"],"breakdown_percent":20}`
+  })
+}
+
+// Bo and Cy join in that order. Ann buys a train for 2,500, which would sell for 1,875.
+fn start_one_day_game(ann: TestClient, bo: TestClient, cy: TestClient) -> Text {
+  created = ann.post("/games", `{"name":"Short","company":"ann rail","days":1}`)
+  game = "/games/{created.text_at("id")}"
+  for guest in [bo, cy] { scenes.add_owner(ann, game, guest) }
+  expect ann.post("{game}/trains", `{"name":"Tank","kind":"local","wagons":1}`).status() == 201
+  game
+}
+
+test "the final standings outlast those who leave, or delete their account" with scenarios {
+  with_server(() => {
+    (ann, bo, cy) = (sign_up("ann"), sign_up("bo"), sign_up("cy"))
+    game = start_one_day_game(ann, bo, cy)
+    expect ann.get(game).json_at("final_standings") == "null"
+    is_run_early = each(true, false)
+    if is_run_early {
+      for owner in [ann, bo, cy] { _ = scenes.ready(owner, game, 1) }
+    } else {
+      wait(15h)
+    }
+
+    standings = `[{"company":"bo rail","worth":10000,"position":1},`
+      + `{"company":"cy rail","worth":10000,"position":1},`
+      + `{"company":"ann rail","worth":9375,"position":3}]`
+    expect ann.get(game).json_at("final_standings") == standings
+
+    expect bo.post("{game}/leave", "").status() == 204
+    expect cy.call("DELETE", "/me", `{"password":"cy password"}`).status() == 204
+    kill()
+    start([])
+    expect becomes_true(1m, () => ann.get(game).int_at("owners.size") == 1)
+    expect ann.get(game).json_at("final_standings") == standings
+  })
+}
+
+test "an owner who leaves before the last day isn't in the final standings" with scenarios {
+  with_server(() => {
+    (ann, bo, cy) = (sign_up("ann"), sign_up("bo"), sign_up("cy"))
+    game = start_one_day_game(ann, bo, cy)
+    expect bo.post("{game}/leave", "").status() == 204
+    for owner in [ann, cy] { _ = scenes.ready(owner, game, 1) }
+    expect ann.get(game).json_at("final_standings")
+      == `[{"company":"cy rail","worth":10000,"position":1},{"company":"ann rail","worth":9375,"position":2}]`
   })
 }
