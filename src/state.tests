@@ -1,10 +1,12 @@
 // These tests break each rule in `State.rules` on purpose. The routes never do, so nothing else
 // would notice if a rule were weakened or removed.
+import json
 import random
 import ./game { Owner }
 import ./railway/line
 import ./railway/stock { Kind, Stock }
 import ./railway/timetable { Departure, Timetable }
+import ./routes/views
 
 // Its first night is 24 hours after the epoch.
 fn season() -> Season { Season.new(30, 0, Moment.epoch()) }
@@ -358,5 +360,34 @@ test "no account is given starting capital twice in one game" (seed: u64) {
       expect not funded.has(owner.member)
       funded.push(owner.member)
     }
+  }
+}
+
+fn shown(game: Game) -> json.Doc {
+  json.parse(json.encode(views.of_game("g", game, game.owners[0].member)))
+}
+
+// Calls out the richest of the owners that are shown, then the richest of the rest, and so on.
+fn podium(game: Game) -> Text {
+  var rest = shown(game).at("owners").list(f: it => (it.at("company").text(), it.at("worth").int()))
+  var called = List<Text>()
+  while rest.map(it => it.1).max() is some(worth) {
+    position = called.size + 1
+    for (company, _) in rest.filter(it => it.1 == worth) {
+      row = json.object().put("company", company).put("worth", worth).put("position", position)
+      called.push(row.finish())
+    }
+
+    rest.retain(it => it.1 != worth)
+  }
+
+  "[{called.join(",")}]"
+}
+
+test "whatever follows the last day, the final standings are as it left the owners" (seed: u64) {
+  var expected = "null"
+  for turn in random_season(seed) {
+    if turn.now.season.is_over() and not turn.was.season.is_over() { expected = podium(turn.now) }
+    expect shown(turn.now).at("final_standings").json() == expected
   }
 }
