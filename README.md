@@ -46,7 +46,7 @@ api $bo GET $game/days/1 | jq '.companies, .runs[].delays'
 | `POST /join`, `POST /login` | `name`, `password` | Returns a bearer `token`, which the other routes need |
 | `POST /logout`, `DELETE /me` | | Ends the session, or the account. An older session has to send its `password` for that |
 | `POST /games` | `name`, `company`, and optionally `days` (30), `night_hour` (0, in UTC) and `places` | Starts a game, with you as its host |
-| `GET /games`, `GET /games/:id` | | Your games, or one with its line, pledges and standings |
+| `GET /games`, `GET /games/:id` | | Your games, or one with its line, pledges, `owners` and `final_standings` |
 | `PATCH /games/:id/orders` | Any of `priorities` (`["express","local","goods"]`), `breakdown_percent` (5) and `seed` | The host's orders to the dispatcher |
 | `POST /games/:id/invitations` | `name` | The host invites an account that has never played this game. `DELETE` withdraws all that are open |
 | `POST /games/:id/join` | `company` | Takes up an invitation |
@@ -67,7 +67,10 @@ error has an `error` code and a `message`. Send an `idempotency-key` header to r
 ## How it plays
 
 An owner starts with 10,000 crowns, and may have four trains. Whoever is `worth` most after the last
-day wins, counting cash, pledges and what their trains would sell for.
+day wins, counting cash, pledges and what their trains would sell for. A game's `final_standings`
+are null until then. From then on they list each `company` that was still playing, with its `worth`
+and `position`, richest first, whoever leaves later. Equals share a position, as in 1, 1, 3, and are
+listed in the order that they joined.
 
 | Kind | km/h | Engine | Wagon | A wagon carries | Fare per 1,000 km | Half is refunded at |
 |-|-|-|-|-|-|-|

@@ -1,6 +1,6 @@
 // One game, and the moves that its owners can make. Nothing here uses the store or the clock. A
 // move takes the id of the member who makes it, and fails with the reply that they should get.
-part fleet, season, works
+part fleet, season, standings, works
 
 import error
 import time
@@ -47,7 +47,8 @@ pub data Game {
   owners: List<Owner>,  // They're in the order that they joined, and the first is the host.
   invited: List<Text> = [],
   trains_bought: Int = 0,
-  leavers: Set<Text> = Set(),  // The members who have given up a company here.
+  leavers: Set<Text> = Set(),              // The members who have given up a company here.
+  kept_standings: List<Standing>? = none,  // Read these by `final_standings`.
 }
 
 pub fn Game.new(

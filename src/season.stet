@@ -76,12 +76,16 @@ fn Game.run_day(edit self) -> Report {
   }
 
   @season.days_run += 1
+  if @season.is_over() { @kept_standings = rank(@owners) }
   report
 }
 
 // Whether this is `was` a day later, with every owner paid their profit in that day's report.
+// If it was the last day, they're ranked as it left them.
 spec fn Game.has_run_day(self, was: Game, report: Report) -> Bool {
-  identical(self, Game { ..was, season: @season, owners: @owners })
+  identical(self, Game { ..was, season: @season, owners: @owners, kept_standings: @kept_standings })
+    and @kept_standings
+      == (if @season.is_over() { some(rank(@owners)) } else { was.kept_standings })
     and @season.days == was.season.days
     and @season.days_run == was.season.days_run + 1
     and report.day == @season.days_run
@@ -112,9 +116,4 @@ fn Game.next_report(self, given: Orders) -> Report {
   }))
 
   Report.new(@places, trains, given, @season.days_run + 1)
-}
-
-// What an owner would have if they sold up. Whoever has most when the season ends has won.
-pub fn Owner.worth(self) -> Int {
-  @cash + @pledges.values().sum() + @trains.sum(train => train.stock.resale_price())
 }

@@ -77,6 +77,9 @@ pub fn State.edit_game<T: Owned>(
 ) -> T {
   var game = @game_for(tx.user_id, id)
   check_well_formed(game)
+
+  // A season that ended before standings were kept has them saved before any owner can leave.
+  game.kept_standings = game.final_standings()
   answer = change(edit game)
   if game.owners.is_empty() { @delete_game(id, tx.now) } else { @games.put(id, game) }
   answer
@@ -241,6 +244,13 @@ pub State is saved_state.Stored {
       one_day,
     )
     proved require kept_one_day
+
+    result_stands = all_edits(before, after, (_, was, now) => {
+      not was.season.is_over() or now.final_standings() == was.final_standings()
+    })
+
+    kept_result_stands = tx.keeps_rule("a season's final standings never change", result_stands)
+    proved require kept_result_stands
 
     reports_stand = reports.all_changes(before.reports, ((id, day), old_report, new_report) => {
       if new_report is none { return not games.has(id) }

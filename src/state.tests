@@ -2,7 +2,7 @@
 // would notice if a rule were weakened or removed.
 import json
 import random
-import ./game { Owner }
+import ./game { Owner, Standing }
 import ./railway/line
 import ./railway/stock { Kind, Stock }
 import ./railway/timetable { Departure, Timetable }
@@ -216,6 +216,46 @@ test "a night pays what its report says" {
     state.run_a_night("g")
     _ = state.games.update("g", game => game.owners[0].cash += 1)
   }, 48)
+}
+
+// Bo has won a season of one day. With `is_kept` false, it's as an older server would have saved
+// it.
+fn finished_game(is_kept: Bool) -> State {
+  var state = State {}, game = anns_game()
+  game.season.days = 1
+  game.invite("ann", "bo")
+  game.join("bo", "Bo & Co")
+  _ = game.buy_train("ann", "Tank", Stock { kind: :local, wagons: 1 })
+  _ = game.run_night()
+  if not is_kept { game.kept_standings = none }
+  state.add_game("g", game)
+  state
+}
+
+test "a season's final standings never change" {
+  before = finished_game(is_kept: each(true, false))
+  var after = copy before, tx = saved_state.fake_tx("bo", Moment.epoch())
+  _ = after.games.update("g", game => {
+    game.leave("bo")
+    game.kept_standings = each(none, some([]))
+  })
+
+  saved_state.run_rules(before, after, edit tx)
+  expect tx.broken_rule is some(rule) and "{rule}".contains("final standings")
+}
+
+test "a season that ended before standings were kept gets them from its owners, for good" {
+  before = finished_game(is_kept: false)
+  standings: List<Standing> = [
+    Standing { company: "Bo & Co", worth: 10_000, position: 1 },
+    Standing { company: "Ann & Co", worth: 9_375, position: 2 },
+  ]
+
+  expect before.game_for("ann", "g").final_standings() == standings
+  var after = copy before, tx = saved_state.fake_tx("bo", Moment.epoch())
+  after.remove_member(edit tx, "bo")
+  saved_state.run_rules(before, after, edit tx)
+  expect tx.broken_rule is none and after.game_for("ann", "g").final_standings() == standings
 }
 
 test "a report is written once, and kept as long as its game" {

@@ -8,6 +8,8 @@ import /src/railway/stock { Kind }
 
 data OwnerView { company: Text, is_host: Bool, is_you: Bool, is_ready: Bool, cash: Int, worth: Int }
 
+data StandingView { company: Text, worth: Int, position: Int }
+
 data PledgeView { company: Text, crowns: Int }
 data WorkView { metres: Int, price: Int, pledges: List<PledgeView> }
 
@@ -34,6 +36,7 @@ pub data GameView {
   orders: OrdersView,
   places: List<PlaceView>,
   owners: List<OwnerView>,
+  final_standings: List<StandingView>?,
 }
 
 pub GameView is Json { writes_null = true }
@@ -48,6 +51,12 @@ pub fn of_game(id: Str, game: Game, member: Str) -> GameView {
     worth: owner.worth(),
   })
 
+  final_standings = game.final_standings().map(standings => standings.map(standing => StandingView {
+    company: standing.company,
+    worth: standing.worth,
+    position: standing.position,
+  }))
+
   places = List.filled_by(game.places.size, place => of_place(game, place))
   GameView {
     id,
@@ -58,6 +67,7 @@ pub fn of_game(id: Str, game: Game, member: Str) -> GameView {
     orders: of_orders(game.orders),
     places,
     owners,
+    final_standings,
   }
 }
 
