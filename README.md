@@ -93,6 +93,8 @@ listed in the order that they joined.
   it goes ahead of every kind. Until then it's also held for a more important train that will want
   the same track next, before it could clear it. The dispatcher looks no further ahead, so a
   goods train can get in the way of an express that's further off, or has yet to turn round.
+- **Being ready.** Nobody is ready any more once a timetable or the orders are set, a train is sold,
+  a siding is built or an owner leaves. The night runs its day whoever is ready.
 - **Causes.** A delay is a `breakdown`, a late `previous_run`, or another train's doing: it had the
   `single_track`, it left `no_room` ahead, joining it `would_lock` the line, or yours `gave_way`.
 

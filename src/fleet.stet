@@ -14,7 +14,7 @@ pub fn Game.buy_train(edit self, member: Str, name: Name, stock: Stock) -> Train
   // The buyer pays its price out of cash that they have, and nobody else is touched.
   claim if succeeds {
     seat = was.seat_of(member)
-    @changes_only_fleet(was, seat)
+    @changes_only_fleet(was, seat, keeps_readiness: true)
       and result.stock == stock
       and @owners[seat].trains == was.owners[seat].trains + [result]
       and @owners[seat].cash == was.owners[seat].cash - stock.price()
@@ -43,7 +43,7 @@ pub fn Game.sell_train(edit self, member: Str, number: Int) {
   claim if succeeds {
     (seat, index) = was.own_train(member, number)
     owner = was.owners[seat]
-    @changes_only_fleet(was, seat)
+    @changes_only_fleet(was, seat, keeps_readiness: false)
       and @owners[seat].trains == owner.trains.without(index)
       and @owners[seat].cash == owner.cash + owner.trains[index].stock.resale_price()
   }
@@ -53,6 +53,7 @@ pub fn Game.sell_train(edit self, member: Str, number: Int) {
   edit owner = @owners[seat]
   owner.cash += owner.trains[index].stock.resale_price()
   owner.trains.remove(index)
+  @lapse_readiness()
 }
 
 // The train keeps this timetable every day, until it's given another.
@@ -63,7 +64,7 @@ pub fn Game.set_timetable(edit self, member: Str, number: Int, take timetable: T
   claim if succeeds {
     (seat, index) = was.own_train(member, number)
     owner = was.owners[seat]
-    @changes_only_fleet(was, seat)
+    @changes_only_fleet(was, seat, keeps_readiness: false)
       and result == Train { ..owner.trains[index], timetable: old timetable }
       and @owners[seat].trains == owner.trains.with_item_at(index, result)
       and @owners[seat].cash == owner.cash
@@ -71,8 +72,9 @@ pub fn Game.set_timetable(edit self, member: Str, number: Int, take timetable: T
 
   @check_playing()
   (seat, index) = @own_train(member, number)
+  timetable.check(@places, @owners[seat].trains[index].stock.kind)
+  @lapse_readiness()
   edit train = @owners[seat].trains[index]
-  timetable.check(@places, train.stock.kind)
   train.timetable = timetable
   train
 }
@@ -98,11 +100,13 @@ fn Game.own_train(self, member: Str, number: Int) -> (Int, Int) {
 }
 
 // Whether all that differs from `was` is one owner's cash and trains, and the count of trains.
-spec fn Game.changes_only_fleet(self, was: Game, seat: Int) -> Bool {
+// Unless it `keeps_readiness`, nobody is ready any more either.
+spec fn Game.changes_only_fleet(self, was: Game, seat: Int, keeps_readiness: Bool) -> Bool {
   identical(self, Game { ..was, owners: @owners, trains_bought: @trains_bought })
     and @owners.size == was.owners.size
     and every other, owner in @owners {
-      earlier = was.owners[other]
+      is_ready = keeps_readiness and was.owners[other].is_ready
+      earlier = Owner { ..was.owners[other], is_ready }
       identical(
         owner,
         if other == seat {

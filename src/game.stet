@@ -84,8 +84,11 @@ pub fn Game.check_host(self, member: Str) {
 }
 
 pub fn Game.give_orders(edit self, member: Str, take given: Orders) {
+  claim if succeeds { @is_nobody_ready() }
+
   @check_host(member)
   @orders = given
+  @lapse_readiness()
 }
 
 // Nobody who has left is asked back, since they'd get fresh capital.
@@ -134,8 +137,10 @@ pub fn Game.join(edit self, member: Str, company: Name) {
 // If the host leaves, their invitations lapse, and whoever has played longest takes over.
 pub fn Game.leave(edit self, member: Str) {
   claim if ledger.is_well_formed(old self) { @owners.is_empty() or ledger.is_well_formed(self) }
+  claim @is_nobody_ready()
 
   if @is_host(member) { @invited.clear() }
   @owners.retain(owner => owner.member != member)
   @leavers.add(member)
+  @lapse_readiness()
 }

@@ -38,15 +38,37 @@ pub fn keeps_to_works(was: Game, now: Game) -> Bool {
   }
 }
 
+// Whether the line, the orders and the timetables are as they were. New owners and trains make no
+// difference, so long as nothing is booked for them.
+pub fn has_same_plans(was: Game, now: Game) -> Bool {
+  was.places == now.places
+    and was.orders == now.orders
+    and was.owners.size <= now.owners.size
+    and every seat, owner in now.owners {
+      if seat < was.owners.size {
+        books_the_same(was.owners[seat].trains, owner.trains)
+      } else {
+        owner.trains.is_empty()
+      }
+    }
+}
+
+fn books_the_same(was: [Train], now: [Train]) -> Bool {
+  was.size <= now.size and every index, train in now {
+    if index < was.size { train == was[index] } else { train.timetable.departures.is_empty() }
+  }
+}
+
 // All that someone else's change may do to an owner is to pay them for a day, which ends their
-// readiness for it, or to spend a pledge of theirs on the work that it was for.
+// readiness for it, to end everyone's readiness at once, or to spend a pledge of theirs on the work
+// that it was for.
 pub fn is_left_alone(owner: Owner, was: Game, now: Game, earned: Int) -> Bool {
   later = now.owners.first_where(other => other.member == owner.member) else return false
   is_same_day = now.season.days_run == was.season.days_run
   later.company == owner.company
     and later.cash == owner.cash + earned
     and later.trains == owner.trains
-    and later.is_ready == (owner.is_ready and is_same_day)
+    and later.is_ready == (owner.is_ready and is_same_day and not now.is_nobody_ready())
     and every place in 0..was.places.size {
       later.pledge_at(place) == if is_built(was, now, place) { 0 } else { owner.pledge_at(place) }
     }

@@ -24,14 +24,20 @@ pub const test_line: Line = [
   Place { name: "Top", km: 40, passengers: 60, tonnes: 60 },
 ]
 
-// Starts a game on that line, and returns its path.
-pub fn start_game(host: TestClient) -> Text {
+pub const short_line: Line = [
+  Place { name: "A", km: 0, passengers: 100 },
+  Place { name: "B", km: 20, siding: 200 },
+  Place { name: "C", km: 40 },
+]
+
+// Starts a game, and returns its path.
+pub fn start_game(host: TestClient, places: Line = test_line) -> Text {
   body = json.object()
     .put("name", "{host.name}'s hills")
     .put("company", "{host.name} rail")
     .put("days", 10)
     .put("night_hour", 0)
-    .put("places", test_line)
+    .put("places", places)
   "/games/{host.post("/games", body.finish()).text_at("id")}"
 }
 
@@ -58,6 +64,12 @@ pub fn run_local(owner: TestClient, game: Str, from: Str, at: Str) {
   body = `{"from":"FROM","departures":[{"at":"AT","stops":[{"place":"Halt"},{"place":"Loop"}]}]}`
   path = "{buy_local(owner, game)}/timetable"
   expect owner.put(path, body.replace("FROM", from).replace("AT", at)).status() == 200
+}
+
+// Books a train to leave once a day, with no stops.
+pub fn book(owner: TestClient, train: Str, from: Str, at: Str) -> Reply {
+  body = `{"from":"FROM","departures":[{"at":"AT"}]}`
+  owner.put("{train}/timetable", body.replace("FROM", from).replace("AT", at))
 }
 
 pub fn ready(owner: TestClient, game: Str, day: Int) -> Reply {

@@ -65,6 +65,18 @@ pub fn Game.set_ready(edit self, member: Str, day: Int, is_ready: Bool) -> Repor
   if @owners.all(owner => owner.is_ready) { @run_day() } else { none }
 }
 
+// Owners are ready for the plans that they saw, so a move that sets any of those asks them again.
+fn Game.lapse_readiness(edit self) {
+  claim identical(self, Game { ..old self, owners: @owners }) and @owners.size == (old @owners).size
+  claim every seat, owner in @owners {
+    identical(owner, Owner { ..(old @owners)[seat], is_ready: false })
+  }
+
+  for edit owner in @owners { owner.is_ready = false }
+}
+
+pub fn Game.is_nobody_ready(self) -> Bool { @owners.all(owner => not owner.is_ready) }
+
 fn Game.run_day(edit self) -> Report {
   require not @season.is_over()
   claim @has_run_day(old self, result) and @season.next_night == (old @season).next_night

@@ -245,6 +245,14 @@ pub State is saved_state.Stored {
     )
     proved require kept_one_day
 
+    as_agreed = all_edits(before, after, (_, was, now) => {
+      ledger.has_same_plans(was, now) or (now.is_nobody_ready() and now.season == was.season)
+    })
+
+    kept_as_agreed =
+      tx.keeps_rule("a change of plans runs no day, and leaves nobody ready", as_agreed)
+    proved require kept_as_agreed
+
     result_stands = all_edits(before, after, (_, was, now) => {
       not was.season.is_over() or now.final_standings() == was.final_standings()
     })

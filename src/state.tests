@@ -2,8 +2,9 @@
 // would notice if a rule were weakened or removed.
 import json
 import random
-import ./game { Owner, Standing }
+import ./game { Owner, Standing, Train }
 import ./railway/line
+import ./railway/orders { Orders }
 import ./railway/stock { Kind, Stock }
 import ./railway/timetable { Departure, Timetable }
 import ./routes/views
@@ -103,6 +104,16 @@ test "nobody else spends an owner's money or moves their trains" {
   expect may_edit("ann", game => game.pledge("ann", 1, 200, 5_000))
   expect breaks("nobody else", "ann", game => game.owners[1].company = "Ann's Other Co")
   expect breaks("nobody else", "ann", game => game.owners[1].is_ready = true)
+
+  // Bo's readiness can only lapse along with everyone's.
+  broken = broken_rule("ann", is_bo_ready: true, make_edit: state => {
+    _ = state.games.update(
+      "g",
+      game => for edit owner in game.owners { owner.is_ready = owner.member == "ann" },
+    )
+  })
+
+  expect broken is some(rule) and rule.contains("nobody else")
 }
 
 test "a line only changes by a siding's next work" {
@@ -216,6 +227,34 @@ test "a night pays what its report says" {
     state.run_a_night("g")
     _ = state.games.update("g", game => game.owners[0].cash += 1)
   }, 48)
+}
+
+fn change_plans(edit game: Game) {
+  match each(0..6) {
+    0 => game.orders.breakdown_percent += 1
+    1 => game.owners[0].trains[0].timetable.departures[0].at += 1
+    2 => game.owners[0].trains[0].timetable.departures.clear()
+    3 => game.sell_train("ann", 1)
+    4 => game.pledge("ann", 2, 300, 2_500)
+    else => game.leave("ann")
+  }
+}
+
+test "a change of plans runs no day, and leaves nobody ready" {
+  runs_day = each(true, false)
+  broken = broken_rule("ann", is_bo_ready: true, make_edit: state => {
+    _ = state.games.update("g", game => {
+      change_plans(edit game)
+      for edit owner in game.owners { owner.is_ready = owner.member == "bo" }
+    })
+
+    if runs_day {
+      last = state.game_for("bo", "g").owners[0].member
+      expect state.set_ready(saved_state.fake_tx(last, Moment.epoch()), "g", 2, true)
+    }
+  })
+
+  expect broken is some(rule) and rule.contains("change of plans")
 }
 
 // Bo has won a season of one day. With `is_kept` false, it's as an older server would have saved
@@ -429,5 +468,51 @@ test "whatever follows the last day, the final standings are as it left the owne
   for turn in random_season(seed) {
     if turn.now.season.is_over() and not turn.was.season.is_over() { expected = podium(turn.now) }
     expect shown(turn.now).at("final_standings").json() == expected
+  }
+}
+
+test "readiness lapses just when a day is run, plans are set or an owner goes" (seed: u64) {
+  for turn in random_season(seed) {
+    Turn { member, move, was, now } = turn
+    lapses = match move {
+      :set_timetable | :give_orders | :sell_train | :leave | :delete_account | :night => true
+      :pledge => now.places != was.places
+      :be_ready => was.owners.all(owner => owner.is_ready or owner.member == member)
+      :buy_train | :join | :invite | :be_unready => false
+    }
+
+    expect (now.season.days_run > was.season.days_run) == (lapses and move is :be_ready | :night)
+    for owner in now.owners {
+      has_said = if owner.member == member and move is :be_ready | :be_unready {
+        move is :be_ready
+      } else {
+        was.has_owner(owner.member) and was.owner(owner.member).is_ready
+      }
+
+      expect owner.is_ready == (has_said and not lapses)
+    }
+  }
+}
+
+// All that an owner agrees to by being ready.
+data Plans { day: Int, sidings: List<Int>, orders: Orders, booked: List<Train> }
+
+fn plans_of(game: Game) -> Plans {
+  trains = game.owners.flat_map(owner => owner.trains)
+  Plans {
+    day: game.season.days_run + 1,
+    sidings: game.places.map(place => Int(place.siding)),
+    orders: game.orders,
+    booked: trains.filter(train => not train.timetable.departures.is_empty()),
+  }
+}
+
+test "a day is run early only on the plans that each owner last agreed to" (seed: u64) {
+  var agreed = Map<Text, Plans>()
+  for turn in random_season(seed) {
+    Turn { member, move, was, now } = turn
+    if move is :be_ready { agreed[member] = plans_of(was) }
+    if move is :night or now.season.days_run == was.season.days_run { continue }
+    for owner in was.owners { expect agreed.get(owner.member) == plans_of(was) }
   }
 }

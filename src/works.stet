@@ -43,13 +43,18 @@ pub fn Game.pledge(edit self, member: Str, place: Int, metres: Int, crowns: Int)
   spec pooled = was.owners.sum(owner => owner.pledge_at(place))
   claim if fails { identical(self, was) }
 
-  // Only that siding and the owners' money can change.
+  // Only that siding and the owners' money can change. If it grows, nobody is ready any more.
   claim identical(self, Game { ..was, places: @places, owners: @owners })
   claim @places
     == was.places.with_item_at(place, Place { ..was.places[place], siding: @places[place].siding })
   claim @owners.size == was.owners.size and every seat, owner in @owners {
-    identical(owner, Owner { ..was.owners[seat], cash: owner.cash, pledges: owner.pledges })
-      and (owner.member == member or owner.cash == was.owners[seat].cash)
+    is_ready = was.owners[seat].is_ready and @places[place].siding == siding
+    identical(owner, Owner {
+      ..was.owners[seat],
+      cash: owner.cash,
+      pledges: owner.pledges,
+      is_ready,
+    }) and (owner.member == member or owner.cash == was.owners[seat].cash)
   }
 
   // The siding grows just when this pledge makes up its price, and then to the length that was
@@ -86,8 +91,11 @@ pub fn Game.pledge(edit self, member: Str, place: Int, metres: Int, crowns: Int)
     fail error.conflict("The next siding there is {work.metres} m long.", code: "other_work")
   }
 
-  // allow(slow-guard): a line has at most 24 places, and a siding is seldom built.
-  if pool(edit @owners, seat, place, crowns, work.price) { @places[place].siding = work.metres }
+  if pool(edit @owners, seat, place, crowns, work.price) {
+    // allow(slow-guard): a line has at most 24 places, and a siding is seldom built.
+    @places[place].siding = work.metres
+    @lapse_readiness()
+  }
 }
 
 pub fn Owner.pledge_at(self, place: Int) -> Int { @pledges.get(place) else 0 }

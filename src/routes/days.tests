@@ -178,6 +178,71 @@ test "a day is run early once every owner is ready, and the night then runs the 
   })
 }
 
+fn is_ready(owner: TestClient, game: Str, seat: Int) -> Bool {
+  owner.get(game).json_at("owners.{seat}.is_ready") == "true"
+}
+
+test "a rival can't change their plans and run the day on an earlier agreement" with scenarios {
+  with_server(() => {
+    (ann, bo) = (sign_up("ann"), sign_up("bo"))
+    game = start_game(ann, scenes.short_line)
+    add_owner(ann, game, bo)
+    (hers, his) = (scenes.buy_local(ann, game), scenes.buy_local(bo, game))
+    expect scenes.book(ann, hers, "A", "08:00").status() == 200
+    expect scenes.book(bo, his, "A", "12:00").status() == 200
+    expect ready(ann, game, 1).status() == 200
+
+    expect scenes.book(bo, his, "A", "07:59").status() == 200
+    expect ready(bo, game, 1).json_at("was_dispatched") == "false"
+    expect not is_ready(ann, game, 0)
+    expect ready(ann, game, 1).json_at("was_dispatched") == "true"
+  })
+}
+
+test "readiness lapses when the plans change, and outlasts other moves" with scenarios {
+  with_server(() => {
+    (ann, bo, cy, di) = (sign_up("ann"), sign_up("bo"), sign_up("cy"), sign_up("di"))
+    game = start_game(ann, scenes.short_line)
+    for guest in [bo, cy] { add_owner(ann, game, guest) }
+    expect ready(ann, game, 1).status() == 200
+
+    train = scenes.buy_local(bo, game)
+    expect bo.post("{game}/pledges", `{"place":"B","metres":300,"crowns":1000}`).status() == 200
+    expect scenes.book(bo, train, "B", "08:00").status() == 400
+    expect bo.patch("{game}/orders", `{"breakdown_percent":5}`).status() == 403
+    add_owner(ann, game, di)
+    expect is_ready(ann, game, 0)
+
+    for move in 0..5 {
+      expect ready(ann, game, 1).status() == 200 and is_ready(ann, game, 0)
+      reply = match move {
+        0 => bo.post("{game}/pledges", `{"place":"B","metres":300,"crowns":2500}`)
+        1 => bo.delete(train)
+        2 => ann.patch("{game}/orders", `{"breakdown_percent":5}`)
+        3 => cy.post("{game}/leave", "")
+        else => di.delete("/me")
+      }
+
+      expect reply.status() < 300 and not is_ready(ann, game, 0)
+    }
+  })
+}
+
+test "when plans change just as the last owner is ready, no day is run on the new ones"
+    with scenarios {
+  with_server(() => {
+    (ann, bo) = (sign_up("ann"), sign_up("bo"))
+    game = start_rivals(ann, bo)
+    expect ready(bo, game, 1).status() == 200
+    replies = simulate(only: [], () => tasks.map_index(2, i => {
+      if i == 0 { ready(ann, game, 1) } else { scenes.book(ann, "{game}/trains/1", "Top", "08:04") }
+    }))
+
+    expect replies.all(reply => reply.status() == 200) and not is_ready(bo, game, 1)
+    expect books(ann, game) == books_after(Int(replies[0].json_at("was_dispatched") == "true"))
+  })
+}
+
 test "whatever fails, owners who are ready at once and then retry run only that day"
     with scenarios {
   with_server(() => {
