@@ -97,6 +97,7 @@ listed in the order that they joined.
   a siding is built or an owner leaves. The night runs its day whoever is ready.
 - **Causes.** A delay is a `breakdown`, a late `previous_run`, or another train's doing: it had the
   `single_track`, it left `no_room` ahead, joining it `would_lock` the line, or yours `gave_way`.
+  If several trains have the track, or several places are full, the nearest is blamed each minute.
 
 ## What's proved, and what's tested
 

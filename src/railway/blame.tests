@@ -17,6 +17,15 @@ pub fn Span.overlaps(self, other: Span) -> Bool {
 
 pub fn Span.enters(self, place: Int) -> Bool { @from < place <= @to or @to <= place < @from }
 
+// Its track from each place to the next, in the order that a train would run over it.
+fn Span.legs(self) -> List<Span> {
+  step = (@to - @from).sign()
+  List.filled_by((@to - @from).abs(), i => Span {
+    from: @from + i * step,
+    to: @from + (i + 1) * step,
+  })
+}
+
 pub fn is_yard(places: Line, place: Int) -> Bool { place == 0 or place == places.size - 1 }
 
 pub fn fits(places: Line, place: Int, metres: Int) -> Bool {
@@ -127,13 +136,13 @@ fn Sighting.is_shut_in(self, all: [Sighting]) -> Bool {
 // go.
 fn fair_causes(places: Line, this: Sighting, all: [Sighting], minute: Int) -> List<Cause> {
   route = this.route()
-  on_track = all.filter(other => other.has.overlaps(route))
-  if not on_track.is_empty() {
-    return on_track.map(other => Cause.single_track(other.train))
+  for leg in route.legs() {
+    if all.first_where(other => other.has.overlaps(leg)) is some(nearest) {
+      return [Cause.single_track(nearest.train)]
+    }
   }
 
-  filling = filling_route(places, this, all)
-  if not filling.is_empty() { return filling.map(other => Cause.no_room(other.train)) }
+  if filling_route(places, this, all) is some(other) { return [Cause.no_room(other.train)] }
 
   if is_facing_full_place(places, this, all) and not is_yard(places, route.to) {
     joined = all.filter(other => other.has.to == route.to and other.heading == this.heading)
@@ -158,18 +167,15 @@ fn fair_causes(places: Line, this: Sighting, all: [Sighting], minute: Int) -> Li
     .map(rival => Cause.gave_way(rival.train))
 }
 
-// The trains to blame for each full place on a train's route.
-fn filling_route(places: Line, this: Sighting, all: [Sighting]) -> List<Sighting> {
-  var blamed = List<Sighting>()
-  for place in 1..places.size - 1 {
-    if not this.route().enters(place) { continue }
-    there = all.filter(other => other.has.to == place)
-    if there.size < 2 { continue }
-    same_way = there.filter(other => other.heading == this.heading)
-    blamed.append(if same_way.is_empty() { there } else { same_way })
+// The train to blame at the nearest full place on a train's route.
+fn filling_route(places: Line, this: Sighting, all: [Sighting]) -> Sighting? {
+  for leg in this.route().legs() {
+    there = all.filter(other => other.has.to == leg.to)
+    if is_yard(places, leg.to) or there.size < 2 { continue }
+    return there.min_by(other => (other.heading != this.heading, other.lot))
   }
 
-  blamed
+  none
 }
 
 fn is_facing_full_place(places: Line, this: Sighting, all: [Sighting]) -> Bool {

@@ -222,7 +222,7 @@ fn Dispatcher.new(places: Line, services: [Service], given: Orders, day: Int) ->
   var signals = Interlocking.new(places.map(place => Int(place.siding)))
   var workings = List<Working>()
 
-  // Of several trains that are in the way, the first is blamed, so their order is drawn by lot.
+  // Where two trains are equally to blame, the first is named, so their order is drawn by lot.
   drawn = services.sorted_by(service => orders.lot(day, service.train))
   prove every service in services { drawn.has(service) }
   prove every service in drawn { services.has(service) }

@@ -197,3 +197,43 @@ test "nobody is held for a train that's shut in its yard until midnight" {
   expect runs.filter(run => run.is_canceled()).map(run => run.train) == [2]
   expect runs.first_where(run => run.train == 3)?.actual[0].departs == 1_420
 }
+
+// When each of a train's delays began, how long it lasted and its cause, on a day with no
+// breakdowns.
+fn waits_of(train: Int, places: Line, services: [Service], day: Int) -> List<(Int, Int, Cause)> {
+  run_day(places, services, Orders { breakdown_percent: 0, seed: 0 }, day)
+    .filter(run => run.train == train)
+    .flat_map(run => run.delays.map(delay => (delay.from, delay.minutes(), delay.cause)))
+}
+
+test "of the trains that have single track on a route, the nearest is blamed for each minute" {
+  // The two locals pass at the siding at 08:20, and the goods train is too long for it.
+  places: Line = line_with([200]).map(place => Place { ..place, km: place.km * 2 })
+  (heading, first, second) = each((Heading.up, 1, 2), (Heading.down, 2, 1))
+  trains = [
+    service(1, :up, [480]),
+    service(2, :down, [480]),
+    service(3, heading, [485], kind: :goods, wagons: 14),
+  ]
+
+  expect waits_of(3, places, trains, each(1..9))
+    == [(485, 15, :single_track(first)), (500, 20, :single_track(second))]
+}
+
+test "of the full places on a route, a train at the nearest is blamed" {
+  (heading, near, far) = each((Heading.down, 2, 1), (Heading.up, 1, 2))
+  var trains: List<Service> = [service(5, heading, [512], kind: :goods, wagons: 14)]
+  for i, place in [far, far, near, near] {
+    stops: List<Stop> = [Stop { place, minutes: 30 }]
+    trains.push(service(1 + i, heading, [470 + 10 * i], wagons: 1, stops: stops))
+  }
+
+  day = each(1..9)
+  drawn = if orders.lot(day, 3) < orders.lot(day, 4) { 3 } else { 4 }
+  expect waits_of(5, line_with([200, 200]), trains, day) == [
+    (512, 8, :no_room(drawn)),
+    (520, 10, :single_track(1)),
+    (530, 10, :single_track(3)),
+    (540, 10, :single_track(4)),
+  ]
+}

@@ -38,6 +38,11 @@ pub spec fn Authority.covers(self, leg: Int) -> Bool { @from <= leg < @to or @to
 // Whether this has a track at a place, to wait on or to run through on.
 pub spec fn Authority.holds(self, place: Int) -> Bool { place == @to or @low() < place < @high() }
 
+// How many places along this route another train's single track begins.
+fn Authority.distance_to(self, other: Authority) -> Int {
+  if @heading is :up { other.low() - @from } else { @from - other.high() }
+}
+
 // Each case has the train that's in the way.
 pub type Obstacle =
   | single_track(Int)  // It has some of the single track on the route.
@@ -155,11 +160,8 @@ pub fn Interlocking.obstacle(self, route: Authority) -> Obstacle? {
   claim (result is none) == @is_clear(route)
   claim if result is some(found) { @is_in_the_way(found, route) }
 
-  if @trains.find_where(other => other.shares_track_with(route)) is some(other) {
-    return :single_track(other)
-  }
-
-  if @first_full_place(route) is some(place) { return :no_room(@occupant(place, route.heading)) }
+  if @nearest_on_track(route) is some(other) { return :single_track(other) }
+  if @nearest_full_place(route) is some(place) { return :no_room(@occupant(place, route.heading)) }
   if @would_lock(route) { return :would_lock(@occupant(route.to, route.heading)) }
   none
 }
@@ -169,15 +171,18 @@ pub spec fn Interlocking.is_clear(self, route: Authority) -> Bool {
 }
 
 // Whether the train that's named really is in the way, and for that reason. A later reason is only
-// given if no earlier one applies.
+// given if no earlier one applies, and nothing is nearer that would give the same reason.
 pub spec fn Interlocking.is_in_the_way(self, obstacle: Obstacle, route: Authority) -> Bool {
   match obstacle {
-    :single_track(other) => @trains.get(other) is some(train) and train.shares_track_with(route)
+    :single_track(other) => @trains.get(other) is some(train)
+      and train.shares_track_with(route)
+      and every rival in @trains { not route.meets_sooner(rival, train) }
     :no_room(other) => @has_track_for(route)
       and @trains.get(other) is some(train)
       and route.enters(train.to)
       and not @is_yard(train.to)
       and bound_for(@trains, train.to) == 2
+      and @has_room_before(train.to, route)
       and (train.heading == route.heading or heading_for(@trains, train.to, route.heading) == 0)
     :would_lock(other) => @has_track_for(route)
       and @has_room_for(route)
@@ -186,6 +191,16 @@ pub spec fn Interlocking.is_in_the_way(self, obstacle: Obstacle, route: Authorit
       and train.to == route.to
       and train.heading == route.heading
   }
+}
+
+// Whether this route comes to some of one train's single track before any of another's.
+spec fn Authority.meets_sooner(self, one: Authority, other: Authority) -> Bool {
+  one.shares_track_with(self)
+    and if @from < @to { one.low() < other.low() } else { one.high() > other.high() }
+}
+
+spec fn Interlocking.has_room_before(self, end: Int, route: Authority) -> Bool {
+  every place in min(route.from, end) + 1..max(route.from, end) { bound_for(@trains, place) < 2 }
 }
 
 spec fn Interlocking.has_track_for(self, route: Authority) -> Bool {
@@ -211,9 +226,25 @@ spec fn Interlocking.joins_toward_full_place(self, route: Authority) -> Bool {
 
 pub fn Authority.enters(self, place: Int) -> Bool { @low() <= place <= @high() and place != @from }
 
-fn Interlocking.first_full_place(self, route: Authority) -> Int? {
-  for place in 1..@sidings.size - 1 {
-    if route.enters(place) and bound_for(@trains, place) >= 2 { return place }
+// Of the trains that have single track on a route, the one whose track it comes to first.
+fn Interlocking.nearest_on_track(self, route: Authority) -> Int? {
+  var nearest: Int? = none
+  for i, other in @trains {
+    if not other.shares_track_with(route) { continue }
+    if nearest is some(best) and route.distance_to(@trains[best]) < route.distance_to(other) {
+      continue
+    }
+
+    nearest = i
+  }
+
+  nearest
+}
+
+fn Interlocking.nearest_full_place(self, route: Authority) -> Int? {
+  for distance in 1..=route.high() - route.low() {
+    place = if route.heading is :up { route.from + distance } else { route.from - distance }
+    if not @is_yard(place) and bound_for(@trains, place) >= 2 { return place }
   }
 
   none
