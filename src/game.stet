@@ -138,6 +138,7 @@ pub fn Game.join(edit self, member: Str, company: Name) {
 pub fn Game.leave(edit self, member: Str) {
   claim if ledger.is_well_formed(old self) { @owners.is_empty() or ledger.is_well_formed(self) }
   claim @is_nobody_ready()
+  claim identical(self, Game { ..old self, owners: @owners, invited: @invited, leavers: @leavers })
 
   if @is_host(member) { @invited.clear() }
   @owners.retain(owner => owner.member != member)

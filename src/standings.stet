@@ -17,11 +17,24 @@ pub fn Game.final_standings(self) -> List<Standing>? {
 
 // The richest come first. Equals share a position, and stay in the order that they joined.
 fn rank(owners: [Owner]) -> List<Standing> {
+  claim result.size == owners.size
+  claim every owner in owners {
+    any standing in result {
+      standing.company == owner.company and standing.worth == owner.worth()
+    }
+  }
+
+  claim every standing in result {
+    standing.position == 1 + owners.count(rival => rival.worth() > standing.worth)
+  }
+
+  claim every i in 1..result.size { result[i - 1].worth >= result[i].worth }
+
   standings = owners.map(owner => Standing {
     company: owner.company,
     worth: owner.worth(),
     position: 1 + owners.count(rival => rival.worth() > owner.worth()),
   })
 
-  standings.sorted_by(standing => standing.position)
+  standings.sorted_by(standing => -standing.worth)
 }

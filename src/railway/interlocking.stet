@@ -38,8 +38,9 @@ pub spec fn Authority.covers(self, leg: Int) -> Bool { @from <= leg < @to or @to
 // Whether this has a track at a place, to wait on or to run through on.
 pub spec fn Authority.holds(self, place: Int) -> Bool { place == @to or @low() < place < @high() }
 
-// How many places along this route another train's single track begins.
-fn Authority.distance_to(self, other: Authority) -> Int {
+// How many places along this route another train's single track begins, if it has any of it.
+fn Authority.distance_to(self, other: Authority) -> Int? {
+  if not other.shares_track_with(self) { return none }
   if @heading is :up { other.low() - @from } else { @from - other.high() }
 }
 
@@ -228,21 +229,31 @@ pub fn Authority.enters(self, place: Int) -> Bool { @low() <= place <= @high() a
 
 // Of the trains that have single track on a route, the one whose track it comes to first.
 fn Interlocking.nearest_on_track(self, route: Authority) -> Int? {
-  var nearest: Int? = none
-  for i, other in @trains {
-    if not other.shares_track_with(route) { continue }
-    if nearest is some(best) and route.distance_to(@trains[best]) < route.distance_to(other) {
-      continue
-    }
+  proved require is_well_placed(@sidings, route) and not route.is_standing()
+  claim (result is none) == @has_track_for(route)
+  claim if result is some(other) { @is_in_the_way(:single_track(other), route) }
 
-    nearest = i
-  }
-
-  nearest
+  nearest = try @trains.find_min_by(other => route.distance_to(other) else Int.max_value())
+  if @trains[nearest].shares_track_with(route) { nearest } else { none }
 }
 
 fn Interlocking.nearest_full_place(self, route: Authority) -> Int? {
-  for distance in 1..=route.high() - route.low() {
+  proved require is_well_placed(@sidings, route) and not route.is_standing()
+  claim (result is none) == @has_room_for(route)
+  claim if result is some(place) {
+    route.enters(place)
+      and not @is_yard(place)
+      and bound_for(@trains, place) >= 2
+      and @has_room_before(place, route)
+  }
+
+  for distance in 1..route.high() - route.low() + 1 {
+    invariant every passed in 1..@sidings.size - 1 {
+      if route.enters(passed) and (passed - route.from).abs() < distance {
+        bound_for(@trains, passed) < 2
+      }
+    }
+
     place = if route.heading is :up { route.from + distance } else { route.from - distance }
     if not @is_yard(place) and bound_for(@trains, place) >= 2 { return place }
   }
