@@ -228,6 +228,19 @@ test "readiness lapses when the plans change, and outlasts other moves" with sce
   })
 }
 
+test "once an account is deleted, no day is run on its owner's readiness" with scenarios {
+  with_server(() => {
+    (ann, bo, cy) = (sign_up("ann"), sign_up("bo"), sign_up("cy"))
+    game = start_rivals(ann, bo)
+    add_owner(ann, game, cy)
+    for owner in [ann, bo] { expect ready(owner, game, 1).status() == 200 }
+    simulate(only: [], () => {
+      expect bo.delete("/me").status() == 204
+      expect ready(cy, game, 1).json_at("was_dispatched") == "false"
+    })
+  })
+}
+
 test "when plans change just as the last owner is ready, no day is run on the new ones"
     with scenarios {
   with_server(() => {
