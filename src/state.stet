@@ -132,7 +132,7 @@ pub fn State.set_ready(edit self, tx: Tx, id: Str, day: Int, is_ready: Bool) -> 
   true
 }
 
-// Takes a removed member out of their games. The library calls it as that member.
+// Takes a removed member out of their games. It's called in a change that's made as them.
 pub fn State.remove_member(edit self, edit tx: Tx, _member_id: Str) {
   // A new table won't compile until it's listed here.
   State { games: _, reports: _, sweeps: _ } = self

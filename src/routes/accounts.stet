@@ -15,6 +15,7 @@ pub fn add_routes(edit router: http.Router<Text>) {
     group.write("DELETE /me", leave)
   })
 
+  // This finishes any removal that an earlier release began, and erases the stored responses.
   members.on_removed(edit router, database, State.remove_member)
 }
 
@@ -35,5 +36,14 @@ fn log_out(caller: SignedIn<Text>, request: Request) -> Response {
 // Ten minutes after logging in, a member has to send their password to do this.
 fn leave(caller: SignedIn<Text>, request: Request) -> Response {
   password = account.password_if_sent(request)
-  members.delete_account(request, caller, password, database, password_grace: 600s)
+  members.confirm_caller(request, caller, password, database, grace: 600s)
+
+  // They leave their games in the same change, so that no day can be run with them afterward.
+  database.write(request, caller, (state, tx) => {
+    tx.allow_when_full()
+    member = copy tx.user_id
+    state.remove_member(edit tx, member)
+    members.remove_account(edit tx, member, members.as_self(), database)
+    http.empty(204)
+  })
 }
