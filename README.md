@@ -99,6 +99,18 @@ listed in the order that they joined.
   `single_track`, it left `no_room` ahead, joining it `would_lock` the line, or yours `gave_way`.
   If several trains have the track, or several places are full, the nearest is blamed each minute.
 
+## What it doesn't guard against
+
+- **Several accounts.** An account gets one company in a game, ever. But one person with several
+  accounts can't be recognized, and each of them brings its own capital.
+- **A chosen seed.** Any seed is accepted. A host who chooses it can foresee the breakdowns, and a
+  rival can find a small one by trying each in a game of their own: 1234 takes 9 seconds. Until the
+  host chooses one, it's random, and nobody is shown it.
+- **Storage.** Nothing limits it. The largest season has about 115 MB of reports, which take about
+  200 MB of disk. Eight accounts can play it in half a minute, and can keep 20 such games.
+- **Names that look alike.** A company can pass for a rival by adding an invisible character to its
+  name, or by using a letter from another alphabet.
+
 ## What's proved, and what's tested
 
 **Proved of the times and delays in a report,** for every line, timetable, priority and seed:
@@ -118,19 +130,24 @@ JSON that owners get.
 - A train is only released on a clear route, to the first place that fits it. Passing a place or
   arriving gives up only the track behind it, and touches no other train.
 - When the dispatcher holds a train for a minute, the signals bear out the cause. The train that's
-  blamed has some of the single track, or has a track at a full place on the route, or is the one
-  that it would join in front of two oncoming trains. One that's given way to wants some of the same
-  track next. That it deserved to go first is only tested.
+  blamed has the nearest single track that's taken on the route, or has a track at the nearest full
+  place on it, or is the one that it would join in front of two oncoming trains. One that's given
+  way to wants some of the same track next. That it deserved to go first is only tested.
 
 **Proved of the moves:**
 - A siding grows just when a pledge makes up its price, and then to the length that was named, which
   is the next on the price list. Until then, and while the season lasts, a pledge can be taken back
   in full. A pledge never touches another owner's cash, or spends cash that its owner lacks.
 - Buying a train takes its price and selling gives its resale price, which is less. Neither touches
-  another owner, and only a train's owner can sell or timetable it.
+  another owner's money or trains, and only a train's owner can sell or timetable it.
+- Setting a timetable or the orders, selling a train, building a siding and leaving each leave
+  nobody ready. Buying a train and any other pledge leave readiness as it was.
 - Running a day adds to each owner's cash their profit in its report. It's run early just when every
   owner is ready. A refund is never over half of the fares, but the fares, the costs and their
   totals are only tested.
+- The last day ranks every owner by their worth after it, richest first, at a position that's one
+  more than the number who are richer. Adding up their worth, the order of equals and showing the
+  standings are only tested.
 - The seed makes no difference to the game, the trains or the forecast that owners are shown, or to
   whether and how a move is refused. It only changes what a move does if that runs a day. This
   covers the views and moves that src/secrecy.stet lists, and says nothing of what a day's
@@ -141,6 +158,11 @@ JSON that owners get.
 - Only its owners, their guests and its own night change a game, and only its host changes the
   orders or invites.
 - A line only changes by a siding's next work, and every company starts with the same capital.
+- Nobody gets a company in a game that has them as an owner, or as having left. It records everyone
+  who leaves, and forgets none of them.
+- A change to a timetable, a siding or the orders, or the loss of a train or an owner, runs no day
+  and leaves nobody ready.
+- Once a season is over, its final standings stay the same for as long as the game is kept.
 - No two owners of a game share an account or a company's name, and no two trains a number.
 - Days are run one at a time, when due or agreed, and each has a report, which is never rewritten.
   The next night moves on by 24 hours when a night is run, and at no other time.
@@ -150,7 +172,8 @@ night is due when it's run, and a game that's being swept away has been deleted.
 
 **Checked before each change is saved,** but not proved for every route:
 - Nobody else spends your money, moves your trains, renames your company or says that you're ready.
-  They can only take your pledge by building the siding that it's for.
+  They can only take your pledge by building the siding that it's for, and only end your readiness
+  by ending everyone's.
 - The cash and pledges of whoever makes the change move by exactly what they earned, bought and
   sold, and by all that their rivals hadn't pledged of any siding that grew.
 
@@ -162,6 +185,9 @@ night is due when it's run, and a game that's being swept away has been deleted.
 - That the order that the owners joined in changes no time and no blame, and that a train that's
   shut in its yard until midnight changes nobody else's day.
 - The fares. On generated days they match a model that boards each passenger and tonne in turn.
+- That joining, inviting and a refused request leave readiness alone. Random seasons are also judged
+  from their whole history: nobody is funded twice, the final standings are as the last day left
+  the owners, and a day that's run early has the plans that each owner last agreed to.
 - That the routes pass on the real caller, and send the times, causes and totals of the report.
 - That no reply of the whole server depends on the seed before the night, or on a stranger's game.
 - That the two checks on money let fair play through, and that a day is paid exactly once through
