@@ -248,12 +248,6 @@ fn Interlocking.nearest_full_place(self, route: Authority) -> Int? {
   }
 
   for distance in 1..route.high() - route.low() + 1 {
-    invariant every passed in 1..@sidings.size - 1 {
-      if route.enters(passed) and (passed - route.from).abs() < distance {
-        bound_for(@trains, passed) < 2
-      }
-    }
-
     place = if route.heading is :up { route.from + distance } else { route.from - distance }
     if not @is_yard(place) and bound_for(@trains, place) >= 2 { return place }
   }

@@ -67,8 +67,7 @@ proof fn some_train_can_go(dispatcher: Dispatcher, waiting: [Int]) {
     prove waiting.has(free)
 
     // It has a way to every place ahead, and its next route goes to one of them.
-    route = signals.next_route(free)
-    prove signals.is_clear(route)
+    prove signals.is_clear(signals.next_route(free))
   }
 }
 
