@@ -84,6 +84,7 @@ pub fn Game.check_host(self, member: Str) {
 }
 
 pub fn Game.give_orders(edit self, member: Str, take given: Orders) {
+  claim if ledger.is_well_formed(old self) { ledger.is_well_formed(self) }
   claim if succeeds { @is_nobody_ready() }
 
   @check_host(member)

@@ -67,10 +67,8 @@ pub fn Game.set_ready(edit self, member: Str, day: Int, is_ready: Bool) -> Repor
 
 // Owners are ready for the plans that they saw, so a move that sets any of those asks them again.
 fn Game.lapse_readiness(edit self) {
-  claim identical(self, Game { ..old self, owners: @owners }) and @owners.size == (old @owners).size
-  claim every seat, owner in @owners {
-    identical(owner, Owner { ..(old @owners)[seat], is_ready: false })
-  }
+  claim identical(self, Game { ..old self, owners: @owners })
+  claim identical(@owners, (old @owners).map(owner => Owner { ..owner, is_ready: false }))
 
   for edit owner in @owners { owner.is_ready = false }
 }

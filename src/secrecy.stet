@@ -71,8 +71,7 @@ fn play(edit game: Game, member: Str, move: Move) {
 // leaves the same game, so no later view differs either.
 pub fn seed_changes_no_move(game: Game, seed: Int, member: Str, move: Move) -> ProofOnly<Bool>
     fails nothing {
-  // Taking one move at a time keeps the search short.
-  claim result by { cases move }
+  claim result
 
   var one = copy game, other = with_seed(game, seed)
   first = outcome(() => play(edit one, member, move))
