@@ -47,7 +47,7 @@
   even if no train runs, and nights that were missed in an outage are made up.
 - Every owner stops being ready, including whoever did it, when a timetable or the orders are set
   (even to what they were), a train is sold, a pledge builds a siding, or an owner leaves or deletes
-  their account. No other move does that, and nor does a refused one. The night runs whoever is ready.
+  their account. No other move does that, and nor does a refused one.
 - Once the season is over, nobody can join, trade, timetable or pledge, and the game can still be read.
 - An owner who leaves, or deletes their account, loses their cash, pledges and trains. Past reports
   keep their company's and trains' names. They can't be invited to that game again, unless they

@@ -38,9 +38,8 @@ pub spec fn Authority.covers(self, leg: Int) -> Bool { @from <= leg < @to or @to
 // Whether this has a track at a place, to wait on or to run through on.
 pub spec fn Authority.holds(self, place: Int) -> Bool { place == @to or @low() < place < @high() }
 
-// How many places along this route another train's single track begins, if it has any of it.
-fn Authority.distance_to(self, other: Authority) -> Int? {
-  if not other.shares_track_with(self) { return none }
+// How many places along this route another train's single track begins.
+fn Authority.distance_to(self, other: Authority) -> Int {
   if @heading is :up { other.low() - @from } else { @from - other.high() }
 }
 
@@ -233,8 +232,20 @@ fn Interlocking.nearest_on_track(self, route: Authority) -> Int? {
   claim (result is none) == @has_track_for(route)
   claim if result is some(other) { @is_in_the_way(:single_track(other), route) }
 
-  nearest = try @trains.find_min_by(other => route.distance_to(other) else Int.max_value())
-  if @trains[nearest].shares_track_with(route) { nearest } else { none }
+  first = try @trains.find_where(other => other.shares_track_with(route))
+  var nearest = first
+  for i in first + 1..@trains.size {
+    // It's on the route, and no train that has been looked at is nearer.
+    invariant 0 <= nearest < @trains.size and @trains[nearest].shares_track_with(route)
+    invariant every j in 0..i { not route.meets_sooner(@trains[j], @trains[nearest]) }
+
+    if @trains[i].shares_track_with(route)
+        and route.distance_to(@trains[i]) < route.distance_to(@trains[nearest]) {
+      nearest = i
+    }
+  }
+
+  nearest
 }
 
 fn Interlocking.nearest_full_place(self, route: Authority) -> Int? {
