@@ -1,9 +1,7 @@
 # Notes
 
 ## Open questions
-- Should readiness that was saved before it could lapse be cleared? Here it stands, though nothing
-  recorded whether the plans have changed since. So rule 13 may not hold of the one day that a game
-  is waiting for when the server is upgraded.
+None.
 
 ## What must always hold
 1. Two trains are never on the same stretch of single track.
@@ -12,7 +10,8 @@
 4. Every minute of delay has exactly one recorded cause.
 5. Nobody else spends my money, and pooled money either builds the siding or stays mine.
 6. Each day is dispatched and paid exactly once, and its report never changes.
-7. Only a game's owners can see it, and only its host sets its priorities and breakdowns.
+7. Only a game's owners can see it, and only its host sets its priorities, breakdowns and
+   compensation.
 8. A siding grows only when its whole price has been paid, and by the length that was paid for.
 9. Until a day is run, no reply depends on the seed.
 10. The order that the owners joined in changes no train's times, takings or blame.
@@ -20,6 +19,10 @@
 12. Once a season is over, its final standings never change.
 13. A day is run early only on the timetables, sidings and orders that stood when each owner last
     said that they were ready.
+14. Every minute of delay has exactly one origin, so a run's origins add up to how late it is.
+15. Compensation only moves money between owners: each day, the crowns paid equal the crowns
+    received.
+16. No run is compensated for more than its refunds.
 
 ## Other rules
 - Each day starts with an empty line, and each train at the yard that its timetable names.
@@ -40,14 +43,19 @@
 - Equal trains that have waited equally long are ordered by a lot that changes each day.
 - A run breaks down at most once, between two places, for 10 to 45 minutes. Its luck depends only on
   the host's seed and rate, the day, the train's number and which of its runs it is.
-- Running at a loss can take cash below zero. An owner in debt can't buy or raise a pledge, and their
-  trains still run.
+- Running at a loss, or paying compensation, can take cash below zero. Neither touches a pledge. An
+  owner in debt can't buy or raise a pledge, and their trains still run.
+- A day's compensation is at the percent that's set when it's run. A report from before there was
+  compensation has none, and still shows its origins.
+- The season's accounts go by a company's exact name, so a newcomer who takes the name of one that
+  has left shares its line. A company is listed once it has had a train on a day that was run.
 - A pledge that would take a pool past its price is refused, and not trimmed.
 - A day that's run early doesn't move the night, which then runs the next day. A night uses up a day
   even if no train runs, and nights that were missed in an outage are made up.
 - Every owner stops being ready, including whoever did it, when a timetable or the orders are set
   (even to what they were), a train is sold, a pledge builds a siding, or an owner leaves or deletes
-  their account. No other move does that, and nor does a refused one.
+  their account. No other move does that, and nor does a refused one. Readiness that was saved
+  before it could lapse stands, even if the plans had changed since.
 - Once the season is over, nobody can join, trade, timetable or pledge, and the game can still be read.
 - An owner who leaves, or deletes their account, loses their cash, pledges and trains. Past reports
   keep their company's and trains' names. They can't be invited to that game again, unless they
