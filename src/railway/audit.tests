@@ -78,7 +78,7 @@ pub fn small_day(seed: u64) -> Day {
 
 test "a generated day keeps every rule" (seed: u64) { audit(small_day(seed)) }
 
-fn day_of_any_size(seed: u64) -> Day {
+pub fn day_of_any_size(seed: u64) -> Day {
   var rng = random.new(seed)
   scale = Scale { places: rng.between(2, 24), trains: rng.between(1, 32), most_departures: 12 }
   random_day(edit rng, scale)

@@ -4,6 +4,7 @@ import ./dispatch { Run, Service }
 import ./earnings { Takings }
 import ./line { Line }
 import ./orders { Orders }
+import ./origins { Origin }
 import ./stock { Stock }
 import ./timetable { Timetable }
 
@@ -39,6 +40,9 @@ pub fn Report.entry(self, train: Int) -> read Entry { find_entry(@entries, train
 fn find_entry(entries: [Entry], train: Int) -> read Entry {
   entries.first_where(entry => entry.train == train) else panic("every train that ran has an entry")
 }
+
+// Where the delay of each of its runs began.
+pub fn Report.origins(self) -> List<List<Origin>> { origins.of_runs(@runs.map(paid => paid.run)) }
 
 // Adds something up over the runs of one company's trains.
 pub fn Report.total_for(self, company: Str, amount: fn(PaidRun) -> Int) -> Int {
