@@ -1,8 +1,10 @@
 // A day's report as its owners are shown it, with names for numbers and clock times for minutes.
 import json { Json }
 import /src/railway/journal { Cause, Delay }
+import /src/railway/origins { Origin }
 import /src/railway/report { PaidRun, Report }
 import /src/railway/timetable { clock }
+import /src/railway/totals { Totals }
 
 pub data Sheet {
   day: Int,
@@ -20,7 +22,8 @@ data CompanyView {
   costs: Int,
   profit: Int,
   minutes_late: Int,
-  minutes_inflicted: Int,  // what its trains cost those of its rivals
+  minutes_inflicted: Int,
+  minutes_caused: Int,
 }
 
 data HoldUpView { train: Int, by: Int, minutes: Int, account: Text }
@@ -36,8 +39,11 @@ data RunView {
   refunds: Int,
   costs: Int,
   delays: List<DelayView>,
+  origins: List<OriginView>,
   times: List<TimeView>,
 }
+
+data OriginView { train: Int, minutes: Int }
 
 data DelayView { at: Text, minutes: Int, place: Text, cause: Text, by: Int?, account: Text }
 DelayView is Json { writes_null = true }
@@ -54,37 +60,36 @@ data TimeView {
 TimeView is Json { writes_null = true }
 
 pub fn of_report(day: Report) -> Sheet {
-  hold_ups = day.hold_ups()
-  companies = Set.of(day.entries.map(entry => entry.company)).keys().map(company => CompanyView {
-    company,
-    fares: day.total_for(company, paid => paid.takings.fares),
-    refunds: day.total_for(company, paid => paid.takings.refunds),
-    costs: day.total_for(company, paid => paid.takings.costs),
-    profit: day.profit_of(company),
-    minutes_late: day.total_for(company, paid => paid.run.minutes_late()),
-    minutes_inflicted: hold_ups
-      .filter(
-        held => day.entry(held.by).company == company and day.entry(held.train).company != company
-      )
-      .sum(held => held.minutes),
-  })
-
+  origins = day.origins()
   Sheet {
     day: day.day,
-    companies,
-    hold_ups: hold_ups.map(held => HoldUpView {
+    companies: totals.of_day(day).map(company => of_company(company)),
+    hold_ups: day.hold_ups().map(held => HoldUpView {
       train: held.train,
       by: held.by,
       minutes: held.minutes,
       account: "{title(day, held.by)} held up {title(day, held.train)} for {held.minutes.with_noun("minute", "minutes")}.",
     }),
-    runs: day.runs.map(paid => of_run(day, paid)),
+    runs: List.filled_by(day.runs.size, i => of_run(day, day.runs[i], origins[i])),
+  }
+}
+
+fn of_company(sums: Totals) -> CompanyView {
+  CompanyView {
+    company: sums.company,
+    fares: sums.fares,
+    refunds: sums.refunds,
+    costs: sums.costs,
+    profit: sums.profit,
+    minutes_late: sums.minutes_late,
+    minutes_inflicted: sums.minutes_inflicted,
+    minutes_caused: sums.minutes_caused,
   }
 }
 
 fn title(day: Report, train: Int) -> Text { "No. {train} {day.entry(train).name}" }
 
-fn of_run(day: Report, paid: PaidRun) -> RunView {
+fn of_run(day: Report, paid: PaidRun, origins: [Origin]) -> RunView {
   PaidRun { run, takings } = paid
   times = List.filled_by(run.booked.size, i => {
     actual = if run.is_canceled() { none } else { some(run.actual[i]) }
@@ -108,6 +113,7 @@ fn of_run(day: Report, paid: PaidRun) -> RunView {
     refunds: takings.refunds,
     costs: takings.costs,
     delays: run.delays.map(delay => of_delay(day, delay)),
+    origins: origins.map(origin => OriginView { train: origin.train, minutes: origin.minutes }),
     times,
   }
 }

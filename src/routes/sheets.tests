@@ -78,3 +78,22 @@ test "a sheet's totals add up to the runs and delays that it shows" (seed: u64) 
     )
   }
 }
+
+test "a sheet's origins add up to each run's delay, and to the minutes that were caused" (
+  seed: u64,
+) {
+  sheet = of_report(generated_report(seed))
+  for run in sheet.runs {
+    expect run.origins.sum(origin => origin.minutes) == run.minutes_late
+  }
+
+  for shown in sheet.companies {
+    expect shown.minutes_caused == sheet.runs
+      .filter(run => run.company != shown.company)
+      .sum(run => run.lost_to(shown.company))
+  }
+}
+
+fn RunView.lost_to(self, company: Str) -> Int {
+  @origins.filter(origin => "Co {origin.train % 3}" == company).sum(origin => origin.minutes)
+}

@@ -1,0 +1,178 @@
+// Days that were worked out by hand: where each delay began, and who pays for it.
+import json
+import server/scenarios { Reply, TestClient }
+import /src/railway/line { Line, Place }
+import /src/scenes { add_owner, ready, sign_up, start_game, with_server }
+
+const short_line: Line = [
+  Place { name: "A", km: 0, passengers: 100 },
+  Place { name: "B", km: 20, siding: 200 },
+  Place { name: "C", km: 40, passengers: 100 },
+]
+
+// A game in which nothing breaks down. The first owner is its host.
+data Rivals { game: Text, owners: List<TestClient> }
+
+fn Rivals.new(owners: [TestClient], places: Line = short_line) -> Rivals {
+  game = start_game(owners[0], places)
+  for guest in owners[1..] { add_owner(owners[0], game, guest) }
+  rivals = Rivals { game, owners }
+  rivals.order("breakdown_percent", 0)
+  rivals
+}
+
+fn Rivals.order(self, name: Str, value: Int) {
+  expect @owners[0].patch("{@game}/orders", json.object().put(name, value).finish()).status() == 200
+}
+
+// Returns the train's path.
+fn Rivals.buy(self, owner: TestClient, kind: Str, wagons: Int) -> Text {
+  body = json.object().put("name", "Tank").put("kind", kind).put("wagons", wagons)
+  "{@game}/trains/{owner.post("{@game}/trains", body.finish()).int_at("number")}"
+}
+
+data Departure is json.Json { at: Text }
+
+// Buys a train, and books it to run with no stops.
+fn Rivals.run(self, owner: TestClient, kind: Str, wagons: Int, from: Str, times: [Str]) {
+  plan = json.object().put("from", from).put("departures", times.map(at => Departure { at }))
+  expect owner.put("{@buy(owner, kind, wagons)}/timetable", plan.finish()).status() == 200
+}
+
+// Runs the day, and returns its report.
+fn Rivals.play(self, day: Int) -> Reply {
+  for owner in @owners { expect ready(owner, @game, day).status() == 200 }
+  @owners[0].get("{@game}/days/{day}")
+}
+
+// One field of each item in a list.
+fn column(reply: Reply, list: Str, field: Str) -> List<Int> {
+  List.filled_by(reply.int_at("{list}.size"), i => reply.int_at("{list}.{i}.{field}"))
+}
+
+// The path in a report of a train's first run, or of a later one.
+fn run_of(sheet: Reply, train: Int, nth: Int = 0) -> Text {
+  trains = column(sheet, "runs", "train")
+  "runs.{List.filled_by(trains.size, i => i).filter(i => trains[i] == train)[nth]}"
+}
+
+// Each origin, as its train and its minutes.
+fn origins_of(sheet: Reply, train: Int, nth: Int = 0) -> List<(Int, Int)> {
+  path = "{run_of(sheet, train, nth)}.origins"
+  (trains, minutes) = (column(sheet, path, "train"), column(sheet, path, "minutes"))
+  List.filled_by(trains.size, i => (trains[i], minutes[i]))
+}
+
+fn refunds_of(sheet: Reply, train: Int, nth: Int = 0) -> Int {
+  sheet.int_at("{run_of(sheet, train, nth)}.refunds")
+}
+
+// Bo's goods train is too long for B, so Ann's local waits until it has cleared the whole line.
+fn Rivals.run_local_and_goods(self) {
+  @run(@owners[0], "local", 4, "A", ["08:00"])
+  @run(@owners[1], "goods", 14, "C", ["07:30"])
+}
+
+test "a train that has the line is the origin of the delay to one that waits for it"
+    with scenarios {
+  with_server(() => {
+    rivals = Rivals([sign_up("ann"), sign_up("bo")])
+    rivals.run_local_and_goods()
+    forecast = rivals.owners[1].get("{rivals.game}/forecast")
+    sheet = rivals.play(1)
+    expect sheet.body == forecast.body
+
+    run = run_of(sheet, 1)
+    expect sheet.int_at("{run}.minutes_late") == 30 and sheet.int_at("{run}.fares") == 160
+    expect sheet.json_at("{run}.origins") == `[{"train":2,"minutes":30}]`
+    expect refunds_of(sheet, 1) == 40 and origins_of(sheet, 2).is_empty()
+    expect column(sheet, "companies", "minutes_caused") == [0, 30]
+  })
+}
+
+test "a late start has the origins of the first minutes that the run before lost" with scenarios {
+  with_server(() => {
+    (ann, bo, cy) = (sign_up("ann"), sign_up("bo"), sign_up("cy"))
+    rivals = Rivals([ann, bo, cy])
+    rivals.run(ann, "local", 4, "A", ["08:00", "09:00"])
+    rivals.run(bo, "local", 1, "A", ["07:50"])
+    rivals.run(cy, "express", 1, "C", ["08:30"])
+
+    sheet = rivals.play(1)
+    expect column(sheet, "{run_of(sheet, 1)}.delays", "by") == [2, 3]
+    expect origins_of(sheet, 1) == [(3, 14), (2, 10)] and refunds_of(sheet, 1) == 26
+    expect sheet.text_at("{run_of(sheet, 1, 1)}.delays.0.cause") == "previous_run"
+    expect origins_of(sheet, 1, 1) == [(2, 10), (3, 4)] and refunds_of(sheet, 1, 1) == 18
+  })
+}
+
+test "a queue's delay is traced to the train at its head" with scenarios {
+  with_server(() => {
+    (ann, bo, cy) = (sign_up("ann"), sign_up("bo"), sign_up("cy"))
+    rivals = Rivals(
+      [ann, bo, cy],
+      [
+        Place { name: "A", km: 0, passengers: 100 },
+        Place { name: "B", km: 10, siding: 200 },
+        Place { name: "H", km: 20 },
+        Place { name: "C", km: 30 },
+      ],
+    )
+
+    plan = `{"from":"A","departures":[{"at":"07:40","stops":[{"place":"H","minutes":30}]}]}`
+    expect cy.put("{rivals.buy(cy, "goods", 1)}/timetable", plan).status() == 200
+    for at in ["07:55", "08:05"] { rivals.run(bo, "local", 1, "A", [at]) }
+    rivals.run(ann, "local", 4, "A", ["08:20"])
+
+    sheet = rivals.play(1)
+    expect sheet.text_at("{run_of(sheet, 4)}.delays.0.cause") == "no_room"
+    expect origins_of(sheet, 4) == [(1, 50), (3, 20), (2, 5)] and refunds_of(sheet, 4) == 42
+    expect origins_of(sheet, 3) == [(1, 60), (2, 10)] and refunds_of(sheet, 3) == 15
+    expect column(sheet, "companies", "minutes_caused") == [0, 55, 110]
+  })
+}
+
+test "giving way stays with the train that was given way to, even if it's held" with scenarios {
+  with_server(() => {
+    (ann, bo, cy) = (sign_up("ann"), sign_up("bo"), sign_up("cy"))
+    rivals = Rivals([ann, bo, cy])
+    rivals.run(ann, "local", 4, "A", ["08:10"])
+    rivals.run(bo, "goods", 14, "A", ["08:00"])
+    rivals.run(cy, "goods", 1, "C", ["07:55"])
+
+    sheet = rivals.play(1)
+    expect origins_of(sheet, 3) == [(2, 50), (1, 5)] and origins_of(sheet, 2) == [(1, 40), (3, 10)]
+    expect refunds_of(sheet, 3) == 0 and refunds_of(sheet, 2) == 0
+  })
+}
+
+test "a canceled run has origins too" with scenarios {
+  with_server(() => {
+    (ann, bo) = (sign_up("ann"), sign_up("bo"))
+    rivals = Rivals([ann, bo])
+    rivals.run(ann, "local", 1, "A", ["23:05", "23:55"])
+    rivals.run(bo, "goods", 14, "C", ["22:30"])
+
+    sheet = rivals.play(1)
+    expect origins_of(sheet, 1) == [(2, 25)] and refunds_of(sheet, 1) == 8
+    expect sheet.json_at("{run_of(sheet, 1, 1)}.is_canceled") == "true"
+    expect origins_of(sheet, 1, 1) == [(2, 5)]
+    expect column(sheet, "companies", "minutes_caused") == [0, 30]
+  })
+}
+
+test "a train with the line to itself is the origin of all of its own delay" with scenarios {
+  with_server(() => {
+    ann = sign_up("ann")
+    rivals = Rivals([ann, sign_up("bo")])
+    rivals.order("breakdown_percent", 100)
+    rivals.run(ann, "local", 4, "A", ["08:00", "08:50"])
+
+    sheet = rivals.play(1)
+    for nth, late in column(sheet, "runs", "minutes_late") {
+      expect origins_of(sheet, 1, nth) == [(1, late)] and refunds_of(sheet, 1, nth) > 0
+    }
+
+    expect column(sheet, "companies", "minutes_caused") == [0]
+  })
+}
