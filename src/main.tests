@@ -18,7 +18,7 @@ fn set_up_customer(name: Str) -> Customer {
   _ = rival.post("{game}/pledges", `{"place":"Halt","metres":200,"crowns":500}`)
   _ = host.patch(
     "{game}/orders",
-    `{"priorities":["goods","local","express"],"breakdown_percent":50,"seed":1}`,
+    `{"priorities":["goods","local","express"],"breakdown_percent":50,"compensation_percent":50,"seed":1}`,
   )
   _ = host.patch("{game}/orders", `{"priorities":["local","express","goods"]}`)
   for owner in [host, rival] { _ = scenes.ready(owner, game, 1) }

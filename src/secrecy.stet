@@ -42,7 +42,7 @@ pub type Move =
   | withdraw_invitations
   | join(Name)
   | leave
-  | give_orders(Priorities, Percent)
+  | give_orders(priorities: Priorities, breakdown_percent: Percent, compensation_percent: Percent)
   | buy_train(Name, Stock)
   | sell_train(Int)
   | set_timetable(Int, Timetable)
@@ -55,8 +55,8 @@ fn play(edit game: Game, member: Str, move: Move) {
     :withdraw_invitations => game.withdraw_invitations(member)
     :join(company) => game.join(member, company)
     :leave => game.leave(member)
-    :give_orders(priorities, breakdown_percent) => {
-      given = Orders { ..game.orders, priorities, breakdown_percent }
+    :give_orders(priorities, breakdown_percent, compensation_percent) => {
+      given = Orders { ..game.orders, priorities, breakdown_percent, compensation_percent }
       game.give_orders(member, given)
     }
     :buy_train(name, stock) => _ = game.buy_train(member, name, stock)

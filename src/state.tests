@@ -87,6 +87,7 @@ test "only the host decides how a game is run" {
   expect may_edit("ann", game => game.invited.push("di"))
   expect not may_edit("bo", game => game.invited.push("di"))
   expect not may_edit("bo", game => game.orders.seed = 1)
+  expect breaks("only the host", "bo", game => game.orders.compensation_percent = 1)
   expect not may_edit("bo", game => game.owners.reverse())
   expect breaks("only the host", "bo", game => game.owners.push(Owner {
     member: "di",
@@ -230,12 +231,13 @@ test "a night pays what its report says" {
 }
 
 fn change_plans(edit game: Game) {
-  match each(0..6) {
+  match each(0..7) {
     0 => game.orders.breakdown_percent += 1
     1 => game.owners[0].trains[0].timetable.departures[0].at += 1
     2 => game.owners[0].trains[0].timetable.departures.clear()
     3 => game.sell_train("ann", 1)
     4 => game.pledge("ann", 2, 300, 2_500)
+    5 => game.orders.compensation_percent += 1
     else => game.leave("ann")
   }
 }
@@ -360,6 +362,7 @@ fn State.make_move(edit self, edit rng: random.Rng, edit tx: Tx, game: Game, mov
     :give_orders => {
       var given = copy game.orders
       given.seed = rng.below(2)
+      given.compensation_percent = [0, 33, 100, 100][rng.below(4)]
       @edit_game(tx, "g", it => it.give_orders(member, given))
     }
     :buy_train => {

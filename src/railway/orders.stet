@@ -15,6 +15,7 @@ pub data Orders is Json {
   priorities: Priorities = [:express, :local, :goods],
   breakdown_percent: Percent = 5,  // The chance that a run breaks down.
   seed: Int,
+  compensation_percent: Percent = 0,  // How much of a refund is passed on to those who caused it.
 }
 
 // A kind with a lower rank goes first.

@@ -16,9 +16,14 @@ pub data Totals {
 pub fn of_day(day: Report) -> List<Totals> {
   (hold_ups, origins) = (day.hold_ups(), day.origins())
   var inflicted = Map<Text, Int>(), caused = Map<Text, Int>()
-  for held in hold_ups { charge(edit inflicted, day, held.train, held.by, held.minutes) }
+  for held in hold_ups {
+    charge(edit inflicted, day, held.train, held.by, held.minutes)
+  }
+
   for i, paid in day.runs {
-    for origin in origins[i] { charge(edit caused, day, paid.run.train, origin.train, origin.minutes) }
+    for origin in origins[i] {
+      charge(edit caused, day, paid.run.train, origin.train, origin.minutes)
+    }
   }
 
   Set.of(day.entries.map(entry => entry.company)).keys().map(company => Totals {

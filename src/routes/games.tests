@@ -38,7 +38,30 @@ test "only the host sets the priorities and breakdowns, and the seed is never sh
     expect ann.patch(path, `{"breakdown_percent":20,"seed":987654321}`).status() == 200
     expect ann.patch(path, `{"priorities":["goods","local","express"]}`).status() == 200
     expect bo.get(game).json_at("orders")
-      == `{"priorities":["goods","local","express"],"breakdown_percent":20}`
+      == `{"priorities":["goods","local","express"],"breakdown_percent":20,"compensation_percent":0}`
+  })
+}
+
+test "the percent of compensation is an order like any other" with scenarios {
+  with_server(() => {
+    (ann, bo) = (sign_up("ann"), sign_up("bo"))
+    game = start_game(ann)
+    scenes.add_owner(ann, game, bo)
+    expect scenes.ready(bo, game, 1).status() == 200
+
+    path = "{game}/orders"
+    for bad in ["101", "-1", "2.5"] {
+      expect ann.patch(path, "\{\"compensation_percent\":{bad}}").status() == 400
+    }
+
+    expect bo.patch(path, `{"compensation_percent":50}`).status() == 403
+    expect bo.get(game).int_at("orders.compensation_percent") == 0
+    expect bo.get(game).json_at("owners.1.is_ready") == "true"
+
+    expect ann.patch(path, `{"compensation_percent":50}`).int_at("compensation_percent") == 50
+    expect bo.get(game).json_at("owners.1.is_ready") == "false"
+    expect ann.patch(path, `{"breakdown_percent":20}`).status() == 200
+    expect bo.get(game).int_at("orders.compensation_percent") == 50
   })
 }
 

@@ -25,7 +25,11 @@ pub data PlaceView {
 pub PlaceView is Json { writes_null = true }
 
 // The seed is never shown, since whoever had it could work out the breakdowns to come.
-pub data OrdersView is Json { priorities: List<Kind>, breakdown_percent: Int }
+pub data OrdersView is Json {
+  priorities: List<Kind>,
+  breakdown_percent: Int,
+  compensation_percent: Int,
+}
 
 pub data GameView {
   id: Text,
@@ -82,5 +86,9 @@ pub fn of_place(game: Game, place: Int) -> PlaceView {
 }
 
 pub fn of_orders(given: Orders) -> OrdersView {
-  OrdersView { priorities: given.priorities, breakdown_percent: given.breakdown_percent }
+  OrdersView {
+    priorities: given.priorities,
+    breakdown_percent: given.breakdown_percent,
+    compensation_percent: given.compensation_percent,
+  }
 }
