@@ -20,7 +20,7 @@ pub const starting_cash = 10_000
 pub data Owner {
   member: Text,
   company: Name,
-  cash: Int = starting_cash,  // Running at a loss can take this below zero, but spending can't.
+  cash: Int = starting_cash,       // A day's loss can take this below zero, but spending can't.
   pledges: Map<Int, Int> = Map(),  // What they've set aside from their cash, for each place.
   trains: List<Train> = [],
   is_ready: Bool = false,  // Whether they're happy for the next day to be run before its night.

@@ -31,11 +31,11 @@ pub const short_line: Line = [
 ]
 
 // Starts a game, and returns its path.
-pub fn start_game(host: TestClient, places: Line = test_line) -> Text {
+pub fn start_game(host: TestClient, places: Line = test_line, days: Int = 10) -> Text {
   body = json.object()
     .put("name", "{host.name}'s hills")
     .put("company", "{host.name} rail")
-    .put("days", 10)
+    .put("days", days)
     .put("night_hour", 0)
     .put("places", places)
   "/games/{host.post("/games", body.finish()).text_at("id")}"

@@ -110,7 +110,7 @@ spec fn Game.has_run_day(self, was: Game, report: Report) -> Bool {
 // How the next day would go if nothing broke down and nobody changed their plans.
 pub fn Game.forecast(self) -> Report {
   @check_playing()
-  @next_report(Orders { priorities: @orders.priorities, breakdown_percent: 0, seed: 0 })
+  @next_report(Orders { ..@orders, breakdown_percent: 0, seed: 0 })
 }
 
 fn Game.next_report(self, given: Orders) -> Report {

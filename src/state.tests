@@ -445,6 +445,20 @@ test "no account is given starting capital twice in one game" (seed: u64) {
   }
 }
 
+test "a day leaves the owners with as much between them as it would with no compensation" (
+  seed: u64,
+) {
+  for turn in random_season(seed) {
+    if turn.now.season.days_run == turn.was.season.days_run { continue }
+    var without = copy turn.was
+    without.orders.compensation_percent = 0
+    _ = without.run_night()
+    expect turn.now.owners.sum(owner => owner.cash) == without.owners.sum(owner => owner.cash)
+    expect turn.now.owners.map(owner => owner.pledges)
+      == turn.was.owners.map(owner => owner.pledges)
+  }
+}
+
 fn shown(game: Game) -> json.Doc {
   json.parse(json.encode(views.of_game("g", game, game.owners[0].member)))
 }

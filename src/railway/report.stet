@@ -1,9 +1,10 @@
 // The record of one day: what ran, what it earned, and who held up whom. It keeps its own copy of
 // the names, so that it still reads the same after a train is sold or an owner leaves.
+import ./compensation { Payment }
 import ./dispatch { Run, Service }
 import ./earnings { Takings }
 import ./line { Line }
-import ./orders { Orders }
+import ./orders { Orders, Percent }
 import ./origins { Origin }
 import ./stock { Stock }
 import ./timetable { Timetable }
@@ -12,7 +13,13 @@ pub data Entry { train: Int, name: Text, company: Text, stock: Stock }
 
 pub data PaidRun { run: Run, takings: Takings }
 
-pub data Report { day: Int, place_names: List<Text>, entries: List<Entry>, runs: List<PaidRun> }
+pub data Report {
+  day: Int,
+  place_names: List<Text>,
+  entries: List<Entry>,
+  runs: List<PaidRun>,
+  compensation: List<Payment> = [],
+}
 
 pub fn Report.new(places: Line, trains: [(Entry, Timetable)], given: Orders, day: Int) -> Report {
   // Its runs are the dispatcher's, so all that's proved of those is true of a report.
@@ -23,12 +30,28 @@ pub fn Report.new(places: Line, trains: [(Entry, Timetable)], given: Orders, day
   entries = trains.map(((entry, _)) => entry)
   runs = dispatch.run_day(places, services_of(trains), given, day)
   takings = earnings.takings(places, runs, train => find_entry(entries, train).stock)
-  Report {
+  var report = Report {
     day,
     place_names: places.map(place => Text(place.name)),
     entries,
     runs: List.filled_by(runs.size, i => PaidRun { run: runs[i], takings: takings[i] }),
   }
+
+  report.compensation = compensation.add_up(report.payments(given.compensation_percent))
+  report
+}
+
+// What each run's owner is due for it, from each rival.
+fn Report.payments(self, percent: Percent) -> List<Payment> {
+  found = @origins()
+  var all = List<Payment>()
+  for i, paid in @runs {
+    PaidRun { run, takings } = paid
+    (owner, caused) = (@entry(run.train).company, @caused_by_rivals(run, found[i]))
+    all.append(compensation.for_run(owner, takings.refunds, run.minutes_late(), caused, percent))
+  }
+
+  all
 }
 
 fn services_of(trains: [(Entry, Timetable)]) -> List<Service> {
@@ -44,6 +67,17 @@ fn find_entry(entries: [Entry], train: Int) -> read Entry {
 // Where the delay of each of its runs began.
 pub fn Report.origins(self) -> List<List<Origin>> { origins.of_runs(@runs.map(paid => paid.run)) }
 
+// The minutes of a run's delay that began with the trains of each of its owner's rivals.
+pub fn Report.caused_by_rivals(self, run: Run, found: [Origin]) -> Map<Text, Int> {
+  var caused = Map<Text, Int>()
+  for origin in found {
+    company = @entry(origin.train).company
+    if company != @entry(run.train).company { caused.get_or_insert(company, 0) += origin.minutes }
+  }
+
+  caused
+}
+
 // Adds something up over the runs of one company's trains.
 pub fn Report.total_for(self, company: Str, amount: fn(PaidRun) -> Int) -> Int {
   @runs.sum(paid => if @entry(paid.run.train).company == company { amount(paid) } else { 0 })
@@ -51,6 +85,8 @@ pub fn Report.total_for(self, company: Str, amount: fn(PaidRun) -> Int) -> Int {
 
 pub fn Report.profit_of(self, company: Str) -> Int {
   @total_for(company, paid => paid.takings.profit())
+    + compensation.received_by(company, @compensation)
+    - compensation.paid_by(company, @compensation)
 }
 
 // Over the whole day, `train` lost this many minutes to the train `by`.

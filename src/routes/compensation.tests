@@ -10,14 +10,16 @@ const short_line: Line = [
   Place { name: "C", km: 40, passengers: 100 },
 ]
 
-// A game in which nothing breaks down. The first owner is its host.
+// A game in which nothing breaks down, and compensation is at 100 percent. The first owner is its
+// host.
 data Rivals { game: Text, owners: List<TestClient> }
 
-fn Rivals.new(owners: [TestClient], places: Line = short_line) -> Rivals {
-  game = start_game(owners[0], places)
+fn Rivals.new(owners: [TestClient], places: Line = short_line, days: Int = 10) -> Rivals {
+  game = start_game(owners[0], places, days)
   for guest in owners[1..] { add_owner(owners[0], game, guest) }
   rivals = Rivals { game, owners }
   rivals.order("breakdown_percent", 0)
+  rivals.order("compensation_percent", 100)
   rivals
 }
 
@@ -67,6 +69,14 @@ fn refunds_of(sheet: Reply, train: Int, nth: Int = 0) -> Int {
   sheet.int_at("{run_of(sheet, train, nth)}.refunds")
 }
 
+// The payments, as in "bo to ann 40".
+fn payments_in(reply: Reply) -> List<Text> {
+  List.filled_by(reply.int_at("compensation.size"), i => {
+    (from, to) = (reply.text_at("compensation.{i}.from"), reply.text_at("compensation.{i}.to"))
+    "{from} to {to} {reply.int_at("compensation.{i}.crowns")}".replace(" rail", "")
+  })
+}
+
 // Bo's goods train is too long for B, so Ann's local waits until it has cleared the whole line.
 fn Rivals.run_local_and_goods(self) {
   @run(@owners[0], "local", 4, "A", ["08:00"])
@@ -78,6 +88,8 @@ test "a train that has the line is the origin of the delay to one that waits for
   with_server(() => {
     rivals = Rivals([sign_up("ann"), sign_up("bo")])
     rivals.run_local_and_goods()
+    (percent, crowns, hers, his) = each((100, 40, 126, -120), (33, 13, 99, -93), (0, 0, 86, -80))
+    rivals.order("compensation_percent", percent)
     forecast = rivals.owners[1].get("{rivals.game}/forecast")
     sheet = rivals.play(1)
     expect sheet.body == forecast.body
@@ -87,6 +99,16 @@ test "a train that has the line is the origin of the delay to one that waits for
     expect sheet.json_at("{run}.origins") == `[{"train":2,"minutes":30}]`
     expect refunds_of(sheet, 1) == 40 and origins_of(sheet, 2).is_empty()
     expect column(sheet, "companies", "minutes_caused") == [0, 30]
+
+    expect payments_in(sheet) == if percent == 0 { [] } else { ["bo to ann {crowns}"] }
+    expect column(sheet, "companies", "compensation_paid") == [0, crowns]
+    expect column(sheet, "companies", "compensation_received") == [crowns, 0]
+    expect column(sheet, "companies", "profit") == [hers, his]
+    expect column(rivals.owners[0].get(rivals.game), "owners", "cash")
+      == [6_600 + hers, 6_600 + his]
+
+    rivals.order("compensation_percent", 50)
+    expect rivals.owners[0].get("{rivals.game}/days/1").body == sheet.body
   })
 }
 
@@ -103,6 +125,7 @@ test "a late start has the origins of the first minutes that the run before lost
     expect origins_of(sheet, 1) == [(3, 14), (2, 10)] and refunds_of(sheet, 1) == 26
     expect sheet.text_at("{run_of(sheet, 1, 1)}.delays.0.cause") == "previous_run"
     expect origins_of(sheet, 1, 1) == [(2, 10), (3, 4)] and refunds_of(sheet, 1, 1) == 18
+    expect payments_in(sheet) == ["bo to ann {10 + 12}", "cy to ann {15 + 5}"]
   })
 }
 
@@ -129,6 +152,9 @@ test "a queue's delay is traced to the train at its head" with scenarios {
     expect origins_of(sheet, 4) == [(1, 50), (3, 20), (2, 5)] and refunds_of(sheet, 4) == 42
     expect origins_of(sheet, 3) == [(1, 60), (2, 10)] and refunds_of(sheet, 3) == 15
     expect column(sheet, "companies", "minutes_caused") == [0, 55, 110]
+
+    // Bo's two trains are rounded down together, and would come to 11 and 2 apart.
+    expect payments_in(sheet) == ["cy to ann 28", "bo to ann 14", "cy to bo 12"]
   })
 }
 
@@ -142,7 +168,7 @@ test "giving way stays with the train that was given way to, even if it's held" 
 
     sheet = rivals.play(1)
     expect origins_of(sheet, 3) == [(2, 50), (1, 5)] and origins_of(sheet, 2) == [(1, 40), (3, 10)]
-    expect refunds_of(sheet, 3) == 0 and refunds_of(sheet, 2) == 0
+    expect refunds_of(sheet, 3) == 0 and refunds_of(sheet, 2) == 0 and payments_in(sheet).is_empty()
   })
 }
 
@@ -158,6 +184,7 @@ test "a canceled run has origins too" with scenarios {
     expect sheet.json_at("{run_of(sheet, 1, 1)}.is_canceled") == "true"
     expect origins_of(sheet, 1, 1) == [(2, 5)]
     expect column(sheet, "companies", "minutes_caused") == [0, 30]
+    expect payments_in(sheet) == ["bo to ann 8"]
   })
 }
 
@@ -173,6 +200,24 @@ test "a train with the line to itself is the origin of all of its own delay" wit
       expect origins_of(sheet, 1, nth) == [(1, late)] and refunds_of(sheet, 1, nth) > 0
     }
 
-    expect column(sheet, "companies", "minutes_caused") == [0]
+    expect column(sheet, "companies", "minutes_caused") == [0] and payments_in(sheet).is_empty()
+  })
+}
+
+test "a company pays in full, even into debt, and keeps its pledge" with scenarios {
+  with_server(() => {
+    (ann, bo) = (sign_up("ann"), sign_up("bo"))
+    rivals = Rivals([ann, bo], days: 1)
+    rivals.run_local_and_goods()
+    for _ in 0..2 { _ = rivals.buy(bo, "goods", 8) }
+    pledge = `{"place":"B","metres":300,"crowns":1000}`
+    expect bo.post("{rivals.game}/pledges", pledge).status() == 200
+    if each(true, false) { _ = rivals.play(1) } else { scenarios.wait(15h) }
+
+    shown = bo.get(rivals.game)
+    expect shown.int_at("owners.1.cash") == -120
+    expect shown.json_at("places.1.next_work.pledges") == `[{"company":"bo rail","crowns":1000}]`
+    expect shown.json_at("final_standings")
+      == `[{"company":"ann rail","worth":9276,"position":1},{"company":"bo rail","worth":7630,"position":2}]`
   })
 }

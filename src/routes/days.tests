@@ -100,7 +100,7 @@ test "a report has the earnings, the actual times, and who held up whom" with sc
 
     sheet = bo.get("{game}/days/1")
     expect sheet.json_at("companies.0")
-      == `{"company":"ann rail","fares":132,"refunds":1,"costs":35,"profit":96,"minutes_late":1,"minutes_inflicted":0,"minutes_caused":0}`
+      == `{"company":"ann rail","fares":132,"refunds":1,"costs":35,"compensation_paid":0,"compensation_received":0,"profit":96,"minutes_late":1,"minutes_inflicted":0,"minutes_caused":0}`
     expect sheet.int_at("companies.1.minutes_inflicted") == 1
     expect sheet.text_at("hold_ups.0.account")
       == "No. 2 bo's local held up No. 1 ann's local for 1 minute."

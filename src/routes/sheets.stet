@@ -1,5 +1,6 @@
 // A day's report as its owners are shown it, with names for numbers and clock times for minutes.
 import json { Json }
+import /src/railway/compensation { Payment }
 import /src/railway/journal { Cause, Delay }
 import /src/railway/origins { Origin }
 import /src/railway/report { PaidRun, Report }
@@ -9,6 +10,7 @@ import /src/railway/totals { Totals }
 pub data Sheet {
   day: Int,
   companies: List<CompanyView>,
+  compensation: List<PaymentView>,
   hold_ups: List<HoldUpView>,
   runs: List<RunView>,
 }
@@ -20,11 +22,15 @@ data CompanyView {
   fares: Int,
   refunds: Int,
   costs: Int,
+  compensation_paid: Int,
+  compensation_received: Int,
   profit: Int,
   minutes_late: Int,
   minutes_inflicted: Int,
   minutes_caused: Int,
 }
+
+data PaymentView { from: Text, to: Text, crowns: Int }
 
 data HoldUpView { train: Int, by: Int, minutes: Int, account: Text }
 
@@ -64,6 +70,7 @@ pub fn of_report(day: Report) -> Sheet {
   Sheet {
     day: day.day,
     companies: totals.of_day(day).map(company => of_company(company)),
+    compensation: day.compensation.map(payment => of_payment(payment)),
     hold_ups: day.hold_ups().map(held => HoldUpView {
       train: held.train,
       by: held.by,
@@ -80,11 +87,17 @@ fn of_company(sums: Totals) -> CompanyView {
     fares: sums.fares,
     refunds: sums.refunds,
     costs: sums.costs,
+    compensation_paid: sums.compensation_paid,
+    compensation_received: sums.compensation_received,
     profit: sums.profit,
     minutes_late: sums.minutes_late,
     minutes_inflicted: sums.minutes_inflicted,
     minutes_caused: sums.minutes_caused,
   }
+}
+
+fn of_payment(payment: Payment) -> PaymentView {
+  PaymentView { from: payment.from, to: payment.to, crowns: payment.crowns }
 }
 
 fn title(day: Report, train: Int) -> Text { "No. {train} {day.entry(train).name}" }

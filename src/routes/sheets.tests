@@ -1,15 +1,17 @@
 // What's proved and audited of a day's runs is only of use if owners are shown those same runs.
 import /src/railway/audit
+import /src/railway/orders { Orders, Percent }
 import /src/railway/report { Entry }
 
-fn generated_report(seed: u64) -> Report {
+fn generated_report(seed: u64, percent: Percent = 100) -> Report {
   day = audit.small_day(seed)
   trains = day.services.map(service => {
     (train, stock) = (service.train, service.stock)
     (Entry { train, name: "Tank", company: "Co {train % 3}", stock }, service.timetable)
   })
 
-  Report.new(day.places, trains, day.given, day.number)
+  given = Orders { ..day.given, compensation_percent: percent }
+  Report.new(day.places, trains, given, day.number)
 }
 
 fn minute_of(time: Str) -> Int? {
@@ -70,7 +72,10 @@ test "a sheet's totals add up to the runs and delays that it shows" (seed: u64) 
 
   for shown in sheet.companies {
     own = sheet.runs.filter(run => run.company == shown.company)
-    expect shown.profit == own.sum(run => run.fares - run.refunds - run.costs)
+    expect shown.profit
+      == own.sum(run => run.fares - run.refunds - run.costs)
+        + shown.compensation_received
+        - shown.compensation_paid
     expect shown.minutes_late == own.sum(run => run.delays.sum(delay => delay.minutes))
     expect shown.minutes_inflicted == sheet.minutes_lost(
       run => run.company != shown.company,
@@ -96,4 +101,41 @@ test "a sheet's origins add up to each run's delay, and to the minutes that were
 
 fn RunView.lost_to(self, company: Str) -> Int {
   @origins.filter(origin => "Co {origin.train % 3}" == company).sum(origin => origin.minutes)
+}
+
+test "a sheet's compensation follows from the refunds and origins that it shows" (
+  seed: u64,
+  percent: Percent,
+) {
+  sheet = of_report(generated_report(seed, percent))
+  names = sheet.companies.map(shown => shown.company).sorted()
+  var expected = List<PaymentView>()
+  for from in names {
+    for to in names.filter(name => name != from) {
+      crowns = sheet.runs
+        .filter(run => run.company == to and run.minutes_late > 0)
+        .sum(run => run.refunds * percent * run.lost_to(from) / (100 * run.minutes_late))
+      if crowns > 0 { expected.push(PaymentView { from, to, crowns }) }
+    }
+  }
+
+  expect sheet.compensation == expected.sorted_by(payment => -payment.crowns)
+  for shown in sheet.companies {
+    expect shown.compensation_paid
+      == expected.filter(it => it.from == shown.company).sum(it => it.crowns)
+    expect shown.compensation_received
+      == expected.filter(it => it.to == shown.company).sum(it => it.crowns)
+  }
+}
+
+test "compensation changes no run, makes no money, and never pays for being late" (
+  seed: u64,
+  percent: Percent,
+) {
+  (sheet, without) =
+    (of_report(generated_report(seed, percent)), of_report(generated_report(seed, 0)))
+  expect sheet.runs == without.runs and sheet.hold_ups == without.hold_ups
+  expect without.compensation.is_empty()
+  expect sheet.companies.sum(shown => shown.profit) == without.companies.sum(shown => shown.profit)
+  expect sheet.companies.all(shown => 0 <= shown.compensation_received <= shown.refunds)
 }
