@@ -6,6 +6,8 @@ import ./names { Name }
 import ./railway/orders { Orders, Percent, Priorities }
 import ./railway/stock { Stock }
 import ./railway/timetable { Timetable }
+import ./railway/totals { Accounts }
+import ./routes/sheets
 import ./routes/trains
 import ./routes/views
 
@@ -21,19 +23,27 @@ fn with_seed(take game: Game, seed: Int) -> Game {
   changed
 }
 
-// The game, its places, its orders, its trains and its forecast all look the same under any seed.
-pub fn seed_changes_no_view(game: Game, seed: Int, id: Str, member: Str) -> ProofOnly<Bool>
-    fails nothing {
+// The game, its places, its orders, its trains, its forecast and its accounts all look the same
+// under any seed.
+pub fn seed_changes_no_view(
+  game: Game,
+  seed: Int,
+  id: Str,
+  member: Str,
+  past: Accounts,
+) -> ProofOnly<Bool> fails nothing {
   claim result
 
   other = with_seed(game, seed)
   (forecast, other_forecast) = (outcome(() => game.forecast()), outcome(() => other.forecast()))
   (shown, other_shown) = (views.of_game(id, game, member), views.of_game(id, other, member))
   (fleets, other_fleets) = (trains.of_fleets(game), trains.of_fleets(other))
+  (accounts, other_accounts) = (sheets.of_accounts(game, past), sheets.of_accounts(other, past))
   proof_only(
     identical(forecast, other_forecast)
       and identical(shown, other_shown)
       and identical(fleets, other_fleets)
+      and identical(accounts, other_accounts)
   )
 }
 

@@ -6,6 +6,7 @@ import ./game { Game, Season }
 import ./ledger
 import ./names { Name }
 import ./railway/report { Report }
+import ./railway/totals { Accounts }
 
 data GameIndexes { member: store.Index<Text>, night: store.Due }
 
@@ -49,6 +50,19 @@ pub fn State.report_for(self, member: Str, id: Str, day: Int) -> Report {
 
   _ = @game_for(member, id)
   error.found(@reports.get((id, day)))
+}
+
+// The sum of every day that has been run.
+pub fn State.accounts_for(self, member: Str, id: Str) -> Accounts {
+  claim if succeeds { @games.row(id) is some(game) and game.has_owner(member) }
+
+  days_run = @game_for(member, id).season.days_run
+  totals.add_up(List.filled_by(days_run, i => @accounts_of_day(id, i + 1)))
+}
+
+fn State.accounts_of_day(self, id: Str, day: Int) -> Accounts {
+  @reports.read((id, day), report => totals.of_day(report))
+    else panic("each day that has been run has a report")
 }
 
 pub fn State.game_ids_of(self, member: Str) -> List<Text> {

@@ -1,5 +1,5 @@
-// What a day came to for each company.
-import ./compensation
+// What a day, or several days, came to for each company.
+import ./compensation { Payment }
 import ./report { Report }
 
 pub data Totals {
@@ -15,11 +15,28 @@ pub data Totals {
   minutes_caused: Int,     // Those that began with its trains.
 }
 
+fn Totals.plus(self, other: Totals) -> Totals {
+  Totals {
+    company: @company,
+    fares: @fares + other.fares,
+    refunds: @refunds + other.refunds,
+    costs: @costs + other.costs,
+    compensation_paid: @compensation_paid + other.compensation_paid,
+    compensation_received: @compensation_received + other.compensation_received,
+    profit: @profit + other.profit,
+    minutes_late: @minutes_late + other.minutes_late,
+    minutes_inflicted: @minutes_inflicted + other.minutes_inflicted,
+    minutes_caused: @minutes_caused + other.minutes_caused,
+  }
+}
+
+pub data Accounts { companies: List<Totals>, compensation: List<Payment> }
+
 // The companies are in the report's order.
-pub fn of_day(day: Report) -> List<Totals> {
+pub fn of_day(day: Report) -> Accounts {
   (hold_ups, origins) = (day.hold_ups(), day.origins())
   caused = List.filled_by(day.runs.size, i => day.caused_by_rivals(day.runs[i].run, origins[i]))
-  Set.of(day.entries.map(entry => entry.company)).keys().map(company => Totals {
+  companies = Set.of(day.entries.map(entry => entry.company)).keys().map(company => Totals {
     company,
     fares: day.total_for(company, paid => paid.takings.fares),
     refunds: day.total_for(company, paid => paid.takings.refunds),
@@ -35,4 +52,22 @@ pub fn of_day(day: Report) -> List<Totals> {
       .sum(held => held.minutes),
     minutes_caused: caused.sum(of_run => of_run.get(company) else 0),
   })
+
+  Accounts { companies, compensation: day.compensation }
+}
+
+// The companies with the most profit come first.
+pub fn add_up(days: [Accounts]) -> Accounts {
+  var by_name = Map<Text, Totals>()
+  for day in days {
+    for totals in day.companies {
+      by_name[totals.company] =
+        by_name.get(totals.company).map(earlier => earlier.plus(totals)) else totals
+    }
+  }
+
+  Accounts {
+    companies: by_name.values().sorted_by(totals => (-totals.profit, totals.company[..])),
+    compensation: compensation.add_up(days.flat_map(day => day.compensation)),
+  }
 }

@@ -4,11 +4,12 @@ import server/http { Request, Response, SignedIn }
 import server/jobs
 import server/verbs { Verbs }
 import /src/state { State, database }
-import ./sheets { Sheet }
+import ./sheets { AccountsView, Sheet }
 
 pub fn add_routes(edit router: http.Router<Text>) {
   router.read("GET /games/:id/days/:day", show)
   router.read("GET /games/:id/forecast", forecast)
+  router.read("GET /games/:id/accounts", accounts)
   router.write("POST /games/:id/ready", set_ready)
   router.background(() => jobs.when_due(database, state => state.nights(), State.run_night))
 }
@@ -19,6 +20,12 @@ fn show(caller: SignedIn<Text>, request: Request, id: Str, day: Int) -> Sheet {
 
 fn forecast(caller: SignedIn<Text>, request: Request, id: Str) -> Sheet {
   database.read(request, state => sheets.of_report(state.game_for(caller.id, id).forecast()))
+}
+
+fn accounts(caller: SignedIn<Text>, request: Request, id: Str) -> AccountsView {
+  database.read(request, state => {
+    sheets.of_accounts(state.game_for(caller.id, id), state.accounts_for(caller.id, id))
+  })
 }
 
 data Readiness is Json { day: Int, is_ready: Bool = true }

@@ -1,11 +1,13 @@
-// A day's report as its owners are shown it, with names for numbers and clock times for minutes.
+// A day's report and the season's accounts as owners are shown them, with names for numbers and
+// clock times for minutes.
 import json { Json }
+import /src/game { Game }
 import /src/railway/compensation { Payment }
 import /src/railway/journal { Cause, Delay }
 import /src/railway/origins { Origin }
 import /src/railway/report { PaidRun, Report }
 import /src/railway/timetable { clock }
-import /src/railway/totals { Totals }
+import /src/railway/totals { Accounts, Totals }
 
 pub data Sheet {
   day: Int,
@@ -16,6 +18,12 @@ pub data Sheet {
 }
 
 pub Sheet is Json
+
+pub data AccountsView is Json {
+  days_run: Int,
+  companies: List<CompanyView>,
+  compensation: List<PaymentView>,
+}
 
 data CompanyView {
   company: Text,
@@ -69,7 +77,7 @@ pub fn of_report(day: Report) -> Sheet {
   origins = day.origins()
   Sheet {
     day: day.day,
-    companies: totals.of_day(day).map(company => of_company(company)),
+    companies: totals.of_day(day).companies.map(company => of_company(company)),
     compensation: day.compensation.map(payment => of_payment(payment)),
     hold_ups: day.hold_ups().map(held => HoldUpView {
       train: held.train,
@@ -78,6 +86,14 @@ pub fn of_report(day: Report) -> Sheet {
       account: "{title(day, held.by)} held up {title(day, held.train)} for {held.minutes.with_noun("minute", "minutes")}.",
     }),
     runs: List.filled_by(day.runs.size, i => of_run(day, day.runs[i], origins[i])),
+  }
+}
+
+pub fn of_accounts(game: Game, accounts: Accounts) -> AccountsView {
+  AccountsView {
+    days_run: game.season.days_run,
+    companies: accounts.companies.map(company => of_company(company)),
+    compensation: accounts.compensation.map(payment => of_payment(payment)),
   }
 }
 
