@@ -74,37 +74,38 @@ fn Holds.new(runs: [Run]) -> Holds {
   Holds { by_train }
 }
 
-fn Holds.at(self, train: Int, minute: Int) -> Delay? {
+// The hold that a train is in at this minute, or else its next.
+fn Holds.next(self, train: Int, minute: Int) -> Delay? {
   delays = try @by_train.get(train)
-  delay = try delays.get(delays.partition_point(delay => delay.until <= minute))
-  if delay.from <= minute { delay } else { none }
+  delays.get(delays.partition_point(delay => delay.until <= minute))
 }
 
 // The origins of a delay in which the train `by` was in the way.
 fn Holds.trail_behind(self, by: Int, delay: Delay) -> List<Origin> {
-  var trail = List<Origin>()
-  for minute in delay.from..delay.until {
-    train = @origin_behind(by, minute)
-    if trail.last()?.train == train {
-      trail[trail.size - 1].minutes += 1
-    } else {
-      trail.push(Origin { train, minutes: 1 })
-    }
+  var trail = List<Origin>(), minute = delay.from
+  while minute < delay.until {
+    origin = @head_of_queue(by, minute, delay.until)
+    trail.push(origin)
+    minute += origin.minutes
   }
 
   trail
 }
 
-// Follows a queue of trains to its head. A ring of trains that were each in the next one's way
-// would be a locked line, so the queue has each train at most once.
-fn Holds.origin_behind(self, by: Int, minute: Int) -> Int {
-  var train = by
+// Follows a queue from the train `by` to its head at the minute `from`. The answer covers the
+// minutes until the queue changes, or until `limit`. A ring of trains that were each in the next
+// one's way would be a locked line, so a queue has each train at most once.
+fn Holds.head_of_queue(self, by: Int, from: Int, limit: Int) -> Origin {
+  var train = by, until = limit
   for _ in 0..@by_train.size {
-    match @at(train, minute)?.cause {
-      some(:single_track(next) | :no_room(next) | :would_lock(next)) => train = next
-      some(:gave_way(first)) => return first
-      some(:breakdown | :previous_run) | none => return train
+    hold = @next(train, from) else return Origin { train, minutes: until - from }
+    if from < hold.from {
+      return Origin { train, minutes: min(until, hold.from) - from }
     }
+
+    until = min(until, hold.until)
+    train = hold.cause.blamed_train() else panic("a hold names a train")
+    if hold.cause is :gave_way(_) { return Origin { train, minutes: until - from } }
   }
 
   panic("the signals never let trains wait for each other in a ring")
