@@ -29,6 +29,8 @@ SweepIndexes is store.Indexes<Text, Sweep> {
 pub type State {
   games: store.Table<Text, Game, store.InMemory, GameIndexes> = store.Table(),
   reports: store.Table<(Text, Int), Report, store.OnDisk> = store.Table(),  // by game and day
+  // Each report's totals, so that adding up a season doesn't have to read all of its runs.
+  accounts: store.Table<(Text, Int), Accounts, store.OnDisk> = store.Table(),
   sweeps: store.Table<Text, Sweep, store.InMemory, SweepIndexes> = store.Table(),
 }
 
@@ -60,8 +62,10 @@ pub fn State.accounts_for(self, member: Str, id: Str) -> Accounts {
   totals.add_up(List.filled_by(days_run, i => @accounts_of_day(id, i + 1)))
 }
 
+// A day that was run before accounts were kept has only its report.
 fn State.accounts_of_day(self, id: Str, day: Int) -> Accounts {
-  @reports.read((id, day), report => totals.of_day(report))
+  @accounts.get((id, day))
+    else @reports.read((id, day), report => totals.of_day(report))
     else panic("each day that has been run has a report")
 }
 
@@ -115,7 +119,11 @@ pub fn State.sweep_times(self) -> store.Times<Text> { @sweeps.times(it => it.due
 // writers for half a second.
 pub fn State.sweep(edit self, edit tx: Tx, id: Str) {
   if @games.has(id) { panic("only a deleted game is swept away") }
-  for key in @reports.all().under(id).limit(10).keys() { @reports.remove(key) }
+  for key in @reports.all().under(id).limit(10).keys() {
+    @reports.remove(key)
+    @accounts.remove(key)
+  }
+
   if @reports.count_under(id) == 0 {
     @sweeps.remove(id)
     tx.log_after_commit("swept away game {id}")
@@ -135,21 +143,26 @@ pub fn State.run_night(edit self, edit tx: Tx, id: Str) {
 
   check_well_formed(game)
   report = game.run_night()
-  @reports.insert((id, report.day), report)
+  @file_report(id, report)
   @games.put(id, game)
 }
 
 // Returns true if that made everyone ready, and the day was run.
 pub fn State.set_ready(edit self, tx: Tx, id: Str, day: Int, is_ready: Bool) -> Bool {
   report = @edit_game(tx, id, game => game.set_ready(tx.user_id, day, is_ready)) else return false
-  @reports.insert((id, report.day), report)
+  @file_report(id, report)
   true
+}
+
+fn State.file_report(edit self, id: Str, take report: Report) {
+  @accounts.insert((id, report.day), totals.of_day(report))
+  @reports.insert((id, report.day), report)
 }
 
 // Takes a removed member out of their games. It's called in a change that's made as them.
 pub fn State.remove_member(edit self, edit tx: Tx, _member_id: Str) {
   // A new table won't compile until it's listed here.
-  State { games: _, reports: _, sweeps: _ } = self
+  State { games: _, reports: _, accounts: _, sweeps: _ } = self
   for id in @game_ids_of(tx.user_id) {
     invariant every other: Text {
       if @games.row(other) is some(game) { (old self).games.row(other)?.season == game.season }
@@ -166,7 +179,7 @@ pub State is saved_state.Stored {
   // saved.
   fn rules(before: State, after: State, edit tx: Tx) {
     // A new table won't compile until it's listed here.
-    State { games, reports, sweeps: _ } = after
+    State { games, reports, accounts, sweeps: _ } = after
     member = tx.user_id
 
     only_owners = games.all_old_rows(before.games, game => {
@@ -282,6 +295,17 @@ pub State is saved_state.Stored {
     kept_reports_stand =
       tx.keeps_rule("a report is written once, and kept as long as its game", reports_stand)
     proved require kept_reports_stand
+
+    accounts_stand = accounts.all_changes(before.accounts, (key, _, new_accounts) => {
+      if new_accounts is none { return not reports.has(key) }
+      reports.has(key) and not before.reports.has(key)
+    })
+
+    kept_accounts_stand = tx.keeps_rule(
+      "a day's accounts are written with its report, and kept as long",
+      accounts_stand,
+    )
+    proved require kept_accounts_stand
 
     game_count = games.count_by(it => it.member, member)
     tx.guard_rule(

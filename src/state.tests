@@ -3,10 +3,12 @@
 import json
 import random
 import ./game { Owner, Standing, Train }
+import ./railway/audit
 import ./railway/line
-import ./railway/orders { Orders }
+import ./railway/orders { Orders, Percent }
 import ./railway/stock { Kind, Stock }
 import ./railway/timetable { Departure, Timetable }
+import ./routes/sheets
 import ./routes/views
 
 // Its first night is 24 hours after the epoch.
@@ -305,6 +307,12 @@ test "a report is written once, and kept as long as its game" {
   expect not is_allowed("ann", state => state.reports.remove(("g", 1)))
 }
 
+test "a day's accounts are written with its report, and kept as long" {
+  blank = Accounts { companies: [], compensation: [] }
+  expect not is_allowed("ann", state => state.accounts.put(("g", each(1, 2)), blank))
+  expect not is_allowed("ann", state => state.accounts.remove(("g", 1)))
+}
+
 test "a member plays at most 20 games" {
   expect is_allowed("ann", state => for i in 1..20 { state.add_game("{i}", anns_game()) })
   expect not is_allowed("ann", state => for i in 1..21 { state.add_game("{i}", anns_game()) })
@@ -320,6 +328,7 @@ test "a removed member's game is deleted, and nobody else's is" {
   for _ in 0..3 { state.sweep(edit tx, "a") }
   expect state.sweeps.size() == 0
   expect state.games.all().keys() == ["b"] and state.reports.all().keys() == [("b", 1)]
+  expect state.accounts.all().keys() == [("b", 1)]
 }
 
 // The rest play seasons at random, and judge each from its whole history. `State.rules` only sees
@@ -445,20 +454,6 @@ test "no account is given starting capital twice in one game" (seed: u64) {
   }
 }
 
-test "a day leaves the owners with as much between them as it would with no compensation" (
-  seed: u64,
-) {
-  for turn in random_season(seed) {
-    if turn.now.season.days_run == turn.was.season.days_run { continue }
-    var without = copy turn.was
-    without.orders.compensation_percent = 0
-    _ = without.run_night()
-    expect turn.now.owners.sum(owner => owner.cash) == without.owners.sum(owner => owner.cash)
-    expect turn.now.owners.map(owner => owner.pledges)
-      == turn.was.owners.map(owner => owner.pledges)
-  }
-}
-
 fn shown(game: Game) -> json.Doc {
   json.parse(json.encode(views.of_game("g", game, game.owners[0].member)))
 }
@@ -531,5 +526,80 @@ test "a day is run early only on the plans that each owner last agreed to" (seed
     if move is :be_ready { agreed[member] = plans_of(was) }
     if move is :night or now.season.days_run == was.season.days_run { continue }
     for owner in was.owners { expect agreed.get(owner.member) == plans_of(was) }
+  }
+}
+
+// Those seasons have too few trains for much delay. In this game, up to four rivals share a
+// generated day's trains.
+fn busy_game(seed: u64) -> Game {
+  day = audit.small_day(seed)
+  var game = Game.new("Busy", day.places, season(), 0, "ann", "ann rail")
+  game.orders = day.given
+  for guest in accounts[1..4] {
+    game.owners.push(Owner { member: guest, company: "{guest} rail" })
+  }
+
+  for i, service in day.services {
+    (number, stock, timetable) = (service.train, service.stock, service.timetable)
+    game.owners[i % 4].trains.push(Train { number, name: "Tank", stock, timetable })
+    game.trains_bought = max(game.trains_bought, number)
+  }
+
+  game
+}
+
+test "a night leaves the owners with as much between them as it would with no compensation" (
+  seed: u64,
+  percent: Percent,
+) {
+  var before = State {}, without = busy_game(seed), game = copy without
+  game.orders.compensation_percent = percent
+  before.add_game("g", game)
+  var after = copy before, tx = saved_state.fake_tx("", game.season.next_night)
+  after.run_night(edit tx, "g")
+  saved_state.run_rules(before, after, edit tx)
+  expect tx.broken_rule is none
+
+  _ = without.run_night()
+  expect after.game_for("ann", "g").owners.sum(owner => owner.cash)
+    == without.owners.sum(owner => owner.cash)
+}
+
+// Each number in a reply's two lists, by the names in its entry and then its field.
+fn figures_in(reply: Str) -> Map<(Text, Text), Int> {
+  doc = json.parse(reply)
+  var figures = Map<(Text, Text), Int>()
+  for list in ["companies", "compensation"] {
+    for entry in doc.at(list).items() {
+      names = entry.entries().filter_map(field => field.value.as_text()).join(" to ")
+      for field in entry.entries() {
+        expect not figures.has((names, field.name))
+        figures[(names, field.name)] = field.value.as_int() else continue
+      }
+    }
+  }
+
+  figures
+}
+
+test "the accounts are the sum of the reports, even those from before accounts were kept" (
+  seed: u64,
+) {
+  var rng = random.new(seed), state = State {}, expected = Map<(Text, Text), Int>()
+  state.add_game("g", busy_game(seed))
+  older_days = rng.between(0, 4)
+  for day in 1..=4 {
+    state.run_a_night("g")
+    if day <= older_days { state.accounts.remove(("g", day)) }
+    sheet = sheets.of_report(state.report_for("ann", "g", day))
+    for key, figure in figures_in(json.encode(sheet)) { expected.get_or_insert(key, 0) += figure }
+
+    _ = state.games.update("g", game => {
+      game.orders.compensation_percent = [33, 100][rng.below(2)]
+      if rng.chance(0.2) { game.leave(accounts[rng.between(1, 3)]) }
+    })
+
+    view = sheets.of_accounts(state.game_for("ann", "g"), state.accounts_for("ann", "g"))
+    expect figures_in(json.encode(view)) == expected
   }
 }
