@@ -2,7 +2,7 @@
 """Plays the largest games that the limits allow on the built server: 8 owners with 4 trains each,
 as many departures as fit, a stop at each of 24 places, and every run breaking down.
 
-DAYS is how many days of each to play before it's deleted. A season can have 365.
+The one with the most runs is played for a whole season. DAYS is how many days of the others to play.
 """
 import json
 import os
@@ -10,6 +10,7 @@ import subprocess
 import time
 import urllib.request
 
+SEASON_DAYS = 365
 DAYS = int(os.environ.get("DAYS", "3"))
 slowest = {}
 
@@ -35,16 +36,21 @@ def long_name(number):
     return f"{number:02}" + "é" * 38
 
 
-def play(tokens, km_apart, siding, stop_minutes):
+def cash_by_company(token, game):
+    return {owner["company"]: owner["cash"] for owner in call(token, "GET", game)["owners"]}
+
+
+def play(tokens, km_apart, siding, stop_minutes, days=DAYS):
     places = [
         {"name": long_name(i), "km": i * km_apart, "passengers": 1000, "tonnes": 1000,
          "siding": siding if 0 < i < 23 else 0}
         for i in range(24)
     ]
     host = tokens[0]
-    new = {"name": "Largest", "company": long_name(0), "places": places, "days": 365}
+    new = {"name": "Largest", "company": long_name(0), "places": places, "days": SEASON_DAYS}
     game = "/games/" + call(host, "POST", "/games", new)["id"]
-    call(host, "PATCH", game + "/orders", {"breakdown_percent": 100, "seed": 1})
+    orders = {"breakdown_percent": 100, "compensation_percent": 100, "seed": 1}
+    call(host, "PATCH", game + "/orders", orders)
 
     # A goods train, which is the slowest, can just keep this timetable.
     interval = 23 * -(-km_apart * 3 // 2) + 22 * stop_minutes + 10
@@ -66,14 +72,26 @@ def play(tokens, km_apart, siding, stop_minutes):
 
     assert len(call(host, "GET", game + "/trains")["trains"]) == 32
     assert len(call(host, "GET", game + "/forecast")["runs"]) == departure_count
-    for day in range(1, DAYS + 1):
+    cash_before = cash_by_company(host, game)
+    for day in range(1, days + 1):
         replies = [call(token, "POST", game + "/ready", {"day": day}) for token in tokens]
         assert replies[-1]["was_dispatched"]
 
-    runs = call(host, "GET", f"{game}/days/{DAYS}")["runs"]
+    runs = call(host, "GET", f"{game}/days/{days}")["runs"]
     assert len(runs) == departure_count
     for run in runs:
         assert run["minutes_late"] == sum(delay["minutes"] for delay in run["delays"])
+        assert run["minutes_late"] == sum(origin["minutes"] for origin in run["origins"])
+
+    accounts = call(host, "GET", game + "/accounts")
+    assert accounts["days_run"] == days and slowest["accounts"][0] < 1, slowest["accounts"]
+    assert cash_by_company(host, game) == {
+        row["company"]: cash_before[row["company"]] + row["profit"] for row in accounts["companies"]
+    }
+    crowns = sum(payment["crowns"] for payment in accounts["compensation"])
+    for field in ["compensation_paid", "compensation_received"]:
+        assert sum(row[field] for row in accounts["companies"]) == crowns
+
     for token in tokens:
         call(token, "POST", game + "/leave")
     assert call(host, "GET", "/games")["games"] == []
@@ -84,7 +102,7 @@ try:
     server.stdout.readline()  # It prints a line when it's ready.
     logins = [{"name": f"owner{i}", "password": "a long password"} for i in range(8)]
     tokens = [call(None, "POST", "/join", login)["token"] for login in logins]
-    for shape in [(1, 600, 1), (8, 600, 1), (8, 600, 30), (8, 0, 30)]:
+    for shape in [(1, 600, 1, SEASON_DAYS), (8, 600, 1), (8, 600, 30), (8, 0, 30)]:
         play(tokens, *shape)
         print(shape, "slowest (seconds, bytes):", slowest)
         slowest.clear()
