@@ -6,6 +6,7 @@ import error
 import time
 import ./ledger
 import ./names { Name }
+import ./railway/compensation { income, outlay }
 import ./railway/line { Line, Metres, Place }
 import ./railway/orders { Orders }
 import ./railway/report { Entry, Report }

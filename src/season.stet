@@ -79,15 +79,60 @@ fn Game.run_day(edit self) -> Report {
   require not @season.is_over()
   claim @has_run_day(old self, result) and @season.next_night == (old @season).next_night
 
+  // Between them, the owners gain just what their runs made, whatever compensation was paid.
+  claim if ledger.is_well_formed(old self) {
+    @owners.sum(owner => owner.cash)
+      == (old @owners).sum(owner => owner.cash + result.takings_of(owner.company))
+  }
+
   report = @next_report(@orders)
+  spec was = self
   for edit owner in @owners {
     owner.cash += report.profit_of(owner.company)
     owner.is_ready = false
   }
 
+  proof if ledger.is_well_formed(was) { compensation_cancels_out(was.owners, @owners, report) }
   @season.days_run += 1
   if @season.is_over() { @kept_standings = rank(@owners) }
   report
+}
+
+proof fn compensation_cancels_out(before: [Owner], after: [Owner], report: Report) {
+  spec payments = report.compensation
+
+  require every later in 0..before.size {
+    every earlier in 0..later { before[earlier].company != before[later].company }
+  }
+
+  require every payment in payments {
+    has_company(before, payment.from) and has_company(before, payment.to)
+  }
+
+  require after.size == before.size and every seat, owner in before {
+    after[seat].cash
+      == owner.cash
+        + report.takings_of(owner.company)
+        + income(owner.company, payments)
+        - outlay(owner.company, payments)
+  }
+
+  claim after.sum(owner => owner.cash)
+    == before.sum(owner => owner.cash + report.takings_of(owner.company))
+
+  companies = before.map(owner => Text(owner.company))
+  compensation.only_moves_money(companies, payments)
+  prove before.sum(owner => income(owner.company, payments))
+    == before.sum(owner => outlay(owner.company, payments))
+  prove every n in 0..=before.size {
+    after[..n].sum(owner => owner.cash) + before[..n].sum(owner => outlay(owner.company, payments))
+      == before[..n].sum(owner => owner.cash + report.takings_of(owner.company))
+        + before[..n].sum(owner => income(owner.company, payments))
+  }
+}
+
+spec fn has_company(owners: [Owner], company: Text) -> Bool {
+  any owner in owners { owner.company == company }
 }
 
 // Whether this is `was` a day later, with every owner paid their profit in that day's report.
@@ -114,6 +159,10 @@ pub fn Game.forecast(self) -> Report {
 }
 
 fn Game.next_report(self, given: Orders) -> Report {
+  claim every payment in result.compensation {
+    has_company(@owners, payment.from) and has_company(@owners, payment.to)
+  }
+
   trains = @owners.flat_map(owner => owner.trains.map(train => {
     entry = Entry {
       train: train.number,

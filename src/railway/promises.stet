@@ -84,7 +84,7 @@ spec fn Run.is_seen_through(self, place_count: Int) -> Bool {
 
 // Each minute that it waited is in a delay at that place, no minute is in two delays, and they add
 // up to how late it was.
-spec fn Run.is_accounted_for(self) -> Bool {
+pub spec fn Run.is_accounted_for(self) -> Bool {
   1 <= @actual.size <= @booked.size
     and journal.has_cause_for_each_wait(@booked, @actual, @delays)
     and (every delay in @delays { delay.from < delay.until })
