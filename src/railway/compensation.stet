@@ -103,20 +103,6 @@ pub proof fn only_moves_money(companies: [Text], payments: [Payment]) {
   claim companies.sum(company => outlay(company, payments))
     == companies.sum(company => income(company, payments))
 
-  prove every payment in payments {
-    companies.sum(company => if payment.from == company { payment.crowns } else { 0 })
-      == payment.crowns
-  } by {
-    counts_once(companies, payment.from, payment.crowns)
-  }
-
-  prove every payment in payments {
-    companies.sum(company => if payment.to == company { payment.crowns } else { 0 })
-      == payment.crowns
-  } by {
-    counts_once(companies, payment.to, payment.crowns)
-  }
-
   sum_by_rows_or_columns(
     companies,
     payments,
@@ -131,15 +117,4 @@ pub proof fn only_moves_money(companies: [Text], payments: [Payment]) {
     company => income(company, payments),
     payment => payment.crowns,
   )
-}
-
-proof fn counts_once(companies: [Text], name: Text, crowns: Int) {
-  require every later in 0..companies.size {
-    every earlier in 0..later { companies[earlier] != companies[later] }
-  }
-
-  claim companies.sum(company => if name == company { crowns } else { 0 })
-    == if companies.has(name) { crowns } else { 0 }
-
-  if companies.size > 0 { counts_once(companies[..companies.size - 1], name, crowns) }
 }

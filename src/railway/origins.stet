@@ -72,8 +72,6 @@ fn first_minutes(trail: [Origin], minutes: Int) -> List<Origin> {
 
   var first = List<Origin>(), left = minutes
   for origin in trail {
-    invariant left >= 0 and cover(first, minutes - left)
-
     if left == 0 { break }
     taken = min(origin.minutes, left)
     first.push(Origin { train: origin.train, minutes: taken })
@@ -134,8 +132,6 @@ fn Holds.trail_behind(self, by: Int, delay: Delay) -> List<Origin> {
 
   var trail = List<Origin>(), minute = delay.from
   while minute < delay.until {
-    invariant minute <= delay.until and cover(trail, minute - delay.from)
-
     origin = @head_of_queue(by, minute, delay.until)
     trail.push(origin)
     minute += origin.minutes

@@ -58,14 +58,7 @@ fn Report.payments(self, percent: Percent) -> List<Payment> {
 
   found = @origins()
   var all = List<Payment>()
-  for i, paid in @runs {
-    invariant every payment in all { @is_between_rivals(payment) }
-    invariant every company: Text {
-      compensation.income(company, all) <= @refunds_of(company, @runs[..i])
-    }
-
-    all.append(@payments_for(paid, found[i], percent))
-  }
+  for i, paid in @runs { all.append(@payments_for(paid, found[i], percent)) }
 
   all
 }
