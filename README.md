@@ -3,7 +3,7 @@
 A railway game for up to eight players, served as a JSON API. Each owns a few trains on one
 single-track line, where trains can pass only at sidings. They book departures and stops, and pool
 money for more and longer sidings. Each night the service dispatches the whole day, and reports what
-every train earned, when it really ran, and who held it up.
+every train earned, when it really ran, who held it up, and where each delay began.
 
     stet build && tmp/main
 
@@ -47,7 +47,7 @@ api $bo GET $game/days/1 | jq '.companies, .runs[].delays'
 | `POST /logout`, `DELETE /me` | | Ends the session, or the account. An older session has to send its `password` for that |
 | `POST /games` | `name`, `company`, and optionally `days` (30), `night_hour` (0, in UTC) and `places` | Starts a game, with you as its host |
 | `GET /games`, `GET /games/:id` | | Your games, or one with its line, pledges, `owners` and `final_standings` |
-| `PATCH /games/:id/orders` | Any of `priorities` (`["express","local","goods"]`), `breakdown_percent` (5) and `seed` | The host's orders to the dispatcher |
+| `PATCH /games/:id/orders` | Any of `priorities` (`["express","local","goods"]`), `breakdown_percent` (5), `compensation_percent` (0) and `seed` | The host's orders to the dispatcher |
 | `POST /games/:id/invitations` | `name` | The host invites an account that has never played this game. `DELETE` withdraws all that are open |
 | `POST /games/:id/join` | `company` | Takes up an invitation |
 | `POST /games/:id/leave` | | Gives up your company for good. Inviting you back gets 409 `has_left` |
@@ -58,7 +58,8 @@ api $bo GET $game/days/1 | jq '.companies, .runs[].delays'
 | `POST /games/:id/pledges` | `place`, `metres`, `crowns` | Sets your pledge for that place's `next_work`. 0 takes it back |
 | `GET /games/:id/forecast` | | The next day's report, if nothing breaks down or changes |
 | `POST /games/:id/ready` | `day`, and optionally `is_ready` | Runs that day now, once every owner has asked |
-| `GET /games/:id/days/:day` | | A day's earnings, actual times, delays and `hold_ups` |
+| `GET /games/:id/days/:day` | | A day's earnings, actual times, delays, `origins`, `hold_ups` and `compensation` |
+| `GET /games/:id/accounts` | | `days_run`, and the reports' `companies` and `compensation` summed over the season so far |
 
 A line of your own is 2 to 24 `places`, each with a `name` and a `km` (up to 200), and optionally a
 `siding` in metres, and the `passengers` and `tonnes` that turn up each hour for each direction. An
@@ -98,6 +99,18 @@ listed in the order that they joined.
 - **Causes.** A delay is a `breakdown`, a late `previous_run`, or another train's doing: it had the
   `single_track`, it left `no_room` ahead, joining it `would_lock` the line, or yours `gave_way`.
   If several trains have the track, or several places are full, the nearest is blamed each minute.
+- **Origins.** Each minute of delay also began with a train, which may be the late one. That's the
+  train that broke down, or that was given way to, or that was in the way. But if the one in the way
+  was itself held for another train in that minute, the minute has the origin that its own has. A
+  `previous_run` has the origins of the first minutes that the run before lost. A run lists its
+  `origins`, and a company's `minutes_caused` are those of its rivals' that began with its trains.
+- **Compensation.** For each late run, each rival pays its owner the host's `compensation_percent`
+  of the refunds, times the share of the late minutes that began with that rival's trains, rounded
+  down. It's paid in full when the day is run, even into debt, and is part of each `profit`. A
+  report lists one sum for each payer and payee, largest first.
+- **Accounts.** They go by company name, keep those that have left, and have the highest profit
+  first. Days that were run before there were accounts count too, but are slower to add up: about
+  3 seconds for the largest season.
 
 ## What it doesn't guard against
 
@@ -134,6 +147,17 @@ JSON that owners get.
   place on it, or is the one that it would join in front of two oncoming trains. One that's given
   way to wants some of the same track next. That it deserved to go first is only tested.
 
+**Proved of origins and compensation:**
+- A run's origins add up to its delays, and so to how late it is.
+- No run is compensated for more than its refunds, and so no company is in a day. Nobody pays
+  themselves.
+- Compensation only moves money. After a day, the owners have gained between them just what their
+  runs made.
+
+That a minute has the right origin, and that a payment is the right amount, are only tested. Two
+things are checked on every trace and not proved: that a `previous_run` is no longer than the delay
+of the run before, and that trains never wait for each other in a ring.
+
 **Proved of the moves:**
 - A siding grows just when a pledge makes up its price, and then to the length that was named, which
   is the next on the price list. Until then, and while the season lasts, a pledge can be taken back
@@ -142,9 +166,10 @@ JSON that owners get.
   another owner's money or trains, and only a train's owner can sell or timetable it.
 - Setting a timetable or the orders, selling a train, building a siding and leaving each leave
   nobody ready. Buying a train and any other pledge leave readiness as it was.
-- Running a day adds to each owner's cash their profit in its report. It's run early just when every
-  owner is ready. A refund is never over half of the fares, but the fares, the costs and their
-  totals are only tested.
+- Running a day adds to each owner's cash their profit in its report, which is what their runs made,
+  plus the compensation that they got, less what they paid. It's run early just when every owner is
+  ready. A refund is never over half of the fares, but the fares, the costs and the other totals
+  are only tested.
 - The last day ranks every owner by their worth after it, richest first, at a position that's one
   more than the number who are richer. Adding up their worth, the order of equals and showing the
   standings are only tested.
@@ -152,7 +177,7 @@ JSON that owners get.
   whether and how a move is refused. It only changes what a move does if that runs a day. This
   covers the views and moves that src/secrecy.stet lists, and says nothing of what a day's
   breakdowns give away afterward.
-- Looking up a game or a report succeeds only for a member who plays that game.
+- Looking up a game, a report or the accounts succeeds only for a member who plays that game.
 
 **Proved for every route and job,** and also checked before each change is saved:
 - Only its owners, their guests and its own night change a game, and only its host changes the
@@ -166,6 +191,7 @@ JSON that owners get.
 - No two owners of a game share an account or a company's name, and no two trains a number.
 - Days are run one at a time, when due or agreed, and each has a report, which is never rewritten.
   The next night moves on by 24 hours when a night is run, and at no other time.
+- The totals that are kept of a day are only written along with its report, and stay as long as it.
 
 Those proofs rest on three things that are checked as a change begins: its game is well formed, a
 night is due when it's run, and a game that's being swept away has been deleted.
@@ -185,6 +211,9 @@ night is due when it's run, and a game that's being swept away has been deleted.
 - That the order that the owners joined in changes no time and no blame, and that a train that's
   shut in its yard until midnight changes nobody else's day.
 - The fares. On generated days they match a model that boards each passenger and tonne in turn.
+- Origins and payments. On generated days the origins match a model that traces each minute by
+  itself, and the payments follow from the refunds and origins that are shown.
+- That the accounts are the sum of the reports, whether or not a day's totals were kept.
 - That joining, inviting and a refused request leave readiness alone. Random seasons are also judged
   from their whole history: nobody is funded twice, the final standings are as the last day left
   the owners, and a day that's run early has the plans that each owner last agreed to.
@@ -193,5 +222,5 @@ night is due when it's run, and a game that's being swept away has been deleted.
 - That the two checks on money let fair play through, and that a day is paid exactly once through
   crashes and disk faults.
 
-test/largest.py plays the largest games on the built server, and test/stalls.py times the moves that
-name the most places, or the longest names.
+test/largest.py plays the largest games on the built server, and checks that a whole season's accounts
+take under a second. test/stalls.py times the moves that name the most places, or the longest names.
