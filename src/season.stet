@@ -98,6 +98,7 @@ fn Game.run_day(edit self) -> Report {
   report
 }
 
+// Each payment is taken from one owner and given to one, so it drops out of the sum of their cash.
 proof fn compensation_cancels_out(before: [Owner], after: [Owner], report: Report) {
   spec payments = report.compensation
 

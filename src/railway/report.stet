@@ -59,7 +59,6 @@ fn Report.payments(self, percent: Percent) -> List<Payment> {
   found = @origins()
   var all = List<Payment>()
   for i, paid in @runs { all.append(@payments_for(paid, found[i], percent)) }
-
   all
 }
 
