@@ -13,7 +13,7 @@ None.
 7. Only a game's owners can see it, and only its host sets its priorities, breakdowns and
    compensation.
 8. A siding grows only when its whole price has been paid, and by the length that was paid for.
-9. Until a day is run, no reply depends on the seed.
+9. Until a day is run, no reply depends on the seed, not even a trial of that day.
 10. The order that the owners joined in changes no train's times, takings or blame.
 11. No account is given starting capital twice in one game.
 12. Once a season is over, its final standings never change.
@@ -23,6 +23,8 @@ None.
 15. Compensation only moves money between owners: each day, the crowns paid equal the crowns
     received.
 16. No run is compensated for more than its refunds.
+17. A trial changes nothing in the game: no cash, readiness, report or accounts.
+18. A trial is dispatched and paid by the same rules as a real day.
 
 ## Other rules
 - Each day starts with an empty line, and each train at the yard that its timetable names.
@@ -43,6 +45,9 @@ None.
 - Equal trains that have waited equally long are ordered by a lot that changes each day.
 - A run breaks down at most once, between two places, for 10 to 45 minutes. Its luck depends only on
   the host's seed and rate, the day, the train's number and which of its runs it is.
+- In a trial, the trial's number takes the place of the host's seed, but trial 7 isn't seed 7. So a
+  trial's luck is the same in every game, and a train that's sold and bought again gets new luck.
+- A `trial` that isn't from 1 to 100, or is empty, gets 400 before the game is looked up.
 - Running at a loss, or paying compensation, can take cash below zero. Neither touches a pledge. An
   owner in debt can't buy or raise a pledge, and their trains still run.
 - A day's compensation is at the percent that's set when it's run. A report from before there was
