@@ -8,7 +8,7 @@ import ./ledger
 import ./names { Name }
 import ./railway/compensation { income, outlay }
 import ./railway/line { Line, Metres, Place }
-import ./railway/orders { Orders }
+import ./railway/orders { Orders, Trial }
 import ./railway/report { Entry, Report }
 import ./railway/stock { Stock }
 import ./railway/timetable { Timetable }

@@ -159,6 +159,12 @@ pub fn Game.forecast(self) -> Report {
   @next_report(Orders { ..@orders, breakdown_percent: 0, seed: 0 })
 }
 
+// How the next day would go with one trial's breakdowns, if nobody changed their plans.
+pub fn Game.trial(self, trial: Trial) -> Report {
+  @check_playing()
+  @next_report(Orders { ..@orders, seed: orders.trial_seed(trial) })
+}
+
 fn Game.next_report(self, given: Orders) -> Report {
   claim every payment in result.compensation {
     has_company(@owners, payment.from) and has_company(@owners, payment.to)

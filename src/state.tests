@@ -4,8 +4,9 @@ import json
 import random
 import ./game { Owner, Standing, Train }
 import ./railway/audit
+import ./railway/dispatch { Service }
 import ./railway/line
-import ./railway/orders { Orders, Percent }
+import ./railway/orders { Orders, Percent, Trial }
 import ./railway/stock { Kind, Stock }
 import ./railway/timetable { Departure, Timetable }
 import ./routes/sheets
@@ -563,6 +564,46 @@ test "a night leaves the owners with as much between them as it would with no co
   _ = without.run_night()
   expect after.game_for("ann", "g").owners.sum(owner => owner.cash)
     == without.owners.sum(owner => owner.cash)
+}
+
+// The place and the minutes of each run's breakdown, by its train and which of its runs it is. It
+// leaves out canceled runs, which never get the chance.
+fn breakdowns_in(report: Report) -> Map<(Int, Int), List<(Int, Int)>> {
+  var found = Map<(Int, Int), List<(Int, Int)>>()
+  for train, runs in report.runs.map(paid => paid.run).group_by(run => run.train) {
+    for nth, run in runs {
+      if run.is_canceled() { continue }
+      found[(train, nth)] = run.delays
+        .filter(delay => delay.cause is :breakdown)
+        .map(delay => (delay.place, delay.minutes()))
+    }
+  }
+
+  found
+}
+
+test "in a trial, each run keeps its breakdown when times, stops and the other trains change" (
+  seed: u64,
+  trial: Trial,
+) {
+  var rng = random.new(seed), game = busy_game(seed)
+  game.orders.breakdown_percent = 50
+  before = breakdowns_in(game.trial(trial))
+
+  for edit owner in game.owners {
+    owner.trains.retain(_ => rng.chance(0.7))
+    for edit train in owner.trains {
+      plan = audit.random_service(edit rng, game.places, train.number, rng.below(900), 5)
+      train.stock = plan.stock  // The new times are only sure to suit this.
+      train.timetable.departures = plan.timetable.departures
+    }
+  }
+
+  Service { train, stock, timetable } = audit.random_service(edit rng, game.places, 99, 0, 5)
+  game.owners[0].trains.insert(0, Train { number: train, name: "Tub", stock, timetable })
+  for run, breakdowns in breakdowns_in(game.trial(trial)) {
+    if before.get(run) is some(earlier) { expect breakdowns == earlier }
+  }
 }
 
 // Each number in a reply's two lists, by the names in its entry and then its field.

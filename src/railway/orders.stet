@@ -30,6 +30,15 @@ pub fn lot(day: Int, train: Int) -> u64 {
   rng.next()
 }
 
+pub type Trial = Int where 1 <= it <= 100
+
+// A trial's seed has nothing to do with the host's, or it would give away the breakdowns to come.
+// It's also far from any that the server draws, or that a host is likely to choose.
+pub fn trial_seed(trial: Trial) -> Int {
+  var rng = random.new(trial)
+  -(1 << 62) - rng.below(1 << 62)
+}
+
 // `leg` is how many legs from one place to the next the train has run before it fails.
 pub data Breakdown { leg: Int, minutes: Int }
 

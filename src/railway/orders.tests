@@ -19,6 +19,17 @@ test "each seed, train and run has its own luck, which is the same every time" {
   expect usual != breakdowns(Orders { seed: 7 }, run: 1)
 }
 
+// The breakdowns of a train's twelve runs in one day, when every run has one.
+fn luck_of(seed: Int, day: Int) -> List<Breakdown?> {
+  List.filled_by(12, run => Orders { breakdown_percent: 100, seed }.breakdown(day, 1, run, 8))
+}
+
+test "each trial of each day has its own luck, which no small seed gives a real day" {
+  seeds = List.filled_by(100, i => trial_seed(i + 1)) + List.filled_by(401, i => i - 200)
+  lucks = seeds.flat_map(seed => List.filled_by(10, i => luck_of(seed, i + 1)))
+  expect Set.of(lucks).size == lucks.size
+}
+
 test "an older train doesn't win every tie" {
   expect 400 <= List.filled_by(1_000, day => lot(day, 1) < lot(day, 2)).count(won => won) <= 600
 }
