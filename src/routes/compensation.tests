@@ -12,9 +12,9 @@ const short_line: Line = [
 
 // A game in which nothing breaks down, and compensation is at 100 percent. The first owner is its
 // host.
-data Rivals { game: Text, owners: List<TestClient> }
+pub data Rivals { game: Text, owners: List<TestClient> }
 
-fn Rivals.new(owners: [TestClient], places: Line = short_line, days: Int = 10) -> Rivals {
+pub fn Rivals.new(owners: [TestClient], places: Line = short_line, days: Int = 10) -> Rivals {
   game = start_game(owners[0], places, days)
   for guest in owners[1..] { add_owner(owners[0], game, guest) }
   rivals = Rivals { game, owners }
@@ -23,7 +23,7 @@ fn Rivals.new(owners: [TestClient], places: Line = short_line, days: Int = 10) -
   rivals
 }
 
-fn Rivals.order(self, name: Str, value: Int) {
+pub fn Rivals.order(self, name: Str, value: Int) {
   expect @owners[0].patch("{@game}/orders", json.object().put(name, value).finish()).status() == 200
 }
 
@@ -36,41 +36,41 @@ fn Rivals.buy(self, owner: TestClient, kind: Str, wagons: Int) -> Text {
 data Departure is json.Json { at: Text }
 
 // Buys a train, and books it to run with no stops.
-fn Rivals.run(self, owner: TestClient, kind: Str, wagons: Int, from: Str, times: [Str]) {
+pub fn Rivals.run(self, owner: TestClient, kind: Str, wagons: Int, from: Str, times: [Str]) {
   plan = json.object().put("from", from).put("departures", times.map(at => Departure { at }))
   expect owner.put("{@buy(owner, kind, wagons)}/timetable", plan.finish()).status() == 200
 }
 
 // Runs the day, and returns its report.
-fn Rivals.play(self, day: Int) -> Reply {
+pub fn Rivals.play(self, day: Int) -> Reply {
   for owner in @owners { expect ready(owner, @game, day).status() == 200 }
   @owners[0].get("{@game}/days/{day}")
 }
 
 // One field of each item in a list.
-fn column(reply: Reply, list: Str, field: Str) -> List<Int> {
+pub fn column(reply: Reply, list: Str, field: Str) -> List<Int> {
   List.filled_by(reply.int_at("{list}.size"), i => reply.int_at("{list}.{i}.{field}"))
 }
 
 // The path in a report of a train's first run, or of a later one.
-fn run_of(sheet: Reply, train: Int, nth: Int = 0) -> Text {
+pub fn run_of(sheet: Reply, train: Int, nth: Int = 0) -> Text {
   trains = column(sheet, "runs", "train")
   "runs.{List.filled_by(trains.size, i => i).filter(i => trains[i] == train)[nth]}"
 }
 
 // Each origin, as its train and its minutes.
-fn origins_of(sheet: Reply, train: Int, nth: Int = 0) -> List<(Int, Int)> {
+pub fn origins_of(sheet: Reply, train: Int, nth: Int = 0) -> List<(Int, Int)> {
   path = "{run_of(sheet, train, nth)}.origins"
   (trains, minutes) = (column(sheet, path, "train"), column(sheet, path, "minutes"))
   List.filled_by(trains.size, i => (trains[i], minutes[i]))
 }
 
-fn refunds_of(sheet: Reply, train: Int, nth: Int = 0) -> Int {
+pub fn refunds_of(sheet: Reply, train: Int, nth: Int = 0) -> Int {
   sheet.int_at("{run_of(sheet, train, nth)}.refunds")
 }
 
 // The payments, as in "bo to ann 40".
-fn payments_in(reply: Reply) -> List<Text> {
+pub fn payments_in(reply: Reply) -> List<Text> {
   List.filled_by(reply.int_at("compensation.size"), i => {
     (from, to) = (reply.text_at("compensation.{i}.from"), reply.text_at("compensation.{i}.to"))
     "{from} to {to} {reply.int_at("compensation.{i}.crowns")}".replace(" rail", "")
@@ -78,7 +78,7 @@ fn payments_in(reply: Reply) -> List<Text> {
 }
 
 // Bo's goods train is too long for B, so Ann's local waits until it has cleared the whole line.
-fn Rivals.run_local_and_goods(self) {
+pub fn Rivals.run_local_and_goods(self) {
   @run(@owners[0], "local", 4, "A", ["08:00"])
   @run(@owners[1], "goods", 14, "C", ["07:30"])
 }

@@ -3,6 +3,7 @@ import json { Json }
 import server/http { Request, Response, SignedIn }
 import server/jobs
 import server/verbs { Verbs }
+import /src/railway/orders { Trial }
 import /src/state { State, database }
 import ./sheets { AccountsView, Sheet }
 
@@ -18,8 +19,14 @@ fn show(caller: SignedIn<Text>, request: Request, id: Str, day: Int) -> Sheet {
   database.read(request, state => sheets.of_report(state.report_for(caller.id, id, day)))
 }
 
-fn forecast(caller: SignedIn<Text>, request: Request, id: Str) -> Sheet {
-  database.read(request, state => sheets.of_report(state.game_for(caller.id, id).forecast()))
+data ForecastQuery { trial: Trial? }
+ForecastQuery is http.Query { null_is_none = false }  // So an empty `trial` is refused.
+
+fn forecast(caller: SignedIn<Text>, request: Request, id: Str, query: ForecastQuery) -> Sheet {
+  database.read(request, state => {
+    game = state.game_for(caller.id, id)
+    sheets.of_report(if query.trial is some(trial) { game.trial(trial) } else { game.forecast() })
+  })
 }
 
 fn accounts(caller: SignedIn<Text>, request: Request, id: Str) -> AccountsView {
