@@ -83,6 +83,7 @@ test "before the night, no reply depends on the seed" with scenarios {
     expect cy.post("{game}/pledges", `{"place":"Loop","metres":200,"crowns":100}`).status() == 200
     expect scenes.ready(cy, game, 1).status() == 200
     expect cy.get("{game}/forecast").int_at("runs.size") == 2
+    expect cy.get("{game}/forecast?trial=7").contains("Broke down")
   })
 }
 

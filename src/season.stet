@@ -161,8 +161,22 @@ pub fn Game.forecast(self) -> Report {
 
 // How the next day would go with one trial's breakdowns, if nobody changed their plans.
 pub fn Game.trial(self, trial: Trial) -> Report {
+  claim fails == @season.is_over()
+
   @check_playing()
   @next_report(Orders { ..@orders, seed: orders.trial_seed(trial) })
+}
+
+// Proves that a trial is the very report that the night would pay, if the host had chosen its seed.
+// Nothing calls this.
+pub fn trial_is_a_real_day(game: Game, trial: Trial) -> ProofOnly<Bool> {
+  claim if not game.season.is_over() { succeeds and result }
+
+  tried = game.trial(trial)
+  var real = copy game
+  real.orders.seed = orders.trial_seed(trial)
+  night = real.run_night()
+  proof_only(identical(tried, night))
 }
 
 fn Game.next_report(self, given: Orders) -> Report {

@@ -3,7 +3,7 @@
 import error
 import ./game { Game }
 import ./names { Name }
-import ./railway/orders { Orders, Percent, Priorities }
+import ./railway/orders { Orders, Percent, Priorities, Trial }
 import ./railway/stock { Stock }
 import ./railway/timetable { Timetable }
 import ./railway/totals { Accounts }
@@ -23,24 +23,27 @@ fn with_seed(take game: Game, seed: Int) -> Game {
   changed
 }
 
-// The game, its places, its orders, its trains, its forecast and its accounts all look the same
-// under any seed.
+// The game, its places, its orders, its trains, its forecast, its trials and its accounts all look
+// the same under any seed.
 pub fn seed_changes_no_view(
   game: Game,
   seed: Int,
   id: Str,
   member: Str,
   past: Accounts,
+  trial: Trial,
 ) -> ProofOnly<Bool> fails nothing {
   claim result
 
   other = with_seed(game, seed)
   (forecast, other_forecast) = (outcome(() => game.forecast()), outcome(() => other.forecast()))
+  (tried, other_tried) = (outcome(() => game.trial(trial)), outcome(() => other.trial(trial)))
   (shown, other_shown) = (views.of_game(id, game, member), views.of_game(id, other, member))
   (fleets, other_fleets) = (trains.of_fleets(game), trains.of_fleets(other))
   (accounts, other_accounts) = (sheets.of_accounts(game, past), sheets.of_accounts(other, past))
   proof_only(
     identical(forecast, other_forecast)
+      and identical(tried, other_tried)
       and identical(shown, other_shown)
       and identical(fleets, other_fleets)
       and identical(accounts, other_accounts)

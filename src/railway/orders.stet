@@ -35,6 +35,8 @@ pub type Trial = Int where 1 <= it <= 100
 // A trial's seed has nothing to do with the host's, or it would give away the breakdowns to come.
 // It's also far from any that the server draws, or that a host is likely to choose.
 pub fn trial_seed(trial: Trial) -> Int {
+  claim result <= -(1 << 62)
+
   var rng = random.new(trial)
   -(1 << 62) - rng.below(1 << 62)
 }
