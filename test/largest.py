@@ -6,9 +6,11 @@ The one with the most runs is played for a whole season. DAYS is how many days o
 """
 import json
 import os
+import re
 import subprocess
 import time
 import urllib.request
+from concurrent.futures import ThreadPoolExecutor
 
 SEASON_DAYS = 365
 DAYS = int(os.environ.get("DAYS", "3"))
@@ -27,7 +29,7 @@ def call(token, method, path, body=None):
     began = time.monotonic()
     with urllib.request.urlopen(request, timeout=60) as reply:
         text = reply.read()
-    route = next((part for part in reversed(path.split("/")) if part.isalpha()), path)
+    route = next((part for part in reversed(re.split("[/?=]", path)) if part.isalpha()), path)
     slowest[route] = max(slowest.get(route, (0, 0)), (round(time.monotonic() - began, 2), len(text)))
     return json.loads(text) if text else None
 
@@ -38,6 +40,13 @@ def long_name(number):
 
 def cash_by_company(token, game):
     return {owner["company"]: owner["cash"] for owner in call(token, "GET", game)["owners"]}
+
+
+def check_runs(report, departure_count):
+    assert len(report["runs"]) == departure_count
+    for run in report["runs"]:
+        assert run["minutes_late"] == sum(delay["minutes"] for delay in run["delays"])
+        assert run["minutes_late"] == sum(origin["minutes"] for origin in run["origins"])
 
 
 def play(tokens, km_apart, siding, stop_minutes, days=DAYS):
@@ -73,15 +82,20 @@ def play(tokens, km_apart, siding, stop_minutes, days=DAYS):
     assert len(call(host, "GET", game + "/trains")["trains"]) == 32
     assert len(call(host, "GET", game + "/forecast")["runs"]) == departure_count
     cash_before = cash_by_company(host, game)
+
+    # All eight owners ask for a trial at once.
+    with ThreadPoolExecutor(len(tokens)) as pool:
+        trials = list(pool.map(lambda token: call(token, "GET", game + "/forecast?trial=100"), tokens))
+    assert all(trial == trials[0] for trial in trials)
+    check_runs(trials[0], departure_count)
+    for run in trials[0]["runs"]:
+        assert run["is_canceled"] or any(delay["cause"] == "breakdown" for delay in run["delays"])
+
     for day in range(1, days + 1):
         replies = [call(token, "POST", game + "/ready", {"day": day}) for token in tokens]
         assert replies[-1]["was_dispatched"]
 
-    runs = call(host, "GET", f"{game}/days/{days}")["runs"]
-    assert len(runs) == departure_count
-    for run in runs:
-        assert run["minutes_late"] == sum(delay["minutes"] for delay in run["delays"])
-        assert run["minutes_late"] == sum(origin["minutes"] for origin in run["origins"])
+    check_runs(call(host, "GET", f"{game}/days/{days}"), departure_count)
 
     accounts = call(host, "GET", game + "/accounts")
     assert accounts["days_run"] == days and slowest["accounts"][0] < 1, slowest["accounts"]
