@@ -12,8 +12,9 @@ those.
 
 ## A first day
 
-This needs curl and jq. Ann starts a game and invites Bo. They each book a train, and say that
-they're ready, so that the day is run without waiting for the night.
+This needs curl and jq. Ann starts a game and invites Bo. They each book a train, and she looks at
+the forecast and at one trial with breakdowns. Then they say that they're ready, so that the day is
+run without waiting for the night.
 
 ```sh
 api() { curl -s -X "$2" "127.0.0.1:8080$3" -H "Authorization: Bearer $1" ${4:+--json "$4"}; }
@@ -34,6 +35,7 @@ api $bo PUT $game/trains/2/timetable '{"from":"Highcross","departures":[
 
 api $ann POST $game/pledges '{"place":"Summit","metres":200,"crowns":1000}'
 api $ann GET $game/forecast | jq .hold_ups
+api $ann GET "$game/forecast?trial=7" | jq .companies
 api $ann POST $game/ready '{"day":1}'
 api $bo POST $game/ready '{"day":1}'
 api $bo GET $game/days/1 | jq '.companies, .runs[].delays'
@@ -57,6 +59,7 @@ api $bo GET $game/days/1 | jq '.companies, .runs[].delays'
 | `PUT /games/:id/trains/:number/timetable` | `from`, `departures` | Sets what it does every day |
 | `POST /games/:id/pledges` | `place`, `metres`, `crowns` | Sets your pledge for that place's `next_work`. 0 takes it back |
 | `GET /games/:id/forecast` | | The next day's report, if nothing breaks down or changes |
+| `GET /games/:id/forecast?trial=N` | | The same, with the breakdowns of trial N, from 1 to 100 |
 | `POST /games/:id/ready` | `day`, and optionally `is_ready` | Runs that day now, once every owner has asked |
 | `GET /games/:id/days/:day` | | A day's earnings, actual times, delays, `origins`, `hold_ups` and `compensation` |
 | `GET /games/:id/accounts` | | `days_run`, and the reports' `companies` and `compensation` summed over the season so far |
@@ -96,6 +99,11 @@ listed in the order that they joined.
   goods train can get in the way of an express that's further off, or has yet to turn round.
 - **Being ready.** Nobody is ready any more once a timetable or the orders are set, a train is sold,
   a siding is built or an owner leaves. The night runs its day whoever is ready.
+- **Trials.** A trial is the next day with made-up luck, at the host's `breakdown_percent`. It changes
+  nothing, and says nothing of the breakdowns that the real day will have. Each trial of each day
+  has its own luck, which every owner sees alike, so run many to see the spread. In one trial, a
+  train's first run keeps its breakdown, or its lack of one, when times, stops or other trains
+  change, and so does each later run. One that's canceled never sets out, and has none.
 - **Causes.** A delay is a `breakdown`, a late `previous_run`, or another train's doing: it had the
   `single_track`, it left `no_room` ahead, joining it `would_lock` the line, or yours `gave_way`.
   If several trains have the track, or several places are full, the nearest is blamed each minute.
@@ -118,7 +126,8 @@ listed in the order that they joined.
   accounts can't be recognized, and each of them brings its own capital.
 - **A chosen seed.** Any seed is accepted. A host who chooses it can foresee the breakdowns, and a
   rival can find a small one by trying each in a game of their own: 1234 takes 9 seconds. Until the
-  host chooses one, it's random, and nobody is shown it.
+  host chooses one, it's random, and nobody is shown it. The trials' seeds are no secret, but each is
+  a negative number of 19 digits, so a real day only has one if the host chooses it.
 - **Storage.** Nothing limits it. The largest season has about 115 MB of reports, which take about
   200 MB of disk. Eight accounts can play it in half a minute, and can keep 20 such games.
 - **Names that look alike.** A company can pass for a rival by adding an invisible character to its
@@ -173,10 +182,12 @@ of the run before, and that trains never wait for each other in a ring.
 - The last day ranks every owner by their worth after it, richest first, at a position that's one
   more than the number who are richer. Adding up their worth, the order of equals and showing the
   standings are only tested.
-- The seed makes no difference to the game, the trains or the forecast that owners are shown, or to
-  whether and how a move is refused. It only changes what a move does if that runs a day. This
-  covers the views and moves that src/secrecy.stet lists, and says nothing of what a day's
+- The seed makes no difference to the game, the trains, the forecast or the trials that owners are
+  shown, or to whether and how a move is refused. It only changes what a move does if that runs a
+  day. This covers the views and moves that src/secrecy.stet lists, and says nothing of what a day's
   breakdowns give away afterward.
+- A trial is the very report that the night would pay, if the host had chosen that trial's seed. It
+  can't change the game, since the compiler checks that its route saves nothing.
 - Looking up a game, a report or the accounts succeeds only for a member who plays that game.
 
 **Proved for every route and job,** and also checked before each change is saved:
@@ -213,6 +224,8 @@ night is due when it's run, and a game that's being swept away has been deleted.
 - The fares. On generated days they match a model that boards each passenger and tonne in turn.
 - Origins and payments. On generated days the origins match a model that traces each minute by
   itself, and the payments follow from the refunds and origins that are shown.
+- That each trial of each day has its own luck, which is the same for every owner and after a
+  restart, and that a run keeps its breakdown when times, stops and other trains change.
 - That the accounts are the sum of the reports, whether or not a day's totals were kept.
 - That joining, inviting and a refused request leave readiness alone. Random seasons are also judged
   from their whole history: nobody is funded twice, the final standings are as the last day left
@@ -222,5 +235,5 @@ night is due when it's run, and a game that's being swept away has been deleted.
 - That the two checks on money let fair play through, and that a day is paid exactly once through
   crashes and disk faults.
 
-test/largest.py plays the largest games on the built server, and checks that a whole season's accounts
-take under a second. test/stalls.py times the moves that name the most places, or the longest names.
+test/largest.py plays and tries the largest games on the built server, and checks that a whole season's
+accounts take under a second. test/stalls.py times the moves that name the most places, or the longest names.
