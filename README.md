@@ -135,6 +135,9 @@ listed in the order that they joined.
 
 ## What's proved, and what's tested
 
+Three things are only tested throughout: that the server never panics, that trains have the prices
+and lengths given above, and that the routes read each request and write each reply correctly.
+
 **Proved of the times and delays in a report,** for every line, timetable, priority and seed:
 - Two trains are never on the same stretch of single track. One that stands where it doesn't fit
   counts as being on the track to each side. Three never stand at one place between the yards.
@@ -144,28 +147,30 @@ listed in the order that they joined.
 - Each minute that a run is held is in exactly one delay, which has one cause and names that place.
   A run's delays don't overlap, and they add up to how late it is.
 
-These are proved of a day that's dispatched without a panic. That there's never one is only tested,
-as are the booked times, giving the dispatcher the game's own trains, and turning a report into the
-JSON that owners get.
+Working out the booked times, and giving the dispatcher the game's own trains, are only tested.
 
 **Proved of the signals and the dispatcher:**
 - A train is only released on a clear route, to the first place that fits it. Passing a place or
   arriving gives up only the track behind it, and touches no other train.
-- When the dispatcher holds a train for a minute, the signals bear out the cause. The train that's
-  blamed has the nearest single track that's taken on the route, or has a track at the nearest full
-  place on it, or is the one that it would join in front of two oncoming trains. One that's given
-  way to wants some of the same track next. That it deserved to go first is only tested.
+- When the dispatcher holds a train for a minute, the signals bear out which train it blames:
+  - For `single_track`, it has the nearest single track that's taken on the route.
+  - For `no_room`, it has a track at the nearest full place on the route.
+  - For `would_lock`, joining it would fill a place that faces two oncoming trains.
+  - For `gave_way`, its next route has some of the same track.
+
+That the report then shows that same cause and train is only tested. So is that a train deserved to
+be given way to, and that a `breakdown` or a `previous_run` really happened.
 
 **Proved of origins and compensation:**
 - A run's origins add up to its delays, and so to how late it is.
-- No run is compensated for more than its refunds, and so no company is in a day. Nobody pays
-  themselves.
+- No run is compensated for more than its refunds, and no company for more than its refunds that
+  day. Nobody pays themselves.
 - Compensation only moves money. After a day, the owners have gained between them just what their
   runs made.
 
-That a minute has the right origin, and that a payment is the right amount, are only tested. Two
-things are checked on every trace and not proved: that a `previous_run` is no longer than the delay
-of the run before, and that trains never wait for each other in a ring.
+That each minute has the right origin, and that the right rival pays the right amount, are only
+tested. Two things aren't proved, but are checked whenever origins are worked out: a `previous_run`
+is no longer than the delay of the run before, and trains never wait for each other in a ring.
 
 **Proved of the moves:**
 - A siding grows just when a pledge makes up its price, and then to the length that was named, which
@@ -177,35 +182,38 @@ of the run before, and that trains never wait for each other in a ring.
   nobody ready. Buying a train and any other pledge leave readiness as it was.
 - Running a day adds to each owner's cash their profit in its report, which is what their runs made,
   plus the compensation that they got, less what they paid. It's run early just when every owner is
-  ready. A refund is never over half of the fares, but the fares, the costs and the other totals
-  are only tested.
+  ready.
+- The formula for a refund never gives over half of the fares. The fares, refunds and costs that
+  each run ends up with are only tested, as are a report's other totals.
 - The last day ranks every owner by their worth after it, richest first, at a position that's one
   more than the number who are richer. Adding up their worth, the order of equals and showing the
   standings are only tested.
-- The seed makes no difference to the game, the trains, the forecast or the trials that owners are
-  shown, or to whether and how a move is refused. It only changes what a move does if that runs a
-  day. This covers the views and moves that src/secrecy.stet lists, and says nothing of what a day's
-  breakdowns give away afterward.
+- Until a day is run, the seed changes nothing: not the game, trains, forecast or trials that owners
+  are shown, nor what a move does, nor how it's refused. This covers the views and moves that
+  src/secrecy.stet lists. It says nothing of what a day's breakdowns give away afterward.
 - A trial is the very report that the night would pay, if the host had chosen that trial's seed. It
   can't change the game, since the compiler checks that its route saves nothing.
 - Looking up a game, a report or the accounts succeeds only for a member who plays that game.
 
 **Proved for every route and job,** and also checked before each change is saved:
-- Only its owners, their guests and its own night change a game, and only its host changes the
-  orders or invites.
+- A game is only changed by its owners, by those who are invited, and by its nightly run. Only its
+  host changes the orders or invites anyone.
 - A line only changes by a siding's next work, and every company starts with the same capital.
-- Nobody gets a company in a game that has them as an owner, or as having left. It records everyone
-  who leaves, and forgets none of them.
+- A game keeps a record of each account that leaves it. No account that's playing, or is in that
+  record, gets another company there.
 - A change to a timetable, a siding or the orders, or the loss of a train or an owner, runs no day
   and leaves nobody ready.
 - Once a season is over, its final standings stay the same for as long as the game is kept.
-- No two owners of a game share an account or a company's name, and no two trains a number.
+- No two owners of a game share an account or have exactly the same company name, and no two trains
+  share a number. Refusing a name that differs only in case is only tested.
 - Days are run one at a time, when due or agreed, and each has a report, which is never rewritten.
-  The next night moves on by 24 hours when a night is run, and at no other time.
-- The totals that are kept of a day are only written along with its report, and stay as long as it.
+  The next night moves on by 24 hours when a night is run, and at no other time. That every night
+  does get run is only tested.
+- A day's totals for the accounts are only saved along with its report, and are kept as long.
 
-Those proofs rest on three things that are checked as a change begins: its game is well formed, a
-night is due when it's run, and a game that's being swept away has been deleted.
+Those proofs rest on three things that are checked as a change begins: the game's owners and trains
+can be told apart, a night is due when it's run, and a game whose reports are being cleared away
+has been deleted.
 
 **Checked before each change is saved,** but not proved for every route:
 - Nobody else spends your money, moves your trains, renames your company or says that you're ready.
