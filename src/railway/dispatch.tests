@@ -237,3 +237,36 @@ test "of the full places on a route, a train at the nearest is blamed" {
     (540, 10, :single_track(4)),
   ]
 }
+
+// Train 1 is too long for the first siding, and is held in its yard from 08:00, while trains 3 and
+// 4 fill the second. Train 2 is short enough to set out.
+fn day_behind_a_full_siding(second: [DepartureTime], fourth: DepartureTime = 490) -> List<Run> {
+  stops: List<Stop> = [Stop { place: 2, minutes: 30 }]
+  runs = calm_day(line_with([100, 200]), [
+    service(1, :up, [480], wagons: 5),
+    service(2, :up, second, wagons: 1),
+    service(3, :up, [475], wagons: 5, stops: stops),
+    service(4, :down, [fourth], wagons: 1, stops: stops),
+  ])
+
+  runs.sorted_by(run => run.train)
+}
+
+test "a train gives way to one that has waited half an hour for room" {
+  runs = day_behind_a_full_siding([520])
+  expect runs[1].delays[0] == Delay { from: 520, until: 525, place: 0, cause: :gave_way(1) }
+  expect runs[..2].map(run => run.actual[0].departs) == [525, 535]
+  expect runs.map(run => run.minutes_late()) == [45, 25, 0, 15]
+}
+
+test "a train may overtake one that has been held for 29 minutes, but not for 30" {
+  (sooner, later) = (day_behind_a_full_siding([509])[1], day_behind_a_full_siding([510])[1])
+  expect sooner.actual[0].departs == 509 and sooner.minutes_late() == 36
+  expect later.delays[0] == Delay { from: 510, until: 525, place: 0, cause: :gave_way(1) }
+  expect later.actual[0].departs == 535 and later.minutes_late() == 35
+}
+
+test "an oncoming train isn't held for one that has waited half an hour for room" {
+  runs = day_behind_a_full_siding([], fourth: 480)
+  expect runs[2].actual[1].departs == 520 and runs[0].actual[0].departs == 530
+}

@@ -33,11 +33,20 @@ fn Rivals.buy(self, owner: TestClient, kind: Str, wagons: Int) -> Text {
   "{@game}/trains/{owner.post("{@game}/trains", body.finish()).int_at("number")}"
 }
 
-data Departure is json.Json { at: Text }
+pub data Stop { place: Text, minutes: Int }
+data Departure is json.Json { at: Text, stops: List<Stop> }
 
-// Buys a train, and books it to run with no stops.
-pub fn Rivals.run(self, owner: TestClient, kind: Str, wagons: Int, from: Str, times: [Str]) {
-  plan = json.object().put("from", from).put("departures", times.map(at => Departure { at }))
+// Buys a train, and books it to make the same stops on every run.
+pub fn Rivals.run(
+  self,
+  owner: TestClient,
+  kind: Str,
+  wagons: Int,
+  from: Str,
+  times: [Text],
+  stops: List<Stop> = [],
+) {
+  plan = json.object().put("from", from).put("departures", times.map(at => Departure { at, stops }))
   expect owner.put("{@buy(owner, kind, wagons)}/timetable", plan.finish()).status() == 200
 }
 
