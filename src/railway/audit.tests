@@ -6,6 +6,7 @@ import ./blame { Day, Span, fits }
 import ./dispatch { Run, Service }
 import ./line { Line, Place }
 import ./orders { Breakdown, Orders }
+import ./patience
 import ./stock { Kind, Stock }
 import ./timetable { Call, Departure, Stop, Timetable }
 
@@ -120,6 +121,7 @@ fn audit(day: Day) {
     }
   }
 
+  patience.expect_nobody_overtaken(day, runs)
   blame.expect_right_trains_held(day, runs)
   for track, of_track in uses.group_by(use => use.track) {
     for this in of_track {
