@@ -25,6 +25,8 @@ None.
 16. No run is compensated for more than its refunds.
 17. A trial changes nothing in the game: no cash, readiness, report or accounts.
 18. A trial is dispatched and paid by the same rules as a real day.
+19. Once a train has been held at a place for 30 minutes, no train that has waited less is released
+    to overtake it, unless the waiting run is sure to be canceled.
 
 ## Other rules
 - Each day starts with an empty line, and each train at the yard that its timetable names.
@@ -42,7 +44,11 @@ None.
   moment that the other sets out on that leg. It doesn't give way to a run that's sure to be
   canceled because its train can't turn round before midnight, or because it's in its yard and
   another train has some of its route until then.
-- Equal trains that have waited equally long are ordered by a lot that changes each day.
+- A train's wait is counted at the place where it's standing, and leaves out its booked stop and a
+  late `previous_run`.
+- A train with several reasons to give way names one that's queuing for its single track, or else a
+  more important one that's coming, or else one that it would overtake.
+ waited equally long are ordered by a lot that changes each day.
 - A run breaks down at most once, between two places, for 10 to 45 minutes. Its luck depends only on
   the host's seed and rate, the day, the train's number and which of its runs it is.
 - In a trial, the trial's number takes the place of the host's seed, but trial 7 isn't seed 7. So a

@@ -97,6 +97,12 @@ listed in the order that they joined.
   it goes ahead of every kind. Until then it's also held for a more important train that will want
   the same track next, before it could clear it. The dispatcher looks no further ahead, so a
   goods train can get in the way of an express that's further off, or has yet to turn round.
+- **Overtaking.** Once a train has been held at a place for 30 minutes, whatever is holding it, no
+  train that's going the same way is released from that place, or on a route through it, unless that
+  train has been held longer. The day's lot settles a tie. A train that's held by this alone
+  `gave_way` to the waiting one, or to the first in turn if there are several. This doesn't hold
+  trains that are oncoming, already ahead or already released, so those can still take the room that
+  it's waiting for. Nobody gives way to a run that's sure to be canceled.
 - **Being ready.** Nobody is ready any more once a timetable or the orders are set, a train is sold,
   a siding is built or an owner leaves. The night runs its day whoever is ready.
 - **Trials.** A trial is the next day with made-up luck, at the host's `breakdown_percent`. It changes

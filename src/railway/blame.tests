@@ -162,9 +162,21 @@ fn fair_causes(places: Line, this: Sighting, all: [Sighting], minute: Int) -> Li
   if not queuing.is_empty() { return queuing.map(rival => Cause.gave_way(rival.train)) }
 
   too_late = min(minute + this.running_minutes, this.due_out + 30)
-  rivals
-    .filter(rival => not rival.is_ready and rival.rank < this.rank and rival.due_out < too_late)
-    .map(rival => Cause.gave_way(rival.train))
+  superiors = rivals.filter(
+    rival => not rival.is_ready and rival.rank < this.rank and rival.due_out < too_late
+  )
+  if not superiors.is_empty() { return superiors.map(rival => Cause.gave_way(rival.train)) }
+
+  overtaken = rivals.filter(rival => {
+    rival.is_ready
+      and minute - rival.due_out >= 30
+      and rival.heading == this.heading
+      and route.legs().any(leg => leg.from == rival.has.to)
+      and (rival.due_out, rival.lot) < (this.due_out, this.lot)
+  })
+
+  first = overtaken.min_by(rival => rival.turn(minute)) else return []
+  [Cause.gave_way(first.train)]
 }
 
 // The train to blame at the nearest full place on a train's route.

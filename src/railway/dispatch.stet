@@ -370,8 +370,9 @@ fn Dispatcher.hold(edit self, train: Int, cause: Cause) {
 
 // Why each of these trains can't go now, or none if it can.
 //
-// Giving way can't lock up the line. It's only ever to a train that isn't ready yet, or to one
-// that's waiting for a moving train, and both of those end by themselves.
+// Giving way can't lock up the line. If it's to a train that isn't ready yet, or to one that's
+// waiting for a moving train, it ends by itself. Otherwise it's to one that's earlier in turn and
+// no further back, which has a way off the line whenever this one does.
 fn Dispatcher.causes_to_hold(self, waiting: [Int]) -> List<Cause?> {
   proved require every train in waiting { 0 <= train < @workings.size }
   claim result.size == waiting.size
@@ -407,7 +408,9 @@ fn Dispatcher.causes_to_hold(self, waiting: [Int]) -> List<Cause?> {
       causes.push(@cause_of(obstacle))
     } else {
       queuing = queue.first_where(((_, wanted)) => wanted.shares_track_with(route))?.0
-      first = queuing else @superior_approaching(train, route, waiting)
+      first = queuing
+        else @superior_approaching(train, route, waiting)
+        else @first_overdue_on(route, waiting[..i])
       causes.push(first.map(other => Cause.gave_way(@workings[other].service.train)))
     }
   }
@@ -440,6 +443,20 @@ fn Dispatcher.superior_approaching(self, train: Int, route: Authority, waiting: 
     if not ends_run
         and superior.expected_at(authority.to).departs < deadline
         and @signals.next_route(other).shares_track_with(route)
+        and not @is_shut_in(other) {
+      return other
+    }
+  }
+
+  none
+}
+
+// Finds the first of these waiting trains that's overdue, and that this route would overtake. Each
+// train that passed it could take the room that it's waiting for, and so hold it all day.
+fn Dispatcher.first_overdue_on(self, route: Authority, earlier: [Int]) -> Int? {
+  for other in earlier {
+    if @workings[other].is_overdue()
+        and route.overtakes(@signals.trains[other])
         and not @is_shut_in(other) {
       return other
     }

@@ -270,3 +270,20 @@ test "an oncoming train isn't held for one that has waited half an hour for room
   runs = day_behind_a_full_siding([], fourth: 480)
   expect runs[2].actual[1].departs == 520 and runs[0].actual[0].departs == 530
 }
+
+test "of two trains that have waited equally long, the lot says whether one may overtake" {
+  // Train 3 holds both from 08:00 until 08:35. Then trains 4 and 5 leave no room for train 1.
+  (halt, near, far) =
+    (Stop { place: 1, minutes: 30 }, Stop { place: 2, minutes: 20 }, Stop { place: 3, minutes: 30 })
+  trains = [
+    service(1, :up, [480], wagons: 5),
+    service(2, :up, [480]),
+    service(3, :up, [465], stops: [halt, near]),
+    service(4, :up, [439], stops: [near, far]),
+    service(5, :down, [479], stops: [far]),
+  ]
+
+  day = each(1..9)
+  expect waits_of(2, line_with([0, 100, 200]), trains, day).has((515, 4, :gave_way(1)))
+    == (orders.lot(day, 1) < orders.lot(day, 2))
+}

@@ -32,6 +32,12 @@ pub fn Authority.shares_track_with(self, other: Authority) -> Bool {
   first < min(@high(), other.high())
 }
 
+// Whether this route leaves from or runs through the place of a standing train that faces the same
+// way.
+pub fn Authority.overtakes(self, standing: Authority) -> Bool {
+  @heading == standing.heading and @low() <= standing.to <= @high() and standing.to != @to
+}
+
 // Whether this has the track from the place `leg` to the one above it.
 pub spec fn Authority.covers(self, leg: Int) -> Bool { @from <= leg < @to or @to <= leg < @from }
 

@@ -16,7 +16,12 @@ fn waits_in(day: Day, runs: [Run]) -> List<Wait> {
     late_start = run.delays.filter(delay => delay.cause is :previous_run).sum(it => it.minutes())
     for call, at in run.actual.first_items(run.booked.size - 1) {
       if not fits(day.places, at.place, metres) { continue }
-      stop = if call == 0 { late_start } else { run.booked[call].departs - run.booked[call].arrives }
+      stop = if call == 0 {
+        late_start
+      } else {
+        run.booked[call].departs - run.booked[call].arrives
+      }
+
       waits.push(Wait {
         run: i,
         call,
@@ -58,7 +63,9 @@ pub fn expect_nobody_overtaken(day: Day, runs: [Run]) {
       // That's only fair if a third train had already made sure that the run would be canceled.
       expect runs[held.run].is_canceled()
       expect released.any(third => {
-        third != passer and third.until <= passer.until and third.keeps_until_midnight(held.route, runs)
+        third != passer
+          and third.until <= passer.until
+          and third.keeps_until_midnight(held.route, runs)
       })
     }
   }

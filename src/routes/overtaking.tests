@@ -40,7 +40,7 @@ test "goods trains don't keep leaving a siding ahead of an express that has wait
     expect sheet.text_at("{express}.times.2.departure") == "10:28"
     expect sheet.int_at("{express}.minutes_late") == 80 and sheet.int_at("companies.0.profit") == 70
 
-    expect sheet.json_at("{goods}.delays.0")
+    expect sheet.json_at("{goods}.delays.1")
       == `{"at":"10:19","minutes":9,"place":"Fernbridge","cause":"gave_way","by":1,`
         + `"account":"Held at Fernbridge to give way to No. 1 Tank."}`
   })
