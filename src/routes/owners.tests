@@ -45,6 +45,52 @@ test "nobody who has left a game can be invited back, even its old host" with sc
   })
 }
 
+test "a company that has left keeps its name, in that game alone" with scenarios {
+  with_server(() => {
+    (ann, bo, cy) = (sign_up("ann"), sign_up("bo"), sign_up("cy"))
+    (game, other_game) = (start_game(ann), start_game(ann))
+    _ = scenes.invite(ann, game, "bo")
+    expect bo.post("{game}/join", `{"company":"Bo Slate"}`).status() == 201
+    gone = if each(true, false) { bo.post("{game}/leave", "") } else { bo.delete("/me") }
+    expect gone.status() == 204
+
+    _ = scenes.invite(ann, game, "cy")
+    for _ in 0..2 {
+      for body in [`{"company":"Bo Slate"}`, `{"company":"BO SLATE"}`] {
+        refusal = cy.post("{game}/join", body)
+        expect refusal.status() == 409 and refusal.text_at("error") == "name_taken"
+      }
+
+      kill()
+      start([])
+    }
+
+    expect cy.post("{game}/join", `{"company":"Cy Rail"}`).status() == 201
+    _ = scenes.invite(ann, other_game, "cy")
+    expect cy.post("{other_game}/join", `{"company":"Bo Slate"}`).status() == 201
+  })
+}
+
+test "a name isn't free for a moment while its owner is leaving" with scenarios {
+  with_server(() => {
+    (ann, bo, cy) = (sign_up("ann"), sign_up("bo"), sign_up("cy"))
+    game = start_game(ann)
+    scenes.add_owner(ann, game, bo)
+    _ = scenes.invite(ann, game, "cy")
+    statuses = simulate(only: [], () => tasks.map_index(2, i => {
+      reply = if i == 0 {
+        bo.delete("/me")
+      } else {
+        cy.post("{game}/join", `{"company":"bo rail"}`)
+      }
+
+      reply.status()
+    }))
+
+    expect statuses == [204, 409]
+  })
+}
+
 test "an invitation ends when it's withdrawn, or its host leaves" with scenarios {
   with_server(() => {
     (ann, bo, cy) = (sign_up("ann"), sign_up("bo"), sign_up("cy"))
