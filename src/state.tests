@@ -366,7 +366,10 @@ fn State.make_move(edit self, edit rng: random.Rng, edit tx: Tx, game: Game, mov
       guest = pick(edit rng, accounts)
       @edit_game(tx, "g", it => it.invite(member, guest))
     }
-    :join => _ = @join_game(tx, "g", "{member} rail")
+    :join => {
+      wanted = pick(edit rng, ["Ann & Co", "Slate", "SLATE"])
+      _ = @join_game(tx, "g", wanted) catch _ { @join_game(tx, "g", "{member} rail") }
+    }
     :leave => @edit_game(tx, "g", it => it.leave(member))
     :delete_account => @remove_member(edit tx, member)
     :give_orders => {
@@ -451,6 +454,16 @@ test "no account is given starting capital twice in one game" (seed: u64) {
       if turn.was.has_owner(owner.member) { continue }
       expect not funded.has(owner.member)
       funded.push(owner.member)
+    }
+  }
+}
+
+test "no company's name is given to a second owner in one game, in any case" (seed: u64) {
+  var first_owners = Map<Text, Text>()
+  for turn in random_season(seed) {
+    for owner in turn.now.owners {
+      first = copy first_owners.get_or_insert(owner.company.lower_ascii(), owner.member)
+      expect first == owner.member
     }
   }
 }
