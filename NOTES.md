@@ -27,6 +27,8 @@ None.
 18. A trial is dispatched and paid by the same rules as a real day.
 19. Once a train has been held at a place for 30 minutes, no train that has waited less is released
     to overtake it, unless the waiting run is sure to be canceled.
+20. A company's name is never given to a second owner in the same game, unless the first left before
+    the server kept such names.
 
 ## Other rules
 - Each day starts with an empty line, and each train at the yard that its timetable names.
@@ -58,8 +60,8 @@ None.
   owner in debt can't buy or raise a pledge, and their trains still run.
 - A day's compensation is at the percent that's set when it's run. A report from before there was
   compensation has none, and still shows its origins.
-- The season's accounts go by a company's exact name, so a newcomer who takes the name of one that
-  has left shares its line. A company is listed once it has had a train on a day that was run.
+- The season's accounts go by a company's exact name. A company is listed once it has had a train on
+  a day that was run.
 - A pledge that would take a pool past its price is refused, and not trimmed.
 - A day that's run early doesn't move the night, which then runs the next day. A night uses up a day
   even if no train runs, and nights that were missed in an outage are made up.

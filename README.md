@@ -51,7 +51,7 @@ api $bo GET $game/days/1 | jq '.companies, .runs[].delays'
 | `GET /games`, `GET /games/:id` | | Your games, or one with its line, pledges, `owners` and `final_standings` |
 | `PATCH /games/:id/orders` | Any of `priorities` (`["express","local","goods"]`), `breakdown_percent` (5), `compensation_percent` (0) and `seed` | The host's orders to the dispatcher |
 | `POST /games/:id/invitations` | `name` | The host invites an account that has never played this game. `DELETE` withdraws all that are open |
-| `POST /games/:id/join` | `company` | Takes up an invitation |
+| `POST /games/:id/join` | `company` | Takes up an invitation. The name of a company that's playing or has left, in any case, gets 409 `name_taken`, and you can try another |
 | `POST /games/:id/leave` | | Gives up your company for good. Inviting you back gets 409 `has_left` |
 | `GET /games/:id/trains` | | Everyone's trains and timetables |
 | `POST /games/:id/trains` | `name`, `kind`, `wagons` | Buys a train |
@@ -136,6 +136,8 @@ listed in the order that they joined.
   a negative number of 19 digits, so a real day only has one if the host chooses it.
 - **Storage.** Nothing limits it. The largest season has about 115 MB of reports, which take about
   200 MB of disk. Eight accounts can play it in half a minute, and can keep 20 such games.
+- **Names that were given up on an older server.** If a company left before the server kept such names, its
+  name is still free. Whoever takes it, or already has, shares its line in the accounts.
 - **Names that look alike.** A company can pass for a rival by adding an invisible character to its
   name, or by using a letter from another alphabet.
 

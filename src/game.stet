@@ -50,6 +50,7 @@ pub data Game {
   trains_bought: Int = 0,
   leavers: Set<Text> = Set(),              // The members who have given up a company here.
   kept_standings: List<Standing>? = none,  // Read these by `final_standings`.
+  retired_names: Set<Text> = Set(),        // The `names.key` of each company that has left.
 }
 
 pub fn Game.new(
@@ -66,6 +67,11 @@ pub fn Game.new(
 pub fn Game.has_owner(self, member: Str) -> Bool { @owners.any(owner => owner.member == member) }
 
 pub fn Game.has_played(self, member: Str) -> Bool { @has_owner(member) or @leavers.has(member) }
+
+// Whether a company that's playing, or one that has left, has a name with this key.
+pub fn Game.has_used_name(self, key: Str) -> Bool {
+  @retired_names.has(key) or @owners.any(owner => names.key(owner.company) == key)
+}
 
 // A member's position among the owners.
 fn Game.seat_of(self, member: Str) -> Int {
@@ -128,7 +134,8 @@ pub fn Game.join(edit self, member: Str, company: Name) {
     fail error.conflict("A game has at most {max_owners} owners.", code: "game_full")
   }
 
-  if @owners.any(owner => names.look_alike(owner.company, company)) {
+  // The accounts go by name, so a newcomer would inherit those of a company that had left.
+  if @has_used_name(names.key(company)) {
     fail error.conflict("Another company has that name.", code: "name_taken")
   }
 
@@ -140,9 +147,19 @@ pub fn Game.join(edit self, member: Str, company: Name) {
 pub fn Game.leave(edit self, member: Str) {
   claim if ledger.is_well_formed(old self) { @owners.is_empty() or ledger.is_well_formed(self) }
   claim @is_nobody_ready()
-  claim identical(self, Game { ..old self, owners: @owners, invited: @invited, leavers: @leavers })
+  claim identical(self, Game {
+    ..old self,
+    owners: @owners,
+    invited: @invited,
+    leavers: @leavers,
+    retired_names: @retired_names,
+  })
 
   if @is_host(member) { @invited.clear() }
+  for owner in @owners {
+    if owner.member == member { @retired_names.add(names.key(owner.company)) }
+  }
+
   @owners.retain(owner => owner.member != member)
   @leavers.add(member)
   @lapse_readiness()

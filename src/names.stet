@@ -14,8 +14,6 @@ fn is_name(text: Str) -> Bool {
 // compare many names, make each one's just once.
 pub fn key(name: Str) -> Text { unicode.name_key(name) }
 
-pub fn look_alike(a: Str, b: Str) -> Bool { key(a) == key(b) }
-
 test is_name {
   "Pen-y-bryn" => true
   "Črni Vrh"   => true
@@ -24,4 +22,4 @@ test is_name {
   "Sum\nmit"   => false
 }
 
-expect look_alike("Summit", "SUMMIT") and not look_alike("Summit", "Summer")
+expect key("Summit") == key("SUMMIT") and key("Summit") != key("Summer")

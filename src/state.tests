@@ -302,6 +302,36 @@ test "a season that ended before standings were kept gets them from its owners, 
   expect tx.broken_rule is none and after.game_for("ann", "g").final_standings() == standings
 }
 
+test "a name that was taken again before names were kept stays with its new owner" {
+  var before = State {}, game = anns_game()
+  stock = Stock { kind: :local, wagons: 2 }
+  for guest in ["bo", "cy", "di"] { game.invite("ann", guest) }
+  before.add_game("g", game)
+  for guest in ["bo", "cy"] {
+    _ = before.games.update("g", stored => {
+      if guest == "cy" { stored.leave("bo") }
+      stored.retired_names.clear()  // This is how an older server saved it.
+      stored.join(guest, "Bo Slate")
+      number = stored.buy_train(guest, "Tank", stock).number
+      _ = stored.set_timetable(guest, number, Timetable { departures: [Departure { at: 480 }] })
+    })
+
+    before.run_a_night("g")
+  }
+
+  var after = copy before, tx = saved_state.fake_tx("", Moment.epoch() + 72h)
+  after.run_night(edit tx, "g")
+  saved_state.run_rules(before, after, edit tx)
+  expect tx.broken_rule is none and after.game_for("cy", "g").owner("cy").company == "Bo Slate"
+  expect after.report_for("cy", "g", 1) == before.report_for("cy", "g", 1)
+  expect after.accounts_for("cy", "g").companies.map(it => it.profit)
+    == [[1, 2, 3].sum(day => after.report_for("cy", "g", day).profit_of("Bo Slate"))]
+
+  var later = after.game_for("cy", "g")
+  later.leave("cy")
+  expect later.join("di", "Bo Slate") fails error.Error { status: 409, .. }
+}
+
 test "a report is written once, and kept as long as its game" {
   blank = Report { day: 1, place_names: [], entries: [], runs: [] }
   expect not is_allowed("ann", state => state.reports.put(("g", each(1, 2)), blank))

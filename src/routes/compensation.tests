@@ -270,17 +270,15 @@ test "the accounts go by name, with the highest profit first and then by name" w
     for owner in [cy, ann] { _ = rivals.buy(owner, "local", 1) }
     _ = rivals.play(1)
 
-    // Di takes the name that Bo had.
     expect bo.post("{rivals.game}/leave", "").status() == 204
-    expect scenes.invite(cy, rivals.game, "di").status() == 204
-    expect di.post("{rivals.game}/join", `{"company":"bo rail"}`).status() == 201
+    add_owner(cy, rivals.game, di)
     rivals.owners = [cy, ann, di]
     rivals.run(di, "local", 4, "A", ["08:00"])
     _ = rivals.play(2)
 
     accounts = di.get("{rivals.game}/accounts")
-    expect column(accounts, "companies", "profit") == [-80 + 126, 0, 0]
-    expect [0, 1, 2].map(i => accounts.text_at("companies.{i}.company"))
-      == ["bo rail", "ann rail", "cy rail"]
+    expect column(accounts, "companies", "profit") == [126, 0, 0, -80]
+    expect [0, 1, 2, 3].map(i => accounts.text_at("companies.{i}.company"))
+      == ["di rail", "ann rail", "cy rail", "bo rail"]
   })
 }
