@@ -1,6 +1,7 @@
 // What a change may do to a game's money, trains and sidings. `State.rules` holds every change to
 // these. They compare the game as it was with the game as it is now, and call none of its moves.
 import ./game { Game, Owner, Train, length_after_work, price_of_work, starting_cash }
+import ./names
 import ./railway/line { Place }
 
 // Pay goes by a company's name, and blame by a train's number, so neither may be shared.
@@ -98,6 +99,21 @@ pub fn funds_nobody_twice(was: Game, now: Game) -> Bool {
   now.owners.all(owner => was.has_owner(owner.member) or not was.has_played(owner.member))
     and was.owners.all(owner => now.has_played(owner.member))
     and now.leavers.has_all(was.leavers)
+}
+
+// An owner only gets a name that the game has never used, and it forgets none that it has.
+pub fn gives_no_name_twice(was: Game, now: Game) -> Bool {
+  now.owners.all(
+    owner => has_same_name(was, owner) or not was.has_used_name(names.key(owner.company))
+  )
+    and was.owners.all(
+      owner => has_same_name(now, owner) or now.retired_names.has(names.key(owner.company))
+    )
+    and now.retired_names.has_all(was.retired_names)
+}
+
+fn has_same_name(game: Game, owner: Owner) -> Bool {
+  game.owners.any(other => other.member == owner.member and other.company == owner.company)
 }
 
 fn funds(owner: Owner, game: Game) -> Int {

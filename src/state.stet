@@ -248,6 +248,10 @@ pub State is saved_state.Stored {
     kept_one_start = tx.keeps_rule("no account is given starting capital twice", one_start)
     proved require kept_one_start
 
+    own_name = all_edits(before, after, (_, was, now) => ledger.gives_no_name_twice(was, now))
+    kept_own_name = tx.keeps_rule("no company's name is given to a second owner", own_name)
+    proved require kept_own_name
+
     one_day = all_edits(before, after, (id, was, now) => {
       Season { days, days_run, next_night } = was.season
       is_agreed = was.owners.all(owner => owner.is_ready or owner.member == member)

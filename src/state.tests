@@ -202,6 +202,20 @@ test "no account is given starting capital twice" {
   })
 }
 
+test "no company's name is given to a second owner" {
+  expect breaks("second owner", "cy", game => {
+    game.join("cy", "Cy & Co")
+    game.owners[2].company = each("Ed & Co", "ED & CO", "BO & CO")
+  })
+
+  expect breaks("second owner", "bo", game => game.owners[1].company = "Ed & Co")
+  expect breaks("second owner", "ann", game => game.retired_names.clear())
+  expect breaks("second owner", "bo", game => {
+    game.leave("bo")
+    game.retired_names.swap_remove(names.key("Bo & Co"))
+  })
+}
+
 test "days are run one at a time, when due or agreed, and each has a report" {
   expect not is_allowed("ann", state => {
     tx = saved_state.fake_tx("ann", Moment.epoch())
