@@ -374,13 +374,11 @@ fn Dispatcher.hold(edit self, train: Int, cause: Cause) {
 // waiting for a moving train, it ends by itself. Otherwise it's to one that's earlier in turn and
 // no further back, which has a way off the line whenever this one does.
 fn Dispatcher.causes_to_hold(self, waiting: [Int]) -> List<Cause?> {
-  proved require every train in waiting { 0 <= train < @workings.size }
+  proved require @has_only_waiting(waiting, @workings.size)
   claim result.size == waiting.size
   claim every i, cause in result { @is_true_cause(waiting[i], cause) }
   claim if @is_all_waiting(waiting) {
-    every i, cause in result {
-      cause is none or not @signals.is_clear(@signals.next_route(waiting[i]))
-    }
+    every i, cause in result { cause is none or not @is_free_to_go(waiting, i) }
   }
 
   // Single track is kept for the first train that's queuing for it. Otherwise a long train, which
@@ -389,9 +387,8 @@ fn Dispatcher.causes_to_hold(self, waiting: [Int]) -> List<Cause?> {
   for i, train in waiting {
     invariant causes.size == i
     invariant if @is_all_waiting(waiting) {
-      queue.is_empty() and every j, cause in causes {
-        cause is none or not @signals.is_clear(@signals.next_route(waiting[j]))
-      }
+      queue.is_empty()
+        and every j, cause in causes { cause is none or not @is_free_to_go(waiting, j) }
     }
 
     // The signals bear out each cause so far, and each train in the queue is blocked.
@@ -454,6 +451,12 @@ fn Dispatcher.superior_approaching(self, train: Int, route: Authority, waiting: 
 // Finds the first of these waiting trains that's overdue, and that this route would overtake. Each
 // train that passed it could take the room that it's waiting for, and so hold it all day.
 fn Dispatcher.first_overdue_on(self, route: Authority, earlier: [Int]) -> Int? {
+  claim if result is some(other) {
+    earlier.has(other)
+      and @signals.trains.get(other) is some(standing)
+      and route.overtakes(standing)
+  }
+
   for other in earlier {
     if @workings[other].is_overdue()
         and route.overtakes(@signals.trains[other])

@@ -393,6 +393,16 @@ pub spec fn Interlocking.has_way_out(self, train: Authority) -> Bool {
   }
 }
 
+// A train's way off the line is also one for any train that it would overtake.
+pub proof fn overtaken_has_way_out(signals: Interlocking, behind: Int, ahead: Int) {
+  require every train in signals.trains { train.is_standing() }
+  require 0 <= behind < signals.trains.size, 0 <= ahead < signals.trains.size
+  require signals.has_way_out(signals.trains[behind])
+  claim if signals.next_route(behind).overtakes(signals.trains[ahead]) {
+    signals.has_way_out(signals.trains[ahead])
+  }
+}
+
 // A train with no full place ahead of it. Since full places never face each other, either the
 // highest has an up train or the lowest has a down train.
 spec fn train_with_way_out(signals: Interlocking, out: Int) -> Int {

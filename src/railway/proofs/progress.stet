@@ -49,13 +49,19 @@ spec fn Dispatcher.is_all_waiting(self, trains: [Int]) -> Bool {
     and every train, working in @workings { working.is_done() or trains.has(train) }
 }
 
-// If every train is waiting, none is moving or still to come, so only the signals could hold them
-// all, and they never do.
+// Whether the `i`th of these trains has a clear route, which overtakes none of those before it.
+spec fn Dispatcher.is_free_to_go(self, waiting: [Int], i: Int) -> Bool {
+  require 0 <= i < waiting.size, every train in waiting { 0 <= train < @workings.size }
+
+  route = @signals.next_route(waiting[i])
+  @signals.is_clear(route) and every j in 0..i { not route.overtakes(@signals.trains[waiting[j]]) }
+}
+
+// If every train is waiting, none is moving or still to come, and the signals leave some train a
+// way off the line. Any train that it would overtake has one too, so the first such in turn can go.
 proof fn some_train_can_go(dispatcher: Dispatcher, waiting: [Int]) {
   require dispatcher.is_all_waiting(waiting)
-  claim any train in waiting {
-    dispatcher.signals.is_clear(dispatcher.signals.next_route(train))
-  }
+  claim any i in 0..waiting.size { dispatcher.is_free_to_go(waiting, i) }
 
   signals = dispatcher.signals
   prove every train in signals.trains { train.is_standing() }
@@ -65,10 +71,21 @@ proof fn some_train_can_go(dispatcher: Dispatcher, waiting: [Int]) {
       train => not signals.is_yard(train.to) and signals.has_way_out(train)
     ) else 0
     prove waiting.has(free)
-
-    // It has a way to every place ahead, and its next route goes to one of them.
-    prove signals.is_clear(signals.next_route(free))
+  } else {
+    prove signals.has_way_out(signals.trains[waiting[0]])
   }
+
+  first = waiting.find_where(train => signals.has_way_out(signals.trains[train])) else 0
+  prove signals.has_way_out(signals.trains[waiting[first]])
+  route = signals.next_route(waiting[first])
+
+  // It has a way to every place ahead, and its next route goes to one of them.
+  prove signals.is_clear(route)
+  prove every j in 0..first { not route.overtakes(signals.trains[waiting[j]]) } by {
+    interlocking.overtaken_has_way_out(signals, waiting[first], waiting[j])
+  }
+
+  prove dispatcher.is_free_to_go(waiting, first)
 }
 
 proof fn day_nears_its_end(was: Dispatcher, now: Dispatcher) {
