@@ -146,7 +146,8 @@ pub fn Game.join(edit self, member: Str, company: Name) {
 // If the host leaves, their invitations lapse, and whoever has played longest takes over.
 pub fn Game.leave(edit self, member: Str) {
   claim if ledger.is_well_formed(old self) { @owners.is_empty() or ledger.is_well_formed(self) }
-  claim @is_nobody_ready()
+  claim if ledger.is_well_formed(old self) { ledger.gives_no_name_twice(old self, self) }
+  claim @is_nobody_ready() and not @has_owner(member)
   claim identical(self, Game {
     ..old self,
     owners: @owners,
@@ -156,8 +157,8 @@ pub fn Game.leave(edit self, member: Str) {
   })
 
   if @is_host(member) { @invited.clear() }
-  for owner in @owners {
-    if owner.member == member { @retired_names.add(names.key(owner.company)) }
+  if @owners.first_where(owner => owner.member == member) is some(leaver) {
+    @retired_names.add(names.key(leaver.company))
   }
 
   @owners.retain(owner => owner.member != member)

@@ -168,6 +168,14 @@ pub fn State.remove_member(edit self, edit tx: Tx, _member_id: Str) {
       if @games.row(other) is some(game) { (old self).games.row(other)?.season == game.season }
     }
 
+    // Each game is left at most once.
+    invariant every other: Text {
+      if @games.row(other) is some(game) and (old self).games.row(other) is some(was) {
+        identical(game, was)
+          or (not game.has_owner(tx.user_id) and ledger.gives_no_name_twice(was, game))
+      }
+    }
+
     @edit_game(tx, id, game => game.leave(tx.user_id))
   }
 }
