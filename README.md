@@ -165,9 +165,13 @@ Working out the booked times, and giving the dispatcher the game's own trains, a
   - For `no_room`, it has a track at the nearest full place on the route.
   - For `would_lock`, joining it would fill a place that faces two oncoming trains.
   - For `gave_way`, its next route has some of the same track.
+- Once the dispatcher has counted 30 minutes of a train's wait at a place, it releases no train that's
+  going the same way from or through that place, if it has counted fewer for that one. The exception
+  is a train in its yard, while another that has some of its route is due to be there at midnight.
 
 That the report then shows that same cause and train is only tested. So is that a train deserved to
-be given way to, and that a `breakdown` or a `previous_run` really happened.
+be given way to, that a `breakdown` or a `previous_run` really happened, that the dispatcher's count
+of a wait matches the report's times, and that the lot settles a tie.
 
 **Proved of origins and compensation:**
 - A run's origins add up to its delays, and so to how late it is.
@@ -209,6 +213,8 @@ is no longer than the delay of the run before, and trains never wait for each ot
 - A line only changes by a siding's next work, and every company starts with the same capital.
 - A game keeps a record of each account that leaves it. No account that's playing, or is in that
   record, gets another company there.
+- A game keeps the name of each company that leaves it. No owner gets a name that's in that record
+  or is in use there. That a change of case makes it no new name is only tested.
 - A change to a timetable, a siding or the orders, or the loss of a train or an owner, runs no day
   and leaves nobody ready.
 - Once a season is over, its final standings stay the same for as long as the game is kept.
@@ -234,7 +240,8 @@ has been deleted.
 - Who goes first. Thousands of generated days, of up to 24 places and 32 trains and on any day of a
   season, are audited a minute at a time from their times alone. Each train that could go went in
   its turn, each that was held couldn't go, and its delay has the right cause and a train that was
-  in its way. Its breakdown was the seeded one.
+  in its way. Its breakdown was the seeded one. A separate check, which never asks why a train was
+  held, finds none overtaken after 30 minutes by one that had waited less.
 - That the order that the owners joined in changes no time and no blame, and that a train that's
   shut in its yard until midnight changes nobody else's day.
 - The fares. On generated days they match a model that boards each passenger and tonne in turn.
@@ -244,8 +251,9 @@ has been deleted.
   restart, and that a run keeps its breakdown when times, stops and other trains change.
 - That the accounts are the sum of the reports, whether or not a day's totals were kept.
 - That joining, inviting and a refused request leave readiness alone. Random seasons are also judged
-  from their whole history: nobody is funded twice, the final standings are as the last day left
-  the owners, and a day that's run early has the plans that each owner last agreed to.
+  from their whole history: nobody is funded twice, no name has two owners, the final standings are
+  as the last day left the owners, and a day that's run early has the plans that each owner last
+  agreed to.
 - That the routes pass on the real caller, and send the times, causes and totals of the report.
 - That no reply of the whole server depends on the seed before the night, or on a stranger's game.
 - That the two checks on money let fair play through, and that a day is paid exactly once through

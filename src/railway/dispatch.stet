@@ -41,6 +41,7 @@ type Working {
   journal: Journal,
   waited: Int = 0,  // How long it has been held at the place where it's standing.
 }
+  claim @rank >= 0
   claim @runs.size <= @paths.size and @paths.size == @service.timetable.departures.size
   claim every i, path in @paths {
     path.calls.first()?.departs == @service.timetable.departures[i].at
@@ -318,7 +319,7 @@ fn Dispatcher.arrive(edit self, train: Int) {
 // A train that leaves a place makes room there, so after each release the first in turn is asked
 // again. Those that are left are held for the minute.
 fn Dispatcher.release_in_turn(edit self, take ready: List<Int>) {
-  proved require @has_only_waiting(ready, @workings.size)
+  proved require @has_only_waiting(ready, @workings.size) and @has_overdue_first(ready)
   claim @has_same_work(old self) and @now == old @now
   claim every train in 0..@workings.size { @is_settled(train) }
   claim @follows(old self)
@@ -329,6 +330,7 @@ fn Dispatcher.release_in_turn(edit self, take ready: List<Int>) {
   while causes.find_where(cause => cause is none) is some(first) {
     invariant @has_same_work(old self) and @now == old @now
     invariant @has_only_waiting(waiting, @workings.size)
+    invariant @has_overdue_first(waiting)
 
     invariant @follows(old self)
     invariant @has_moved(old self) or not (old self).is_all_waiting(old ready) or causes.has(none)
@@ -348,12 +350,21 @@ fn Dispatcher.release_in_turn(edit self, take ready: List<Int>) {
     invariant @has_moved(old self) or not (old self).is_all_waiting(old ready)
     invariant every j in i..waiting.size { @is_true_cause(waiting[j], causes[j]) }
 
+    prove waiting[i..] == [train] + waiting[i + 1..]
     @hold(train, causes[i] else panic("it would have been released"))
   }
 }
 
 fn Dispatcher.release(edit self, train: Int) {
   proved require @is_waiting(train) and @is_true_cause(train, none)
+
+  // A train that has been held for half an hour is never overtaken by one that has waited less.
+  proved require every other, held in @workings {
+    if @is_waiting(other) and @passes_long_wait(train, other) {
+      @workings[train].waited >= held.waited
+    }
+  }
+
   claim @changes_only(old self, train) and @is_settled(train) and @has_moved(old self)
 
   if @signals.release(train) is not none { panic("the route was clear") }
@@ -377,6 +388,12 @@ fn Dispatcher.causes_to_hold(self, waiting: [Int]) -> List<Cause?> {
   proved require @has_only_waiting(waiting, @workings.size)
   claim result.size == waiting.size
   claim every i, cause in result { @is_true_cause(waiting[i], cause) }
+  claim every i, cause in result {
+    if cause is none {
+      every j in 0..i { not @passes_long_wait(waiting[i], waiting[j]) }
+    }
+  }
+
   claim if @is_all_waiting(waiting) {
     every i, cause in result { cause is none or not @is_free_to_go(waiting, i) }
   }
@@ -389,6 +406,12 @@ fn Dispatcher.causes_to_hold(self, waiting: [Int]) -> List<Cause?> {
     invariant if @is_all_waiting(waiting) {
       queue.is_empty()
         and every j, cause in causes { cause is none or not @is_free_to_go(waiting, j) }
+    }
+
+    invariant every j, cause in causes {
+      if cause is none {
+        every k in 0..j { not @passes_long_wait(waiting[j], waiting[k]) }
+      }
     }
 
     // The signals bear out each cause so far, and each train in the queue is blocked.
@@ -457,6 +480,10 @@ fn Dispatcher.first_overdue_on(self, route: Authority, earlier: [Int]) -> Int? {
       and route.overtakes(standing)
   }
 
+  claim if result is none {
+    every other in earlier { not @is_long_wait_on(route, other) }
+  }
+
   for other in earlier {
     if @workings[other].is_overdue()
         and route.overtakes(@signals.trains[other])
@@ -471,6 +498,8 @@ fn Dispatcher.first_overdue_on(self, route: Authority, earlier: [Int]) -> Int? {
 // Whether a train is in its yard, and another has some of its route until midnight. Its run is then
 // sure to be canceled, so no track is kept for it.
 fn Dispatcher.is_shut_in(self, train: Int) -> Bool {
+  claim if result { @is_blocked_until_midnight(train) }
+
   if @workings[train].journal.has_left() { return false }
 
   route = @signals.next_route(train)

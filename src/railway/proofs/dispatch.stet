@@ -120,6 +120,43 @@ spec fn Dispatcher.is_true_cause(self, train: Int, cause: Cause?) -> Bool {
   }
 }
 
+// Whether a train has been held for half an hour where this route begins or runs through, is going
+// the same way, and isn't sure to be canceled.
+spec fn Dispatcher.is_long_wait_on(self, route: Authority, train: Int) -> Bool {
+  @signals.trains.get(train) is some(held)
+    and @workings[train].waited >= 30
+    and held.heading == route.heading
+    and (route.from <= held.to < route.to or route.to < held.to <= route.from)
+    and not @is_blocked_until_midnight(train)
+}
+
+// Whether it's in its yard, and a train that has some of its route is due to be there at midnight.
+spec fn Dispatcher.is_blocked_until_midnight(self, train: Int) -> Bool {
+  if not (0 <= train < @workings.size) or @workings[train].journal.has_left() { return false }
+  route = @signals.next_route(train)
+  any other, authority in @signals.trains {
+    times = @workings[other].journal
+    late = times.current().departs - times.booked[times.actual.size - 1].departs
+    authority.shares_track_with(route) and any call in times.booked {
+      (call.place == route.from or route.enters(call.place)) and call.departs + late >= midnight
+    }
+  }
+}
+
+spec fn Dispatcher.passes_long_wait(self, train: Int, other: Int) -> Bool {
+  0 <= train < @workings.size and @is_long_wait_on(@signals.next_route(train), other)
+}
+
+// Whether those that have been held for half an hour come first, in the order of their waits.
+spec fn Dispatcher.has_overdue_first(self, trains: [Int]) -> Bool {
+  require every train in trains { 0 <= train < @workings.size }
+
+  every later in 0..trains.size {
+    waited = @workings[trains[later]].waited
+    waited < 30 or every earlier in 0..later { @workings[trains[earlier]].waited >= waited }
+  }
+}
+
 // Whether nothing has changed but where the trains are.
 spec fn Dispatcher.has_same_work(self, other: Dispatcher) -> Bool {
   @signals.sidings == other.signals.sidings
