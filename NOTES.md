@@ -1,7 +1,10 @@
 # Notes
 
 ## Open questions
-None.
+- Should a run also count as sure to be canceled if a siding on its route will be full until
+  midnight? The rule against overtaking keeps the meaning that those words already had (see "Other
+  rules"), which looks only at single track. So late in the evening a short train can give way to a
+  long one that never gets room, and both are canceled.
 
 ## What must always hold
 1. Two trains are never on the same stretch of single track.
@@ -45,7 +48,7 @@ None.
 - A train gives way by when the other is expected, which allows for all of a breakdown from the
   moment that the other sets out on that leg. It doesn't give way to a run that's sure to be
   canceled because its train can't turn round before midnight, or because it's in its yard and
-  another train has some of its route until then.
+  another train has some of its route's single track until then.
 - A train's wait is counted at the place where it's standing, and leaves out its booked stop and a
   late `previous_run`.
 - A train with several reasons to give way names one that's queuing for its single track, or else a

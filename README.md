@@ -102,7 +102,8 @@ listed in the order that they joined.
   train has been held longer. The day's lot settles a tie. A train that's held by this alone
   `gave_way` to the waiting one, or to the first in turn if there are several. This doesn't hold
   trains that are oncoming, already ahead or already released, so those can still take the room that
-  it's waiting for. Nobody gives way to a run that's sure to be canceled.
+  it's waiting for. Nobody gives way to a run that's sure to be canceled, because it's in its yard
+  and some of the single track that it needs is taken until midnight.
 - **Being ready.** Nobody is ready any more once a timetable or the orders are set, a train is sold,
   a siding is built or an owner leaves. The night runs its day whoever is ready.
 - **Trials.** A trial is the next day with made-up luck, at the host's `breakdown_percent`. It changes

@@ -287,3 +287,15 @@ test "of two trains that have waited equally long, the lot says whether one may 
   expect waits_of(2, line_with([0, 100, 200]), trains, day).has((515, 4, :gave_way(1)))
     == (orders.lot(day, 1) < orders.lot(day, 2))
 }
+
+test "a train that has waited half an hour is overtaken if it's shut in until midnight" {
+  // Train 1 has the far stretch until 23:59, or until midnight. Train 2 has been held from 23:15.
+  (first, third_leaves) = each((1_389, 1_440), (1_390, 1_430))
+  trains = [
+    service(1, :up, [first], stops: [Stop { place: 2, minutes: 20 }]),
+    service(2, :up, [1_395], kind: :goods, wagons: 9),
+    service(3, :up, [1_430]),
+  ]
+
+  expect calm_day(line_with([100, 0]), trains)[2].actual[0].departs == third_leaves
+}
