@@ -82,6 +82,9 @@ listed in the order that they joined.
 | local | 60 | 2,200 | 300 | 50 passengers | 20 | 60 |
 | goods | 40 | 2,000 | 100 | 30 tonnes | 14 | 240 |
 
+- **Days.** Each day is a round by itself, which starts with an empty line. A train that's out at
+  24:28 on day 1 never meets one that's out at 00:28 on day 2. All that's promised here about single
+  track and sidings is about one day's trains.
 - **Runs.** A train runs from end to end, up to 12 times a day, each time back the way it came. It
   needs 10 minutes to turn round. A stop is 1 to 30 minutes, and 2 unless you say.
 - **Sidings.** An engine or a wagon is 20 m long. A place with a siding holds two trains that fit
@@ -122,7 +125,7 @@ listed in the order that they joined.
 - **Compensation.** For each late run, each rival pays its owner the host's `compensation_percent`
   of the refunds, times the share of the late minutes that began with that rival's trains, rounded
   down. It's paid in full when the day is run, even into debt, and is part of each `profit`. A
-  report lists one sum for each payer and payee, largest first.
+  report lists one sum for each payer and payee, largest first. A canceled run gets none.
 - **Accounts.** They go by company name, keep those that have left, and have the highest profit
   first. Days that were run before there were accounts count too, but are slower to add up: about
   3 seconds for the largest season.
@@ -130,13 +133,19 @@ listed in the order that they joined.
 ## What it doesn't guard against
 
 - **Several accounts.** An account gets one company in a game, ever. But one person with several
-  accounts can't be recognized, and each of them brings its own capital.
+  accounts can't be recognized, and each of them brings its own capital. That includes someone who
+  deletes their account and signs up again. The host alone decides who joins.
+- **Getting a rival's run canceled.** A run that hasn't left by midnight has no refunds, and so gets
+  no compensation. A rival who blocks it until then pays nothing, though a shorter delay would have
+  cost them. Its minutes still count in their `minutes_caused`.
 - **A chosen seed.** Any seed is accepted. A host who chooses it can foresee the breakdowns, and a
   rival can find a small one by trying each in a game of their own: 1234 takes 9 seconds. Until the
   host chooses one, it's random, and nobody is shown it. The trials' seeds are no secret, but each is
   a negative number of 19 digits, so a real day only has one if the host chooses it.
 - **Storage.** Nothing limits it. The largest season has about 115 MB of reports, which take about
-  200 MB of disk. Eight accounts can play it in half a minute, and can keep 20 such games.
+  200 MB of disk. Eight accounts can play it in half a minute. An account can be in 20 games, but a
+  game is kept while any one owner stays. So if seven leave each finished season, eight accounts can
+  keep 153 of them, or about 30 GB. Anyone can sign up, and each further account can keep 20 more.
 - **Names that were given up on an older server.** If a company left before the server kept such names, its
   name is still free. Whoever takes it, or already has, shares its line in the accounts.
 - **Names that look alike.** A company can pass for a rival by adding an invisible character to its
@@ -147,7 +156,7 @@ listed in the order that they joined.
 Three things are only tested throughout: that the server never panics, that trains have the prices
 and lengths given above, and that the routes read each request and write each reply correctly.
 
-**Proved of the times and delays in a report,** for every line, timetable, priority and seed:
+**Proved of the times and delays in one day's report,** for every line, timetable, priority and seed:
 - Two trains are never on the same stretch of single track. One that stands where it doesn't fit
   counts as being on the track to each side. Three never stand at one place between the yards.
 - A train is only ever held in a yard, or in a siding that fits it.
