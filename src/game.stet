@@ -146,7 +146,6 @@ pub fn Game.join(edit self, member: Str, company: Name) {
 // If the host leaves, their invitations lapse, and whoever has played longest takes over.
 pub fn Game.leave(edit self, member: Str) {
   claim if ledger.is_well_formed(old self) { @owners.is_empty() or ledger.is_well_formed(self) }
-  claim if ledger.is_well_formed(old self) { ledger.gives_no_name_twice(old self, self) }
   claim @is_nobody_ready() and not @has_owner(member)
   claim identical(self, Game {
     ..old self,
@@ -155,6 +154,24 @@ pub fn Game.leave(edit self, member: Str) {
     leavers: @leavers,
     retired_names: @retired_names,
   })
+
+  // The leaver's name is retired, and everyone else keeps theirs.
+  claim @retired_names.has_all(old @retired_names)
+  claim every owner in @owners {
+    any earlier in old @owners {
+      earlier.member == owner.member and earlier.company == owner.company
+    }
+  }
+
+  claim every earlier in old @owners {
+    if earlier.member != member {
+      any owner in @owners {
+        owner.member == earlier.member and owner.company == earlier.company
+      }
+    } else if ledger.is_well_formed(old self) {
+      @retired_names.has(names.key(earlier.company))
+    }
+  }
 
   if @is_host(member) { @invited.clear() }
   if @owners.first_where(owner => owner.member == member) is some(leaver) {
