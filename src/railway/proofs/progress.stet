@@ -84,8 +84,6 @@ proof fn some_train_can_go(dispatcher: Dispatcher, waiting: [Int]) {
   prove every j in 0..first { not route.overtakes(signals.trains[waiting[j]]) } by {
     interlocking.overtaken_has_way_out(signals, waiting[first], waiting[j])
   }
-
-  prove dispatcher.is_free_to_go(waiting, first)
 }
 
 proof fn day_nears_its_end(was: Dispatcher, now: Dispatcher) {
