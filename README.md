@@ -51,7 +51,7 @@ api $bo GET $game/days/1 | jq '.companies, .runs[].delays'
 | `GET /games`, `GET /games/:id` | | Your games, or one with its line, pledges, `owners` and `final_standings` |
 | `PATCH /games/:id/orders` | Any of `priorities` (`["express","local","goods"]`), `breakdown_percent` (5), `compensation_percent` (0) and `seed` | The host's orders to the dispatcher |
 | `POST /games/:id/invitations` | `name` | The host invites an account that has never played this game. `DELETE` withdraws all that are open |
-| `POST /games/:id/join` | `company` | Takes up an invitation. The name of a company that's playing or has left, in any case, gets 409 `name_taken`, and you can try another |
+| `POST /games/:id/join` | `company` | Takes up an invitation. The name of a company that's playing or has left gets 409 `name_taken`, even if only the case differs. You keep the invitation |
 | `POST /games/:id/leave` | | Gives up your company for good. Inviting you back gets 409 `has_left` |
 | `GET /games/:id/trains` | | Everyone's trains and timetables |
 | `POST /games/:id/trains` | `name`, `kind`, `wagons` | Buys a train |
@@ -105,8 +105,8 @@ listed in the order that they joined.
   train has been held longer. The day's lot settles a tie. A train that's held by this alone
   `gave_way` to the waiting one, or to the first in turn if there are several. This doesn't hold
   trains that are oncoming, already ahead or already released, so those can still take the room that
-  it's waiting for. Nobody gives way to a run that's sure to be canceled, because it's in its yard
-  and some of the single track that it needs is taken until midnight.
+  it's waiting for. Nobody gives way to a run that's sure to be canceled, meaning one that's in its
+  yard while some of the single track that it needs is taken until midnight.
 - **Being ready.** Nobody is ready any more once a timetable or the orders are set, a train is sold,
   a siding is built or an owner leaves. The night runs its day whoever is ready.
 - **Trials.** A trial is the next day with made-up luck, at the host's `breakdown_percent`. It changes
@@ -146,8 +146,8 @@ listed in the order that they joined.
   200 MB of disk. Eight accounts can play it in half a minute. An account can be in 20 games, but a
   game is kept while any one owner stays. So if seven leave each finished season, eight accounts can
   keep 153 of them, or about 30 GB. Anyone can sign up, and each further account can keep 20 more.
-- **Names that were given up on an older server.** If a company left before the server kept such names, its
-  name is still free. Whoever takes it, or already has, shares its line in the accounts.
+- **Names that were given up on an older server.** If a company left before the server kept such
+  names, its name is still free. Whoever takes it, or already has, shares its line in the accounts.
 - **Names that look alike.** A company can pass for a rival by adding an invisible character to its
   name, or by using a letter from another alphabet.
 
@@ -224,7 +224,7 @@ is no longer than the delay of the run before, and trains never wait for each ot
 - A game keeps a record of each account that leaves it. No account that's playing, or is in that
   record, gets another company there.
 - A game keeps the name of each company that leaves it. No owner gets a name that's in that record
-  or is in use there. That a change of case makes it no new name is only tested.
+  or is in use there. That names which differ only in case count as one is only tested.
 - A change to a timetable, a siding or the orders, or the loss of a train or an owner, runs no day
   and leaves nobody ready.
 - Once a season is over, its final standings stay the same for as long as the game is kept.
