@@ -138,6 +138,14 @@ listed in the order that they joined.
 - **Getting a rival's run canceled.** A run that hasn't left by midnight has no refunds, and so gets
   no compensation. A rival who blocks it until then pays nothing, though a shorter delay would have
   cost them. Its minutes still count in their `minutes_caused`.
+- **A late change to compensation.** A day is paid at the `compensation_percent` that's set when it's
+  run. The host can look at the forecast to see who would pay, and change the percent just before the
+  night. That leaves nobody ready, but the night runs its day anyway.
+- **Giving way to a train that never gets room.** A full siding doesn't make a run count as sure to be
+  canceled, even if it stays full until midnight. So late in the evening a short train can give way
+  to a long one, and both are canceled. Say that the long one has been held in its yard since 23:20,
+  and two other trains fill the only siding that fits it. A short one that's booked from the same
+  yard at 23:55 could reach a nearer siding, but it `gave_way` until midnight, and neither leaves.
 - **A chosen seed.** Any seed is accepted. A host who chooses it can foresee the breakdowns, and a
   rival can find a small one by trying each in a game of their own: 1234 takes 9 seconds. Until the
   host chooses one, it's random, and nobody is shown it. The trials' seeds are no secret, but each is

@@ -299,3 +299,19 @@ test "a train that has waited half an hour is overtaken if it's shut in until mi
 
   expect calm_day(line_with([100, 0]), trains)[2].actual[0].departs == third_leaves
 }
+
+test "a train gives way to one whose siding is full until midnight, and both are canceled" {
+  // Train 1 is held from 23:20, and only fits the second siding, which trains 3 and 4 fill.
+  stops: List<Stop> = [Stop { place: 2, minutes: 30 }]
+  runs = calm_day(line_with([100, 200]), [
+    service(1, :up, [1_400], wagons: 5),
+    service(2, :up, [1_435], wagons: 1),
+    service(3, :up, [1_395], wagons: 5, stops: stops),
+    service(4, :down, [1_410], wagons: 1, stops: stops),
+  ])
+
+  expect runs.filter(run => run.actual == run.booked).map(run => run.train) == [3, 4]
+  expect runs.filter(run => run.is_canceled()).map(run => run.train) == [1, 2]
+  expect delays_of(runs)
+    == [(1, 0, 15, :single_track(3)), (1, 0, 25, :no_room(3)), (2, 0, 5, :gave_way(1))]
+}
