@@ -1,95 +1,9 @@
 // Days that were worked out by hand: where each delay began, and who pays for it.
-import json
-import server/scenarios { Reply, TestClient, kill, start, wait }
-import /src/railway/line { Line, Place }
-import /src/scenes { add_owner, ready, sign_up, start_game, with_server }
-
-const short_line: Line = [
-  Place { name: "A", km: 0, passengers: 100 },
-  Place { name: "B", km: 20, siding: 200 },
-  Place { name: "C", km: 40, passengers: 100 },
-]
-
-// A game in which nothing breaks down, and compensation is at 100 percent. The first owner is its
-// host.
-pub data Rivals { game: Text, owners: List<TestClient> }
-
-pub fn Rivals.new(owners: [TestClient], places: Line = short_line, days: Int = 10) -> Rivals {
-  game = start_game(owners[0], places, days)
-  for guest in owners[1..] { add_owner(owners[0], game, guest) }
-  rivals = Rivals { game, owners }
-  rivals.order("breakdown_percent", 0)
-  rivals.order("compensation_percent", 100)
-  rivals
-}
-
-pub fn Rivals.order(self, name: Str, value: Int) {
-  expect @owners[0].patch("{@game}/orders", json.object().put(name, value).finish()).status() == 200
-}
-
-// Returns the train's path.
-fn Rivals.buy(self, owner: TestClient, kind: Str, wagons: Int) -> Text {
-  body = json.object().put("name", "Tank").put("kind", kind).put("wagons", wagons)
-  "{@game}/trains/{owner.post("{@game}/trains", body.finish()).int_at("number")}"
-}
-
-pub data Stop { place: Text, minutes: Int }
-data Departure is json.Json { at: Text, stops: List<Stop> }
-
-// Buys a train, and books it to make the same stops on every run.
-pub fn Rivals.run(
-  self,
-  owner: TestClient,
-  kind: Str,
-  wagons: Int,
-  from: Str,
-  times: [Text],
-  stops: List<Stop> = [],
-) {
-  plan = json.object().put("from", from).put("departures", times.map(at => Departure { at, stops }))
-  expect owner.put("{@buy(owner, kind, wagons)}/timetable", plan.finish()).status() == 200
-}
-
-// Runs the day, and returns its report.
-pub fn Rivals.play(self, day: Int) -> Reply {
-  for owner in @owners { expect ready(owner, @game, day).status() == 200 }
-  @owners[0].get("{@game}/days/{day}")
-}
-
-// One field of each item in a list.
-pub fn column(reply: Reply, list: Str, field: Str) -> List<Int> {
-  List.filled_by(reply.int_at("{list}.size"), i => reply.int_at("{list}.{i}.{field}"))
-}
-
-// The path in a report of a train's first run, or of a later one.
-pub fn run_of(sheet: Reply, train: Int, nth: Int = 0) -> Text {
-  trains = column(sheet, "runs", "train")
-  "runs.{List.filled_by(trains.size, i => i).filter(i => trains[i] == train)[nth]}"
-}
-
-// Each origin, as its train and its minutes.
-pub fn origins_of(sheet: Reply, train: Int, nth: Int = 0) -> List<(Int, Int)> {
-  path = "{run_of(sheet, train, nth)}.origins"
-  (trains, minutes) = (column(sheet, path, "train"), column(sheet, path, "minutes"))
-  List.filled_by(trains.size, i => (trains[i], minutes[i]))
-}
-
-pub fn refunds_of(sheet: Reply, train: Int, nth: Int = 0) -> Int {
-  sheet.int_at("{run_of(sheet, train, nth)}.refunds")
-}
-
-// The payments, as in "bo to ann 40".
-pub fn payments_in(reply: Reply) -> List<Text> {
-  List.filled_by(reply.int_at("compensation.size"), i => {
-    (from, to) = (reply.text_at("compensation.{i}.from"), reply.text_at("compensation.{i}.to"))
-    "{from} to {to} {reply.int_at("compensation.{i}.crowns")}".replace(" rail", "")
-  })
-}
-
-// Bo's goods train is too long for B, so Ann's local waits until it has cleared the whole line.
-pub fn Rivals.run_local_and_goods(self) {
-  @run(@owners[0], "local", 4, "A", ["08:00"])
-  @run(@owners[1], "goods", 14, "C", ["07:30"])
+import server/scenarios { kill, start, wait }
+import /src/railway/line { Place }
+import /src/scenes {
+  Rivals, Stop, add_owner, buy_train, cash, column, origins_of, payments_in, refunds_of, run_of,
+  sign_up, with_server,
 }
 
 test "a train that has the line is the origin of the delay to one that waits for it"
@@ -113,8 +27,7 @@ test "a train that has the line is the origin of the delay to one that waits for
     expect column(sheet, "companies", "compensation_paid") == [0, crowns]
     expect column(sheet, "companies", "compensation_received") == [crowns, 0]
     expect column(sheet, "companies", "profit") == [hers, his]
-    expect column(rivals.owners[0].get(rivals.game), "owners", "cash")
-      == [6_600 + hers, 6_600 + his]
+    expect cash(rivals.owners[0], rivals.game) == [6_600 + hers, 6_600 + his]
 
     rivals.order("compensation_percent", 50)
     expect rivals.owners[0].get("{rivals.game}/days/1").body == sheet.body
@@ -124,7 +37,7 @@ test "a train that has the line is the origin of the delay to one that waits for
 test "a late start has the origins of the first minutes that the run before lost" with scenarios {
   with_server(() => {
     (ann, bo, cy) = (sign_up("ann"), sign_up("bo"), sign_up("cy"))
-    rivals = Rivals([ann, bo, cy])
+    rivals = Rivals([ann, bo, cy], compensation_percent: 100)
     rivals.run(ann, "local", 4, "A", ["08:00", "09:00"])
     rivals.run(bo, "local", 1, "A", ["07:50"])
     rivals.run(cy, "express", 1, "C", ["08:30"])
@@ -149,10 +62,10 @@ test "a queue's delay is traced to the train at its head" with scenarios {
         Place { name: "H", km: 20 },
         Place { name: "C", km: 30 },
       ],
+      compensation_percent: 100,
     )
 
-    plan = `{"from":"A","departures":[{"at":"07:40","stops":[{"place":"H","minutes":30}]}]}`
-    expect cy.put("{rivals.buy(cy, "goods", 1)}/timetable", plan).status() == 200
+    rivals.run(cy, "goods", 1, "A", ["07:40"], [Stop { place: "H", minutes: 30 }])
     for at in ["07:55", "08:05"] { rivals.run(bo, "local", 1, "A", [at]) }
     rivals.run(ann, "local", 4, "A", ["08:20"])
 
@@ -170,7 +83,7 @@ test "a queue's delay is traced to the train at its head" with scenarios {
 test "giving way stays with the train that was given way to, even if it's held" with scenarios {
   with_server(() => {
     (ann, bo, cy) = (sign_up("ann"), sign_up("bo"), sign_up("cy"))
-    rivals = Rivals([ann, bo, cy])
+    rivals = Rivals([ann, bo, cy], compensation_percent: 100)
     rivals.run(ann, "local", 4, "A", ["08:10"])
     rivals.run(bo, "goods", 14, "A", ["08:00"])
     rivals.run(cy, "goods", 1, "C", ["07:55"])
@@ -184,7 +97,7 @@ test "giving way stays with the train that was given way to, even if it's held" 
 test "a canceled run has origins too" with scenarios {
   with_server(() => {
     (ann, bo) = (sign_up("ann"), sign_up("bo"))
-    rivals = Rivals([ann, bo])
+    rivals = Rivals([ann, bo], compensation_percent: 100)
     rivals.run(ann, "local", 1, "A", ["23:05", "23:55"])
     rivals.run(bo, "goods", 14, "C", ["22:30"])
 
@@ -200,7 +113,7 @@ test "a canceled run has origins too" with scenarios {
 test "a train with the line to itself is the origin of all of its own delay" with scenarios {
   with_server(() => {
     ann = sign_up("ann")
-    rivals = Rivals([ann, sign_up("bo")])
+    rivals = Rivals([ann, sign_up("bo")], compensation_percent: 100)
     rivals.order("breakdown_percent", 100)
     rivals.run(ann, "local", 4, "A", ["08:00", "08:50"])
 
@@ -216,9 +129,9 @@ test "a train with the line to itself is the origin of all of its own delay" wit
 test "a company pays in full, even into debt, and keeps its pledge" with scenarios {
   with_server(() => {
     (ann, bo) = (sign_up("ann"), sign_up("bo"))
-    rivals = Rivals([ann, bo], days: 1)
+    rivals = Rivals([ann, bo], days: 1, compensation_percent: 100)
     rivals.run_local_and_goods()
-    for _ in 0..2 { _ = rivals.buy(bo, "goods", 8) }
+    for _ in 0..2 { _ = buy_train(bo, rivals.game, "goods", 8) }
     pledge = `{"place":"B","metres":300,"crowns":1000}`
     expect bo.post("{rivals.game}/pledges", pledge).status() == 200
     if each(true, false) { _ = rivals.play(1) } else { wait(15h) }
@@ -234,7 +147,7 @@ test "a company pays in full, even into debt, and keeps its pledge" with scenari
 test "the accounts add up the season so far, and keep a company that has left" with scenarios {
   with_server(() => {
     (ann, bo) = (sign_up("ann"), sign_up("bo"))
-    rivals = Rivals([ann, bo])
+    rivals = Rivals([ann, bo], compensation_percent: 100)
     rivals.run_local_and_goods()
     path = "{rivals.game}/accounts"
     expect bo.get(path).body == `{"days_run":0,"companies":[],"compensation":[]}`
@@ -265,9 +178,9 @@ test "the accounts add up the season so far, and keep a company that has left" w
 test "the accounts go by name, with the highest profit first and then by name" with scenarios {
   with_server(() => {
     (ann, bo, cy, di) = (sign_up("ann"), sign_up("bo"), sign_up("cy"), sign_up("di"))
-    var rivals = Rivals([cy, bo, ann])
+    var rivals = Rivals([cy, bo, ann], compensation_percent: 100)
     rivals.run(bo, "goods", 14, "C", ["07:30"])
-    for owner in [cy, ann] { _ = rivals.buy(owner, "local", 1) }
+    for owner in [cy, ann] { _ = buy_train(owner, rivals.game, "local", 1) }
     _ = rivals.play(1)
 
     expect bo.post("{rivals.game}/leave", "").status() == 204

@@ -1,13 +1,11 @@
 import tasks
 import server/scenarios { TestClient, becomes_true, kill, move_clock, start, wait }
-import /src/scenes { add_owner, ready, run_local, sign_up, start_game, with_server }
+import /src/scenes { Rivals, add_owner, ready, run_local, sign_up, start_game, with_server }
 
 // Ann's train leaves Foot at 08:00 and Bo's leaves Top at 08:05, so that Ann's waits for his at
 // Loop. Nothing breaks down.
-fn start_rivals(ann: TestClient, bo: TestClient) -> Text {
-  game = start_game(ann)
-  add_owner(ann, game, bo)
-  expect ann.patch("{game}/orders", `{"breakdown_percent":0}`).status() == 200
+fn two_locals(ann: TestClient, bo: TestClient) -> Text {
+  game = Rivals([ann, bo], scenes.test_line).game
   run_local(ann, game, "Foot", "08:00")
   run_local(bo, game, "Top", "08:05")
   game
@@ -26,7 +24,7 @@ fn books_after(days: Int) -> (Int, Int, Int) { (days, 6_600 + 96 * days, 6_600 +
 test "a day is run and paid each midnight" with scenarios {
   with_server(() => {
     ann = sign_up("ann")
-    game = start_rivals(ann, sign_up("bo"))
+    game = two_locals(ann, sign_up("bo"))
     expect ann.get(game).text_at("next_night") == "2027-03-02T00:00:00.000Z"
     wait(14h)
     expect books(ann, game) == books_after(0)
@@ -40,7 +38,7 @@ test "a day is run and paid each midnight" with scenarios {
 test "nights that were missed in an outage are made up" with scenarios {
   with_server(() => {
     ann = sign_up("ann")
-    game = start_rivals(ann, sign_up("bo"))
+    game = two_locals(ann, sign_up("bo"))
     kill()
     move_clock(24h * 3)
     start([])
@@ -52,7 +50,7 @@ test "nights that were missed in an outage are made up" with scenarios {
 test "whatever fails during the night, the day is paid exactly once" with scenarios {
   with_server(() => {
     ann = sign_up("ann")
-    game = start_rivals(ann, sign_up("bo"))
+    game = two_locals(ann, sign_up("bo"))
     simulate(() => {
       move_clock(15h)
       wait(5s)
@@ -94,7 +92,7 @@ test "a season ends after its last day, and then no more moves can be made" with
 test "a report has the earnings, the actual times, and who held up whom" with scenarios {
   with_server(() => {
     (ann, bo) = (sign_up("ann"), sign_up("bo"))
-    game = start_rivals(ann, bo)
+    game = two_locals(ann, bo)
     expect bo.get("{game}/days/1").status() == 404
     wait(15h)
 
@@ -137,7 +135,7 @@ test "two games with the same seed have the same breakdowns" with scenarios {
   with_server(() => {
     (ann, bo) = (sign_up("ann"), sign_up("bo"))
     games = [7, 7, 8].map(seed => {
-      game = start_rivals(ann, bo)
+      game = two_locals(ann, bo)
       _ = ann.patch("{game}/orders", "\{\"breakdown_percent\":100,\"seed\":{seed}}")
       game
     })
@@ -151,7 +149,7 @@ test "two games with the same seed have the same breakdowns" with scenarios {
 test "until its host chooses a seed, each game has breakdowns of its own" with scenarios {
   with_server(() => {
     (ann, bo) = (sign_up("ann"), sign_up("bo"))
-    games = [start_rivals(ann, bo), start_rivals(ann, bo)]
+    games = [two_locals(ann, bo), two_locals(ann, bo)]
     for game in games { _ = ann.patch("{game}/orders", `{"breakdown_percent":100}`) }
     wait(15h)
     bodies = games.map(game => ann.get("{game}/days/1").body)
@@ -163,7 +161,7 @@ test "a day is run early once every owner is ready, and the night then runs the 
     with scenarios {
   with_server(() => {
     (ann, bo) = (sign_up("ann"), sign_up("bo"))
-    game = start_rivals(ann, bo)
+    game = two_locals(ann, bo)
     expect ready(ann, game, 1).json_at("was_dispatched") == "false"
     expect ann.post("{game}/ready", `{"day":1,"is_ready":false}`).status() == 200
     expect ready(bo, game, 1).json_at("was_dispatched") == "false"
@@ -188,11 +186,11 @@ test "a rival can't change their plans and run the day on an earlier agreement" 
     game = start_game(ann, scenes.short_line)
     add_owner(ann, game, bo)
     (hers, his) = (scenes.buy_local(ann, game), scenes.buy_local(bo, game))
-    expect scenes.book(ann, hers, "A", "08:00").status() == 200
-    expect scenes.book(bo, his, "A", "12:00").status() == 200
+    expect scenes.book(ann, hers, "A", ["08:00"]).status() == 200
+    expect scenes.book(bo, his, "A", ["12:00"]).status() == 200
     expect ready(ann, game, 1).status() == 200
 
-    expect scenes.book(bo, his, "A", "07:59").status() == 200
+    expect scenes.book(bo, his, "A", ["07:59"]).status() == 200
     expect ready(bo, game, 1).json_at("was_dispatched") == "false"
     expect not is_ready(ann, game, 0)
     expect ready(ann, game, 1).json_at("was_dispatched") == "true"
@@ -208,7 +206,7 @@ test "readiness lapses when the plans change, and outlasts other moves" with sce
 
     train = scenes.buy_local(bo, game)
     expect bo.post("{game}/pledges", `{"place":"B","metres":300,"crowns":1000}`).status() == 200
-    expect scenes.book(bo, train, "B", "08:00").status() == 400
+    expect scenes.book(bo, train, "B", ["08:00"]).status() == 400
     expect bo.patch("{game}/orders", `{"breakdown_percent":5}`).status() == 403
     add_owner(ann, game, di)
     expect is_ready(ann, game, 0)
@@ -231,7 +229,7 @@ test "readiness lapses when the plans change, and outlasts other moves" with sce
 test "once an account is deleted, no day is run on its owner's readiness" with scenarios {
   with_server(() => {
     (ann, bo, cy) = (sign_up("ann"), sign_up("bo"), sign_up("cy"))
-    game = start_rivals(ann, bo)
+    game = two_locals(ann, bo)
     add_owner(ann, game, cy)
     for owner in [ann, bo] { expect ready(owner, game, 1).status() == 200 }
     simulate(only: [], () => {
@@ -245,10 +243,14 @@ test "when plans change just as the last owner is ready, no day is run on the ne
     with scenarios {
   with_server(() => {
     (ann, bo) = (sign_up("ann"), sign_up("bo"))
-    game = start_rivals(ann, bo)
+    game = two_locals(ann, bo)
     expect ready(bo, game, 1).status() == 200
     replies = simulate(only: [], () => tasks.map_index(2, i => {
-      if i == 0 { ready(ann, game, 1) } else { scenes.book(ann, "{game}/trains/1", "Top", "08:04") }
+      if i == 0 {
+        ready(ann, game, 1)
+      } else {
+        scenes.book(ann, "{game}/trains/1", "Top", ["08:04"])
+      }
     }))
 
     expect replies.all(reply => reply.status() == 200) and not is_ready(bo, game, 1)
@@ -260,7 +262,7 @@ test "whatever fails, owners who are ready at once and then retry run only that 
     with scenarios {
   with_server(() => {
     players = [sign_up("ann"), sign_up("bo")]
-    game = start_rivals(players[0], players[1])
+    game = two_locals(players[0], players[1])
     _ = simulate(() => tasks.map_index(3, i => ready(players[i % 2], game, 1)))
     for player in players { _ = ready(player, game, 1) }
     expect books(players[0], game) == books_after(1)
@@ -271,7 +273,7 @@ test "whatever fails, owners who are ready at once and then retry run only that 
 test "a forecast is the day as it would go with no breakdowns, and changes nothing" with scenarios {
   with_server(() => {
     (ann, bo) = (sign_up("ann"), sign_up("bo"))
-    game = start_rivals(ann, bo)
+    game = two_locals(ann, bo)
     _ = ann.patch("{game}/orders", `{"breakdown_percent":100}`)
     expected = bo.get("{game}/forecast").body
     expect books(ann, game) == books_after(0)
@@ -286,9 +288,8 @@ test "a forecast is the day as it would go with no breakdowns, and changes nothi
 fn hold_ups_behind(first: TestClient, second: TestClient, host: TestClient, game: Str) -> Text {
   run_local(first, game, "Foot", "08:00")
   run_local(second, game, "Foot", "08:25")
-  expect host.post("{game}/trains", `{"name":"Tub","kind":"goods","wagons":9}`).status() == 201
-  plan = `{"from":"Foot","departures":[{"at":"08:26"}]}`
-  expect host.put("{game}/trains/3/timetable", plan).status() == 200
+  goods = scenes.buy_train(host, game, "goods", 9, "Tub")
+  expect scenes.book(host, goods, "Foot", ["08:26"]).status() == 200
   host.get("{game}/forecast").json_at("hold_ups")
 }
 

@@ -3,16 +3,14 @@
 import server/scenarios { Reply }
 import /src/railway/line
 import /src/railway/timetable { clock, midnight }
-import /src/scenes { sign_up, with_server }
-import ./compensation { Rivals, Stop, run_of }
+import /src/scenes { Rivals, Stop, run_of, sign_up, with_server }
 
 fn every_two_hours(first: Int) -> List<Text> {
   List.filled_by((midnight - first).ceil_div(120), i => clock(first + 120 * i))
 }
 
-// Runs day 1 with no compensation. Nothing breaks down, so the forecast and a trial are the same.
+// Runs day 1. Nothing breaks down, so the forecast and a trial are the same.
 fn first_day(rivals: Rivals) -> Reply {
-  rivals.order("compensation_percent", 0)
   foreseen = ["", "?trial=1"].map(query => rivals.owners[0].get("{rivals.game}/forecast{query}"))
   sheet = rivals.play(1)
   expect foreseen.all(reply => reply.body == sheet.body)

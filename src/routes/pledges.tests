@@ -1,16 +1,11 @@
 import json
 import tasks
 import server/scenarios { Reply, TestClient }
-import /src/scenes { add_owner, buy_local, sign_up, start_game, with_server }
+import /src/scenes { add_owner, buy_local, cash, sign_up, start_game, with_server }
 
 fn put_up(owner: TestClient, game: Str, place: Str, metres: Int, crowns: Int) -> Reply {
   body = json.object().put("place", place).put("metres", metres).put("crowns", crowns)
   owner.post("{game}/pledges", body.finish())
-}
-
-fn cash(owner: TestClient, game: Str) -> List<Int> {
-  shown = owner.get(game)
-  List.filled_by(shown.int_at("owners.size"), i => shown.int_at("owners.{i}.cash"))
 }
 
 test "two owners pool their money for a new siding" with scenarios {

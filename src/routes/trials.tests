@@ -1,8 +1,10 @@
 // Trying the next day with breakdowns, on days that were worked out by hand.
 import tasks
 import server/scenarios { Reply, TestClient, anonymous, kill, start }
-import /src/scenes { ready, sign_up, with_server }
-import ./compensation { Rivals, column, origins_of, payments_in, refunds_of, run_of }
+import /src/scenes {
+  Rivals, Stop, book, column, origins_of, payments_in, ready, refunds_of, run_of, sign_up,
+  with_server,
+}
 
 fn ask(owner: TestClient, game: Str, trial: Int) -> Reply {
   owner.get("{game}/forecast?trial={trial}")
@@ -10,15 +12,15 @@ fn ask(owner: TestClient, game: Str, trial: Int) -> Reply {
 
 // Ann's local has the line to itself.
 fn lone_local(ann: TestClient, bo: TestClient, breakdown_percent: Int) -> Rivals {
-  rivals = Rivals([ann, bo])
+  rivals = Rivals([ann, bo], compensation_percent: 100)
   rivals.run(ann, "local", 4, "A", ["08:00"])
   rivals.order("breakdown_percent", breakdown_percent)
   rivals
 }
 
-// Ann's local waits for Bo's goods train to clear the line.
+// Ann's local waits for Bo's goods train to clear the line, and he compensates her in full.
 fn local_and_goods(ann: TestClient, bo: TestClient, breakdown_percent: Int) -> Rivals {
-  rivals = Rivals([ann, bo])
+  rivals = Rivals([ann, bo], compensation_percent: 100)
   rivals.run_local_and_goods()
   rivals.order("breakdown_percent", breakdown_percent)
   rivals
@@ -102,8 +104,8 @@ test "a new timetable meets the same bad luck" with scenarios {
     rivals = lone_local(ann, bo, 100)
     noted = breakdown_of(ask(ann, rivals.game, 7), 1)
 
-    plan = `{"from":"A","departures":[{"at":"10:00","stops":[{"place":"B"}]}]}`
-    expect ann.put("{rivals.game}/trains/1/timetable", plan).status() == 200
+    expect book(ann, "{rivals.game}/trains/1", "A", ["10:00"], [Stop { place: "B" }]).status()
+      == 200
     rivals.run(bo, "goods", 14, "C", ["07:30"])
     sheet = ask(ann, rivals.game, 7)
     expect sheet.int_at("runs.size") == 2 and breakdown_of(sheet, 1) == noted
