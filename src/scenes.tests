@@ -90,6 +90,10 @@ pub fn ready(owner: TestClient, game: Str, day: Int) -> Reply {
   owner.post("{game}/ready", json.object().put("day", day).finish())
 }
 
+pub fn is_refused(reply: Reply, status: Int, code: Str) -> Bool {
+  reply.status() == status and reply.text_at("error") == code
+}
+
 // Each owner's cash, in the order that they joined.
 pub fn cash(owner: TestClient, game: Str) -> List<Int> { column(owner.get(game), "owners", "cash") }
 

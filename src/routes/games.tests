@@ -1,5 +1,5 @@
 import server/scenarios { TestClient, becomes_true, kill, start, wait }
-import /src/scenes { sign_up, start_game, with_server }
+import /src/scenes { is_refused, sign_up, start_game, with_server }
 
 test "a game survives a crash, and a stranger can't see it" with scenarios {
   with_server(() => {
@@ -108,5 +108,31 @@ test "an owner who leaves before the last day isn't in the final standings" with
     for owner in [ann, cy] { _ = scenes.ready(owner, game, 1) }
     expect ann.get(game).json_at("final_standings")
       == `[{"company":"cy rail","worth":10000,"position":1},{"company":"ann rail","worth":9375,"position":2}]`
+  })
+}
+
+test "an owner who isn't the host is told so, before their orders are looked at" with scenarios {
+  with_server(() => {
+    (ann, bo) = (sign_up("ann"), sign_up("bo"))
+    game = start_game(ann)
+    scenes.add_owner(ann, game, bo)
+    refusal = bo.patch("{game}/orders", `{"breakdown_percent":101}`)
+    expect is_refused(refusal, 403, "not_host")
+    expect ann.patch("{game}/orders", `{"breakdown_percent":101}`).status() == 400
+  })
+}
+
+test "a member who plays 20 games has to leave one to start or join another" with scenarios {
+  with_server(() => {
+    (ann, cy) = (sign_up("ann"), sign_up("cy"))
+    (hers, his) = (start_game(ann), List.filled_by(20, _ => start_game(cy)))
+    expect scenes.invite(ann, hers, "cy").status() == 204
+    for refusal in [cy.post("/games", `{"name":"More","company":"Co"}`), scenes.join(cy, hers)] {
+      expect refusal.status() == 409
+      expect refusal.text_at("message") == "You can play at most 20 games. Leave one first."
+    }
+
+    expect cy.post("{his[0]}/leave", "").status() == 204
+    expect scenes.join(cy, hers).status() == 201
   })
 }

@@ -1,7 +1,10 @@
 import json
 import tasks
 import server/scenarios { Reply, TestClient }
-import /src/scenes { add_owner, buy_local, cash, sign_up, start_game, with_server }
+import /src/railway/line { Line, Place }
+import /src/scenes {
+  Rivals, add_owner, buy_local, cash, is_refused, sign_up, start_game, with_server,
+}
 
 fn put_up(owner: TestClient, game: Str, place: Str, metres: Int, crowns: Int) -> Reply {
   body = json.object().put("place", place).put("metres", metres).put("crowns", crowns)
@@ -66,5 +69,38 @@ test "when two owners finish a pool at once, only one of them pays" with scenari
       () => tasks.map_index(2, i => put_up(owners[i], game, "Loop", 200, 2_500).status()),
     )
     expect statuses.sorted() == [200, 409] and cash(owners[0], game).sorted() == [7_500, 10_000]
+  })
+}
+
+test "an owner in debt can lower a pledge and run their trains, but can't spend" with scenarios {
+  with_server(() => {
+    ann = sign_up("ann")
+    deserted: Line = scenes.short_line.map(place => Place { ..place, passengers: 0 })
+    rivals = Rivals([ann], deserted)
+    game = rivals.game
+    rivals.run(ann, "express", 12, "A", ["08:00"])
+    expect put_up(ann, game, "B", 300, 1_700).status() == 200 and cash(ann, game) == [0]
+    _ = rivals.play(1)
+    expect cash(ann, game) == [-62]
+
+    expect is_refused(put_up(ann, game, "B", 300, 1_701), 409, "not_enough_cash")
+    purchase = ann.post("{game}/trains", `{"name":"Tub","kind":"goods","wagons":1}`)
+    expect is_refused(purchase, 409, "not_enough_cash")
+    expect put_up(ann, game, "B", 300, 1_690).status() == 200 and cash(ann, game) == [-52]
+
+    expect rivals.play(2).json_at("runs.0.is_canceled") == "false"
+    expect cash(ann, game) == [-114]
+  })
+}
+
+test "a pledge can name its place in any case" with scenarios {
+  with_server(() => {
+    ann = sign_up("ann")
+    game = start_game(ann, line.the_hills)
+    expect put_up(ann, game, "sUMMIT", 200, 100).status() == 200
+
+    shown = ann.get(game)
+    expect shown.text_at("places.5.name") == "Summit"
+    expect shown.json_at("places.5.next_work.pledges") == `[{"company":"ann rail","crowns":100}]`
   })
 }

@@ -1,6 +1,6 @@
 import tasks
 import server/scenarios
-import /src/scenes { add_owner, buy_local, sign_up, start_game, with_server }
+import /src/scenes { add_owner, buy_local, is_refused, sign_up, start_game, with_server }
 
 test "a train costs its price, and sells for three quarters of it" with scenarios {
   with_server(() => {
@@ -65,5 +65,19 @@ test "a timetable that can't be kept is refused, with the reason" with scenarios
       reply = ann.put(path, body)
       expect reply.status() == 400 and reply.contains(reason)
     }
+  })
+}
+
+test "a timetable can name its places in any case, and is shown with their own" with scenarios {
+  with_server(() => {
+    ann = sign_up("ann")
+    path = "{buy_local(ann, start_game(ann, line.the_hills))}/timetable"
+    once = `{"from":"HIGHCROSS","departures":[{"at":"08:00","stops":[{"place":"summit"}]}]}`
+    booked = ann.put(path, once)
+    expect booked.status() == 200 and booked.text_at("timetable.from") == "Highcross"
+    expect booked.text_at("timetable.departures.0.stops.0.place") == "Summit"
+
+    twice = once.replace(`{"place":"summit"}`, `{"place":"summit"},{"place":"Summit"}`)
+    expect is_refused(ann.put(path, twice), 400, "bad_stop")
   })
 }
