@@ -3,10 +3,10 @@
 import json
 import random
 import ./game { Owner, Standing, Train }
-import ./railway/audit
 import ./railway/dispatch { Service }
 import ./railway/line
 import ./railway/orders { Orders, Percent, Trial }
+import ./railway/random_days
 import ./railway/stock { Kind, Stock }
 import ./railway/timetable { Departure, Timetable }
 import ./routes/sheets
@@ -590,7 +590,7 @@ test "a day is run early only on the plans that each owner last agreed to" (seed
 // Those seasons have too few trains for much delay. In this game, up to four rivals share a
 // generated day's trains.
 fn busy_game(seed: u64) -> Game {
-  day = audit.small_day(seed)
+  day = random_days.small_day(seed)
   var game = Game.new("Busy", day.places, season(), 0, "ann", "ann rail")
   game.orders = day.given
   for guest in accounts[1..4] {
@@ -650,13 +650,13 @@ test "in a trial, each run keeps its breakdown when times, stops and the other t
   for edit owner in game.owners {
     owner.trains.retain(_ => rng.chance(0.7))
     for edit train in owner.trains {
-      plan = audit.random_service(edit rng, game.places, train.number, rng.below(900), 5)
+      plan = random_days.random_service(edit rng, game.places, train.number, rng.below(900), 5)
       train.stock = plan.stock  // The new times are only sure to suit this.
       train.timetable.departures = plan.timetable.departures
     }
   }
 
-  Service { train, stock, timetable } = audit.random_service(edit rng, game.places, 99, 0, 5)
+  Service { train, stock, timetable } = random_days.random_service(edit rng, game.places, 99, 0, 5)
   game.owners[0].trains.insert(0, Train { number: train, name: "Tub", stock, timetable })
   for run, breakdowns in breakdowns_in(game.trial(trial)) {
     if before.get(run) is some(earlier) { expect breakdowns == earlier }

@@ -1,89 +1,16 @@
 // Checks the spec's rules on generated days. It works from the times that owners are shown, and
 // shares nothing with the signals or the journal, so it would notice if the dispatcher misused
 // them.
-import random
-import ./blame { Day, Span, fits }
-import ./dispatch { Run, Service }
-import ./line { Line, Place }
-import ./orders { Breakdown, Orders }
+import ./blame
+import ./dispatch { Run }
+import ./line { Line }
+import ./orders { Breakdown }
 import ./patience
-import ./stock { Kind, Stock }
-import ./timetable { Call, Departure, Stop, Timetable }
-
-// How much there is in a generated day.
-data Scale { places: Int, trains: Int, most_departures: Int }
-
-// Many short sidings and bunched departures, so that trains get in each other's way.
-pub fn random_line(edit rng: random.Rng, count: Int) -> Line {
-  widest_gap = min([3, 20, 20][rng.below(3)], line.max_km / (count - 1))
-  var places = List<Place>(), km = 0
-  for i in 0..count {
-    is_yard = i == 0 or i == count - 1
-    siding = if is_yard { 0 } else { [0, 100, 100, 200, 200, 600][rng.below(6)] }
-    places.push(Place { name: "Place {i}", km, siding, passengers: 60, tonnes: 30 })
-    km += rng.between(1, widest_gap)
-  }
-
-  places
-}
-
-pub fn random_service(
-  edit rng: random.Rng,
-  places: Line,
-  train: Int,
-  start: Int,
-  runs: Int,
-) -> Service {
-  stock = Stock { kind: Kind.all[rng.below(3)], wagons: [1, 4, 4, 5, 9, 29][rng.below(6)] }
-  var plan = Timetable { heading: if rng.chance(0.5) { :up } else { :down } }
-  var at = start + rng.below(60)
-  (stop_chance, longest_stop) = [(0.3, 30), (0.3, 30), (0.1, 3), (0.9, 3)][rng.below(4)]
-  for _ in 0..runs {
-    if at >= 1_440 { break }
-    var stops = List<Stop>()
-    for place in 1..places.size - 1 {
-      if rng.chance(stop_chance) {
-        stops.push(Stop { place, minutes: rng.between(1, longest_stop) })
-      }
-    }
-
-    plan.departures.push(Departure { at, stops })
-    at = plan.paths(places, stock.kind)[plan.departures.size - 1].arrives() + rng.between(10, 40)
-  }
-
-  Service { train, stock, timetable: plan }
-}
-
-fn random_day(edit rng: random.Rng, scale: Scale) -> Day {
-  places = random_line(edit rng, scale.places)
-  start = [0, 600, 1_200][rng.below(3)]
-  var services = List<Service>()
-  for i in 0..scale.trains {
-    runs = rng.between(0, scale.most_departures)
-    services.push(random_service(edit rng, places, 10 + i, start, runs))
-  }
-
-  // A game lists its trains by owner, so their numbers are in no order.
-  rng.shuffle(edit services)
-  var priorities: List<Kind> = [:express, :local, :goods]
-  rng.shuffle(edit priorities)
-  given = Orders { priorities, breakdown_percent: [0, 20, 100][rng.below(3)], seed: rng.below(99) }
-  Day { number: rng.between(1, 365), places, services, given }
-}
-
-pub fn small_day(seed: u64) -> Day {
-  var rng = random.new(seed)
-  scale = Scale { places: rng.between(2, 9), trains: rng.between(1, 12), most_departures: 5 }
-  random_day(edit rng, scale)
-}
+import ./random_days { Day, day_of_any_size, largest_day, small_day }
+import ./spans { Span, fits, route_from }
+import ./timetable { Call }
 
 test "a generated day keeps every rule" (seed: u64) { audit(small_day(seed)) }
-
-pub fn day_of_any_size(seed: u64) -> Day {
-  var rng = random.new(seed)
-  scale = Scale { places: rng.between(2, 24), trains: rng.between(1, 32), most_departures: 12 }
-  random_day(edit rng, scale)
-}
 
 test "a generated day of any size keeps every rule" (seed: u64) {
   set_time_limit(3m)
@@ -96,8 +23,7 @@ test "a day on which an express is ready just at midnight keeps every rule" {
 
 test "a day with 24 places and 32 trains keeps every rule" {
   set_time_limit(3m)
-  var rng = random.new(each(0..8))
-  audit(random_day(edit rng, Scale { places: 24, trains: 32, most_departures: 12 }))
+  audit(largest_day(u64(each(0..8))))
 }
 
 fn audit(day: Day) {
@@ -244,7 +170,7 @@ fn is_in_the_way(other: Run, minute: Int, run: Run, place: Int) -> Bool {
 fn expect_blamed_train_needed_the_route(places: Line, run: Run, metres: Int, runs: [Run]) {
   for delay in run.delays {
     blamed = delay.cause.blamed_train() else continue
-    route = blame.route_from(places, delay.place, run.heading, metres)
+    route = route_from(places, delay.place, run.heading, metres)
     left = run.actual.first_where(call => call.place == delay.place)?.departs
     var uses = List<Call>()
     for other in runs.filter(it => it.train == blamed) {

@@ -1,6 +1,6 @@
-import ./audit
 import ./dispatch { Service }
 import ./orders { Orders }
+import ./random_days
 import ./stock { Wagons }
 import ./timetable { Departure, DepartureTime, Stop, Timetable }
 
@@ -129,7 +129,7 @@ fn journeys(line: Line, runs: [Run], stocks: [Stock]) -> List<List<Int>> {
 }
 
 test "on a generated day, each run is paid for just those who boarded it" (seed: u64) {
-  day = audit.small_day(seed)
+  day = random_days.small_day(seed)
   runs = dispatch.run_day(day.places, day.services, day.given, day.number)
   fleet = Map.of(day.services, service => (service.train, service.stock))
   stocks = runs.map(run => fleet[run.train])

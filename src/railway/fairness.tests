@@ -1,11 +1,10 @@
 // What mustn't make any difference to an owner's day. Each test compares two days, and knows
 // nothing of the rules of priority, so it doesn't share their mistakes as blame.tests would.
 import random
-import ./audit
-import ./blame { Day }
 import ./dispatch { Service }
 import ./line { Line, Place }
 import ./orders { Orders }
+import ./random_days { Day }
 import ./stock { Kind, Stock }
 import ./timetable { midnight }
 
@@ -16,10 +15,10 @@ const longest_wagons = 29
 fn day_with_a_shut_in_train(seed: u64) -> Day {
   var rng = random.new(seed)
   count = rng.between(3, 9)
-  places: Line = audit.random_line(edit rng, count)
+  places: Line = random_days.random_line(edit rng, count)
     .map(place => Place { ..place, siding: min(place.siding, 200) })
 
-  var first = audit.random_service(edit rng, places, 1, 0, 1)
+  var first = random_days.random_service(edit rng, places, 1, 0, 1)
   first.stock.wagons = longest_wagons
   path = first.timetable.paths(places, first.stock.kind)[0]
   start = midnight - (path.arrives() - path.departs()) + [0, rng.below(20)][rng.below(2)]
@@ -32,7 +31,7 @@ fn day_with_a_shut_in_train(seed: u64) -> Day {
   var services: List<Service> = [first]
   for train in 2..10 {
     after = rng.between(min(start + 1, midnight), midnight)
-    services.push(audit.random_service(edit rng, places, train, after, 2))
+    services.push(random_days.random_service(edit rng, places, train, after, 2))
   }
 
   services[1].stock.wagons = longest_wagons
@@ -50,7 +49,7 @@ test "a train that's shut in its yard until midnight changes nobody else's day" 
 
 // A game lists its trains by owner, in the order that they joined.
 test "the order that the trains are listed in changes no time and no blame" (seed: u64) {
-  Day { number, places, services, given } = audit.small_day(seed)
+  Day { number, places, services, given } = random_days.small_day(seed)
   var rng = random.new(seed), shuffled = copy services
   rng.shuffle(edit shuffled)
   expect dispatch.run_day(places, shuffled, given, number)

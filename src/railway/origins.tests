@@ -1,7 +1,6 @@
 // Checks origins against a slow model, which takes the rules one minute at a time.
-import ./audit
-import ./blame { Day }
 import ./journal { Cause }
+import ./random_days { Day }
 
 // The cause of a minute in which a train was held for another, if it was.
 fn held_by(runs: [Run], train: Int, minute: Int) -> Cause? {
@@ -61,10 +60,10 @@ fn expect_origins_of_model(day: Day) {
 }
 
 test "each late minute of a generated day has the origin that the rules give it" (seed: u64) {
-  expect_origins_of_model(audit.small_day(seed))
+  expect_origins_of_model(random_days.small_day(seed))
 }
 
 test "so has each late minute of a day of any size" (seed: u64) {
   set_time_limit(3m)
-  expect_origins_of_model(audit.day_of_any_size(seed))
+  expect_origins_of_model(random_days.day_of_any_size(seed))
 }

@@ -1,9 +1,10 @@
 // Checks that a train that has been held for half an hour isn't overtaken. It reads only the times,
 // and never asks why a train was held, so it doesn't share a mistake in the rules of priority as
 // blame.tests would.
-import ./blame { Day, Span, fits }
 import ./dispatch { Run }
 import ./orders
+import ./random_days { Day }
+import ./spans { Span, fits, route_from }
 
 // A run's wait at a place that fits it, and the route that it was given at `until`.
 data Wait { run: Int, call: Int, since: Int, until: Int, lot: u64, route: Span }
@@ -28,7 +29,7 @@ fn waits_in(day: Day, runs: [Run]) -> List<Wait> {
         since: at.arrives + stop,
         until: at.departs,
         lot: orders.lot(day.number, run.train),
-        route: blame.route_from(day.places, at.place, run.heading, metres),
+        route: route_from(day.places, at.place, run.heading, metres),
       })
     }
   }

@@ -1,10 +1,10 @@
 // What's proved and audited of a day's runs is only of use if owners are shown those same runs.
-import /src/railway/audit
 import /src/railway/orders { Orders, Percent }
+import /src/railway/random_days
 import /src/railway/report { Entry }
 
 fn generated_report(seed: u64, percent: Percent = 100) -> Report {
-  day = audit.small_day(seed)
+  day = random_days.small_day(seed)
   trains = day.services.map(service => {
     (train, stock) = (service.train, service.stock)
     (Entry { train, name: "Tank", company: "Co {train % 3}", stock }, service.timetable)
