@@ -1,16 +1,10 @@
 // These tests break each rule in `State.rules` on purpose. The routes never do, so nothing else
 // would notice if a rule were weakened or removed.
-import json
-import random
-import ./game { Owner, Standing, Train }
-import ./railway/dispatch { Service }
+import ./game { Owner }
 import ./railway/line
-import ./railway/orders { Orders, Percent, Trial }
-import ./railway/random_days
-import ./railway/stock { Kind, Stock }
+import ./railway/stock { Stock }
 import ./railway/timetable { Departure, Timetable }
-import ./routes/sheets
-import ./sample_games { anns_game, players, season }
+import ./sample_games { anns_game, finished_game, season }
 
 // A State that has just this game, whose id is "g".
 pub fn state_with(game: Game) -> State {
@@ -21,10 +15,18 @@ pub fn state_with(game: Game) -> State {
 
 pub fn game_in(state: State) -> Game { state.games.get("g") else panic("it hasn't been deleted") }
 
+// Edits the stored game directly, with none of `State.edit_game`'s checks.
+pub fn tamper(edit state: State, change: fn(edit Game) fails error.Error) {
+  _ = state.games.update("g", game => change(edit game))
+}
+
+// Leaves a day with only its report, as an older server would have saved it.
+pub fn drop_totals(edit state: State, day: Int) { state.accounts.remove(("g", day)) }
+
 // Runs the night as if it were long overdue, so that it's left to the rules to refuse an early one.
-fn State.run_a_night(edit self, id: Str) {
+pub fn run_a_night(edit state: State, id: Str = "g") {
   var tx = saved_state.fake_tx("", Moment.epoch() + 24h * 365)
-  @run_night(edit tx, id)
+  state.run_night(edit tx, id)
 }
 
 // Returns the rule that's broken if `member` makes this edit to a State that has Ann's game. Bo has
@@ -48,8 +50,8 @@ fn broken_rule(
   }
 
   before.add_game("g", game)
-  before.run_a_night("g")
-  _ = before.games.update("g", stored => stored.owners[1].is_ready = is_bo_ready)
+  run_a_night(edit before)
+  tamper(edit before, stored => stored.owners[1].is_ready = is_bo_ready)
   var after = copy before, tx = saved_state.fake_tx(member, Moment.epoch() + 1h * after_hours)
   make_edit(edit after)
   saved_state.run_rules(before, after, edit tx)
@@ -65,12 +67,12 @@ fn is_allowed(
 }
 
 fn may_edit(member: Str, change: fn(edit Game) fails error.Error) -> Bool {
-  is_allowed(member, state => { _ = state.games.update("g", game => change(edit game)) })
+  is_allowed(member, state => tamper(edit state, change))
 }
 
 // Whether the edit is refused by the rule whose name has these words.
 fn breaks(words: Str, member: Str, change: fn(edit Game) fails error.Error) -> Bool {
-  broken = broken_rule(member, state => { _ = state.games.update("g", game => change(edit game)) })
+  broken = broken_rule(member, state => tamper(edit state, change))
   broken is some(rule) and rule.contains(words)
 }
 
@@ -113,8 +115,8 @@ test "nobody else spends an owner's money or moves their trains" {
 
   // Bo's readiness can only lapse along with everyone's.
   broken = broken_rule("ann", is_bo_ready: true, make_edit: state => {
-    _ = state.games.update(
-      "g",
+    tamper(
+      edit state,
       game => for edit owner in game.owners { owner.is_ready = owner.member == "ann" },
     )
   })
@@ -157,8 +159,8 @@ test "no siding comes free with joining, leaving or a night" {
   })
 
   expect not is_allowed("", state => {
-    state.run_a_night("g")
-    _ = state.games.update("g", game => game.places[2].siding = 300)
+    run_a_night(edit state)
+    tamper(edit state, game => game.places[2].siding = 300)
   }, 48)
 }
 
@@ -176,7 +178,7 @@ test "the owner whose readiness runs the day is paid what its report says" {
   broken = broken_rule("ann", is_bo_ready: true, make_edit: state => {
     expect state.set_ready(saved_state.fake_tx("ann", Moment.epoch()), "g", 2, true)
     expect state.report_for("ann", "g", 2).profit_of("Ann & Co") > 0
-    _ = state.games.update("g", game => game.owners[0].cash += extra)
+    tamper(edit state, game => game.owners[0].cash += extra)
   })
 
   expect (broken is some(rule) and rule.contains("what they earned")) == (extra != 0)
@@ -221,15 +223,15 @@ test "no company's name is given to a second owner" {
 test "days are run one at a time, when due or agreed, and each has a report" {
   expect not is_allowed("ann", state => {
     tx = saved_state.fake_tx("ann", Moment.epoch())
-    _ = state.games.update("g", game => game.owners[1].is_ready = true)
+    tamper(edit state, game => game.owners[1].is_ready = true)
     expect state.set_ready(tx, "g", 2, true)
   })
 
-  expect is_allowed("", state => state.run_a_night("g"), 48)
-  expect not is_allowed(each("", "ann"), state => state.run_a_night("g"), 47)
-  expect not is_allowed("", state => for _ in 0..2 { state.run_a_night("g") }, 99)
+  expect is_allowed("", state => run_a_night(edit state), 48)
+  expect not is_allowed(each("", "ann"), state => run_a_night(edit state), 47)
+  expect not is_allowed("", state => for _ in 0..2 { run_a_night(edit state) }, 99)
   expect not is_allowed("", state => {
-    _ = state.games.update("g", game => { _ = game.run_night() })
+    tamper(edit state, game => { _ = game.run_night() })
   }, 48)
 }
 
@@ -237,15 +239,15 @@ test "a night moves on by 24 hours when it's run, and at no other time" {
   expect breaks("one at a time", "ann", game => game.season.next_night += each(-1h, 24h))
   expect breaks("one at a time", "ann", game => game.season.days = each(1, 31))
   expect not is_allowed(each("", "ann"), state => {
-    state.run_a_night("g")
-    _ = state.games.update("g", game => game.season.next_night += each(-24h, 24h))
+    run_a_night(edit state)
+    tamper(edit state, game => game.season.next_night += each(-24h, 24h))
   }, 48)
 }
 
 test "a night pays what its report says" {
   expect not is_allowed("", state => {
-    state.run_a_night("g")
-    _ = state.games.update("g", game => game.owners[0].cash += 1)
+    run_a_night(edit state)
+    tamper(edit state, game => game.owners[0].cash += 1)
   }, 48)
 }
 
@@ -264,7 +266,7 @@ fn change_plans(edit game: Game) {
 test "a change of plans runs no day, and leaves nobody ready" {
   runs_day = each(true, false)
   broken = broken_rule("ann", is_bo_ready: true, make_edit: state => {
-    _ = state.games.update("g", game => {
+    tamper(edit state, game => {
       change_plans(edit game)
       for edit owner in game.owners { owner.is_ready = owner.member == "bo" }
     })
@@ -278,74 +280,16 @@ test "a change of plans runs no day, and leaves nobody ready" {
   expect broken is some(rule) and rule.contains("change of plans")
 }
 
-// Bo has won a season of one day. With `is_kept` false, it's as an older server would have saved
-// it.
-fn finished_game(is_kept: Bool) -> State {
-  var state = State {}, game = anns_game()
-  game.season.days = 1
-  game.invite("ann", "bo")
-  game.join("bo", "Bo & Co")
-  _ = game.buy_train("ann", "Tank", Stock { kind: :local, wagons: 1 })
-  _ = game.run_night()
-  if not is_kept { game.kept_standings = none }
-  state.add_game("g", game)
-  state
-}
-
 test "a season's final standings never change" {
-  before = finished_game(is_kept: each(true, false))
+  before = state_with(finished_game(is_kept: each(true, false)))
   var after = copy before, tx = saved_state.fake_tx("bo", Moment.epoch())
-  _ = after.games.update("g", game => {
+  tamper(edit after, game => {
     game.leave("bo")
     game.kept_standings = each(none, some([]))
   })
 
   saved_state.run_rules(before, after, edit tx)
   expect tx.broken_rule is some(rule) and "{rule}".contains("final standings")
-}
-
-test "a season that ended before standings were kept gets them from its owners, for good" {
-  before = finished_game(is_kept: false)
-  standings: List<Standing> = [
-    Standing { company: "Bo & Co", worth: 10_000, position: 1 },
-    Standing { company: "Ann & Co", worth: 9_375, position: 2 },
-  ]
-
-  expect before.game_for("ann", "g").final_standings() == standings
-  var after = copy before, tx = saved_state.fake_tx("bo", Moment.epoch())
-  after.remove_member(edit tx, "bo")
-  saved_state.run_rules(before, after, edit tx)
-  expect tx.broken_rule is none and after.game_for("ann", "g").final_standings() == standings
-}
-
-test "a name that was taken again before names were kept stays with its new owner" {
-  var before = State {}, game = anns_game()
-  stock = Stock { kind: :local, wagons: 2 }
-  for guest in ["bo", "cy", "di"] { game.invite("ann", guest) }
-  before.add_game("g", game)
-  for guest in ["bo", "cy"] {
-    _ = before.games.update("g", stored => {
-      if guest == "cy" { stored.leave("bo") }
-      stored.retired_names.clear()  // This is how an older server saved it.
-      stored.join(guest, "Bo Slate")
-      number = stored.buy_train(guest, "Tank", stock).number
-      _ = stored.set_timetable(guest, number, Timetable { departures: [Departure { at: 480 }] })
-    })
-
-    before.run_a_night("g")
-  }
-
-  var after = copy before, tx = saved_state.fake_tx("", Moment.epoch() + 72h)
-  after.run_night(edit tx, "g")
-  saved_state.run_rules(before, after, edit tx)
-  expect tx.broken_rule is none and after.game_for("cy", "g").owner("cy").company == "Bo Slate"
-  expect after.report_for("cy", "g", 1) == before.report_for("cy", "g", 1)
-  expect after.accounts_for("cy", "g").companies.map(it => it.profit)
-    == [[1, 2, 3].sum(day => after.report_for("cy", "g", day).profit_of("Bo Slate"))]
-
-  var later = after.game_for("cy", "g")
-  later.leave("cy")
-  expect later.join("di", "Bo Slate") fails error.Error { status: 409, .. }
 }
 
 test "a report is written once, and kept as long as its game" {
@@ -369,126 +313,11 @@ test "a removed member's game is deleted, and nobody else's is" {
   var state = State {}, tx = saved_state.fake_tx("ann", Moment.epoch())
   state.add_game("a", anns_game())
   state.add_game("b", Game.new("Dales", line.the_hills, season(), 0, "bo", "Bo & Co"))
-  state.run_a_night("b")
-  for _ in 0..25 { state.run_a_night("a") }
+  run_a_night(edit state, "b")
+  for _ in 0..25 { run_a_night(edit state, "a") }
   state.remove_member(edit tx, "ann")
   for _ in 0..3 { state.sweep(edit tx, "a") }
   expect state.sweeps.size() == 0
   expect state.games.all().keys() == ["b"] and state.reports.all().keys() == [("b", 1)]
   expect state.accounts.all().keys() == [("b", 1)]
-}
-
-// Random seasons have too few trains for much delay. In this game, up to four rivals share a
-// generated day's trains.
-fn busy_game(seed: u64) -> Game {
-  day = random_days.small_day(seed)
-  var game = Game.new("Busy", day.places, season(), 0, "ann", "ann rail")
-  game.orders = day.given
-  for guest in players[1..4] {
-    game.owners.push(Owner { member: guest, company: "{guest} rail" })
-  }
-
-  for i, service in day.services {
-    (number, stock, timetable) = (service.train, service.stock, service.timetable)
-    game.owners[i % 4].trains.push(Train { number, name: "Tank", stock, timetable })
-    game.trains_bought = max(game.trains_bought, number)
-  }
-
-  game
-}
-
-test "a night leaves the owners with as much between them as it would with no compensation" (
-  seed: u64,
-  percent: Percent,
-) {
-  var before = State {}, without = busy_game(seed), game = copy without
-  game.orders.compensation_percent = percent
-  before.add_game("g", game)
-  var after = copy before, tx = saved_state.fake_tx("", game.season.next_night)
-  after.run_night(edit tx, "g")
-  saved_state.run_rules(before, after, edit tx)
-  expect tx.broken_rule is none
-
-  _ = without.run_night()
-  expect after.game_for("ann", "g").owners.sum(owner => owner.cash)
-    == without.owners.sum(owner => owner.cash)
-}
-
-// The place and the minutes of each run's breakdown, by its train and which of its runs it is. It
-// leaves out canceled runs, which never get the chance.
-fn breakdowns_in(report: Report) -> Map<(Int, Int), List<(Int, Int)>> {
-  var found = Map<(Int, Int), List<(Int, Int)>>()
-  for train, runs in report.runs.map(paid => paid.run).group_by(run => run.train) {
-    for nth, run in runs {
-      if run.is_canceled() { continue }
-      found[(train, nth)] = run.delays
-        .filter(delay => delay.cause is :breakdown)
-        .map(delay => (delay.place, delay.minutes()))
-    }
-  }
-
-  found
-}
-
-test "in a trial, each run keeps its breakdown when times, stops and the other trains change" (
-  seed: u64,
-  trial: Trial,
-) {
-  var rng = random.new(seed), game = busy_game(seed)
-  game.orders.breakdown_percent = 50
-  before = breakdowns_in(game.trial(trial))
-
-  for edit owner in game.owners {
-    owner.trains.retain(_ => rng.chance(0.7))
-    for edit train in owner.trains {
-      plan = random_days.random_service(edit rng, game.places, train.number, rng.below(900), 5)
-      train.stock = plan.stock  // The new times are only sure to suit this.
-      train.timetable.departures = plan.timetable.departures
-    }
-  }
-
-  Service { train, stock, timetable } = random_days.random_service(edit rng, game.places, 99, 0, 5)
-  game.owners[0].trains.insert(0, Train { number: train, name: "Tub", stock, timetable })
-  for run, breakdowns in breakdowns_in(game.trial(trial)) {
-    if before.get(run) is some(earlier) { expect breakdowns == earlier }
-  }
-}
-
-// Each number in a reply's two lists, by the names in its entry and then its field.
-fn figures_in(reply: Str) -> Map<(Text, Text), Int> {
-  doc = json.parse(reply)
-  var figures = Map<(Text, Text), Int>()
-  for list in ["companies", "compensation"] {
-    for entry in doc.at(list).items() {
-      names = entry.entries().filter_map(field => field.value.as_text()).join(" to ")
-      for field in entry.entries() {
-        expect not figures.has((names, field.name))
-        figures[(names, field.name)] = field.value.as_int() else continue
-      }
-    }
-  }
-
-  figures
-}
-
-test "the accounts are the sum of the reports, even those from before accounts were kept" (
-  seed: u64,
-) {
-  var rng = random.new(seed), state = State {}, expected = Map<(Text, Text), Int>()
-  state.add_game("g", busy_game(seed))
-  older_days = rng.between(0, 4)
-  for day in 1..=4 {
-    state.run_a_night("g")
-    if day <= older_days { state.accounts.remove(("g", day)) }
-    sheet = sheets.of_report(state.report_for("ann", "g", day))
-    for key, figure in figures_in(json.encode(sheet)) { expected.get_or_insert(key, 0) += figure }
-
-    _ = state.games.update("g", game => {
-      game.orders.compensation_percent = [33, 100][rng.below(2)]
-      if rng.chance(0.2) { game.leave(players[rng.between(1, 3)]) }
-    })
-
-    view = sheets.of_accounts(state.game_for("ann", "g"), state.accounts_for("ann", "g"))
-    expect figures_in(json.encode(view)) == expected
-  }
 }
