@@ -9,7 +9,7 @@ pub data Train { number: Int, name: Name, stock: Stock, timetable: Timetable = T
 pub fn Game.buy_train(edit self, member: Str, name: Name, stock: Stock) -> Train {
   spec was = old self
   claim if fails { identical(self, was) }
-  claim if ledger.is_well_formed(was) { ledger.is_well_formed(self) }
+  claim if fair_play.is_well_formed(was) { fair_play.is_well_formed(self) }
 
   // The buyer pays its price out of cash that they have, and nobody else is touched.
   claim if succeeds {
@@ -37,7 +37,7 @@ pub fn Game.buy_train(edit self, member: Str, name: Name, stock: Stock) -> Train
 pub fn Game.sell_train(edit self, member: Str, number: Int) {
   spec was = old self
   claim if fails { identical(self, was) }
-  claim if ledger.is_well_formed(was) { ledger.is_well_formed(self) }
+  claim if fair_play.is_well_formed(was) { fair_play.is_well_formed(self) }
 
   // Only its owner can sell a train, and they get its resale price.
   claim if succeeds {
@@ -60,7 +60,7 @@ pub fn Game.sell_train(edit self, member: Str, number: Int) {
 pub fn Game.set_timetable(edit self, member: Str, number: Int, take timetable: Timetable) -> Train {
   spec was = old self
   claim if fails { identical(self, was) }
-  claim if ledger.is_well_formed(was) { ledger.is_well_formed(self) }
+  claim if fair_play.is_well_formed(was) { fair_play.is_well_formed(self) }
   claim if succeeds {
     (seat, index) = was.own_train(member, number)
     owner = was.owners[seat]

@@ -4,7 +4,7 @@ part fleet, season, standings, works
 
 import error
 import time
-import ./ledger
+import ./fair_play
 import ./names { Name }
 import ./railway/compensation { income, outlay }
 import ./railway/line { Line, Metres, Place }
@@ -91,7 +91,7 @@ pub fn Game.check_host(self, member: Str) {
 }
 
 pub fn Game.give_orders(edit self, member: Str, take given: Orders) {
-  claim if ledger.is_well_formed(old self) { ledger.is_well_formed(self) }
+  claim if fair_play.is_well_formed(old self) { fair_play.is_well_formed(self) }
   claim if succeeds { @is_nobody_ready() }
 
   @check_host(member)
@@ -145,7 +145,10 @@ pub fn Game.join(edit self, member: Str, company: Name) {
 
 // If the host leaves, their invitations lapse, and whoever has played longest takes over.
 pub fn Game.leave(edit self, member: Str) {
-  claim if ledger.is_well_formed(old self) { @owners.is_empty() or ledger.is_well_formed(self) }
+  claim if fair_play.is_well_formed(old self) {
+    @owners.is_empty() or fair_play.is_well_formed(self)
+  }
+
   claim @is_nobody_ready() and not @has_owner(member)
   claim identical(self, Game {
     ..old self,
@@ -168,7 +171,7 @@ pub fn Game.leave(edit self, member: Str) {
       any owner in @owners {
         owner.member == earlier.member and owner.company == earlier.company
       }
-    } else if ledger.is_well_formed(old self) {
+    } else if fair_play.is_well_formed(old self) {
       @retired_names.has(names.key(earlier.company))
     }
   }

@@ -80,7 +80,7 @@ fn Game.run_day(edit self) -> Report {
   claim @has_run_day(old self, result) and @season.next_night == (old @season).next_night
 
   // Between them, the owners gain just what their runs made, whatever compensation was paid.
-  claim if ledger.is_well_formed(old self) {
+  claim if fair_play.is_well_formed(old self) {
     @owners.sum(owner => owner.cash)
       == (old @owners).sum(owner => owner.cash + result.takings_of(owner.company))
   }
@@ -92,7 +92,7 @@ fn Game.run_day(edit self) -> Report {
     owner.is_ready = false
   }
 
-  proof if ledger.is_well_formed(was) { compensation_cancels_out(was.owners, @owners, report) }
+  proof if fair_play.is_well_formed(was) { compensation_cancels_out(was.owners, @owners, report) }
   @season.days_run += 1
   if @season.is_over() { @kept_standings = rank(@owners) }
   report

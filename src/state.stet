@@ -2,8 +2,8 @@
 import error
 import server/saved_state { Tx }
 import server/store
-import ./game { Game, Season }
-import ./ledger
+import ./game { Game }
+import ./fair_play
 import ./names { Name }
 import ./railway/report { Report }
 import ./railway/totals { Accounts }
@@ -105,7 +105,7 @@ pub fn State.edit_game<T: Owned>(
 
 // The rules are proved from any stored rows at all, so each change first tests what they rely on.
 fn check_well_formed(game: Game) {
-  if not ledger.is_well_formed(game) { panic("the rules only let a well-formed game be saved") }
+  if not fair_play.is_well_formed(game) { panic("the rules only let a well-formed game be saved") }
 }
 
 fn State.delete_game(edit self, id: Str, now: Moment) {
@@ -137,7 +137,7 @@ pub fn State.nights(self) -> store.Times<Text> { @games.times(it => it.night) }
 // The day's report is saved in the change that pays for it.
 pub fn State.run_night(edit self, edit tx: Tx, id: Str) {
   var game = @games.get(id) else panic("a game that's due is there")
-  if tx.user_id != "" or not is_due(game, tx.now) {
+  if not fair_play.is_its_night(tx.user_id, game, tx.now) {
     panic("a night is run by its job, when it's due")
   }
 
@@ -172,7 +172,7 @@ pub fn State.remove_member(edit self, edit tx: Tx, _member_id: Str) {
     invariant every other: Text {
       if @games.row(other) is some(game) and (old self).games.row(other) is some(was) {
         identical(game, was)
-          or (not game.has_owner(tx.user_id) and ledger.gives_no_name_twice(was, game))
+          or (not game.has_owner(tx.user_id) and fair_play.gives_no_name_twice(was, game))
       }
     }
 
@@ -190,10 +190,8 @@ pub State is saved_state.Stored {
     State { games, reports, accounts, sweeps: _ } = after
     member = tx.user_id
 
-    only_owners = games.all_old_rows(before.games, game => {
-      game.has_owner(member) or game.invited.has(member) or (member == "" and is_due(game, tx.now))
-    })
-
+    only_owners =
+      games.all_old_rows(before.games, game => fair_play.may_change(member, game, tx.now))
     kept_only_owners = tx.keeps_rule(
       "only its owners, their guests and its own night can change a game",
       only_owners,
@@ -201,7 +199,7 @@ pub State is saved_state.Stored {
     proved require kept_only_owners
 
     well_formed = games.all_changes(before.games, (_, _, new_game) => {
-      ledger.is_well_formed(new_game else return true)
+      fair_play.is_well_formed(new_game else return true)
     })
 
     kept_well_formed =
@@ -211,7 +209,7 @@ pub State is saved_state.Stored {
     only_host = all_edits(
       before,
       after,
-      (_, was, now) => was.is_host(member) or keeps_hosts_choices(was, now),
+      (_, was, now) => was.is_host(member) or fair_play.keeps_hosts_choices(was, now),
     )
     kept_only_host = tx.keeps_rule("only the host decides how a game is run", only_host)
     proved require kept_only_host
@@ -221,19 +219,19 @@ pub State is saved_state.Stored {
       was.owners.all(
         owner => owner.member == member or {
           new_game is some(now)
-            and ledger.is_left_alone(owner, was, now, after.earned(id, was, now, owner.member))
+            and fair_play.is_left_alone(owner, was, now, after.earned(id, was, now, owner.member))
         }
       )
     })
 
     tx.guard_rule("nobody else spends an owner's money or moves their trains", only_own)
 
-    only_works = all_edits(before, after, (_, was, now) => ledger.keeps_to_works(was, now))
+    only_works = all_edits(before, after, (_, was, now) => fair_play.keeps_to_works(was, now))
     kept_only_works = tx.keeps_rule("a line only changes by a siding's next work", only_works)
     proved require kept_only_works
 
     is_paid_for = all_edits(before, after, (id, was, now) => {
-      ledger.pays_own_way(member, was, now, after.earned(id, was, now, member))
+      fair_play.pays_own_way(member, was, now, after.earned(id, was, now, member))
     })
 
     tx.guard_rule(
@@ -242,40 +240,24 @@ pub State is saved_state.Stored {
     )
 
     equal_start = games.all_changes(before.games, (_, old_game, new_game) => {
-      now = new_game else return true
-      now.owners.all(
-        owner => ledger.is_new_company(owner)
-          or (old_game is some(was) and was.has_owner(owner.member))
-      )
+      fair_play.starts_companies_equal(old_game, new_game else return true)
     })
 
     kept_equal_start = tx.keeps_rule("every company starts with the same capital", equal_start)
     proved require kept_equal_start
 
-    one_start = all_edits(before, after, (_, was, now) => ledger.funds_nobody_twice(was, now))
+    one_start = all_edits(before, after, (_, was, now) => fair_play.funds_nobody_twice(was, now))
     kept_one_start = tx.keeps_rule("no account is given starting capital twice", one_start)
     proved require kept_one_start
 
-    own_name = all_edits(before, after, (_, was, now) => ledger.gives_no_name_twice(was, now))
+    own_name = all_edits(before, after, (_, was, now) => fair_play.gives_no_name_twice(was, now))
     kept_own_name = tx.keeps_rule("no company's name is given to a second owner", own_name)
     proved require kept_own_name
 
     one_day = all_edits(before, after, (id, was, now) => {
-      Season { days, days_run, next_night } = was.season
-      is_agreed = was.owners.all(owner => owner.is_ready or owner.member == member)
-
-      // A night that didn't move on would be due again, and one that moved alone would be skipped.
-      is_time = if now.season.next_night == next_night {
-        is_agreed
-      } else {
-        is_due(was, tx.now) and now.season.next_night == next_night + 24h
-      }
-
       now.season == was.season
-        or (now.season.days == days
-          and now.season.days_run == days_run + 1
-          and is_time
-          and reports.has((id, days_run + 1)))
+        or (fair_play.runs_next_day(member, was, now, tx.now)
+          and reports.has((id, was.season.days_run + 1)))
     })
 
     kept_one_day = tx.keeps_rule(
@@ -284,18 +266,14 @@ pub State is saved_state.Stored {
     )
     proved require kept_one_day
 
-    as_agreed = all_edits(before, after, (_, was, now) => {
-      ledger.has_same_plans(was, now) or (now.is_nobody_ready() and now.season == was.season)
-    })
-
+    as_agreed =
+      all_edits(before, after, (_, was, now) => fair_play.asks_again_for_new_plans(was, now))
     kept_as_agreed =
       tx.keeps_rule("a change of plans runs no day, and leaves nobody ready", as_agreed)
     proved require kept_as_agreed
 
-    result_stands = all_edits(before, after, (_, was, now) => {
-      not was.season.is_over() or now.final_standings() == was.final_standings()
-    })
-
+    result_stands =
+      all_edits(before, after, (_, was, now) => fair_play.keeps_final_standings(was, now))
     kept_result_stands = tx.keeps_rule("a season's final standings never change", result_stands)
     proved require kept_result_stands
 
@@ -336,18 +314,9 @@ fn all_edits(before: State, after: State, rule: fn(Text, Game, Game) -> Bool) ->
   })
 }
 
-fn is_due(game: Game, now: Moment) -> Bool { game.season.due() is some(night) and night <= now }
-
 // What an owner made on the day that this change ran, if it ran one.
 fn State.earned(self, id: Str, was: Game, now: Game, member: Str) -> Int {
   if now.season.days_run == was.season.days_run { return 0 }
   owner = was.owners.first_where(it => it.member == member) else return 0
   @reports.read((id, now.season.days_run), report => report.profit_of(owner.company)) else 0
-}
-
-fn keeps_hosts_choices(was: Game, now: Game) -> Bool {
-  was.owners.first()?.member == now.owners.first()?.member
-    and was.orders == now.orders
-    and now.invited.all(guest => was.invited.has(guest))
-    and now.owners.all(owner => was.has_owner(owner.member) or was.invited.has(owner.member))
 }

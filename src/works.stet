@@ -42,7 +42,7 @@ pub fn Game.pledge(edit self, member: Str, place: Int, metres: Int, crowns: Int)
   spec siding = was.places[place].siding
   spec pooled = was.owners.sum(owner => owner.pledge_at(place))
   claim if fails { identical(self, was) }
-  claim if ledger.is_well_formed(was) { ledger.is_well_formed(self) }
+  claim if fair_play.is_well_formed(was) { fair_play.is_well_formed(self) }
 
   // Only that siding and the owners' money can change. If it grows, nobody is ready any more.
   claim identical(self, Game { ..was, places: @places, owners: @owners })
