@@ -1,4 +1,6 @@
-// The stored data, who may reach it, and the rules that every change has to pass.
+// The stored data, and who may reach it. rules.stet has what every change to it has to pass.
+part rules
+
 import error
 import server/saved_state { Tx }
 import server/store
@@ -120,6 +122,12 @@ pub fn State.sweep_times(self) -> store.Times<Text> { @sweeps.times(it => it.due
 pub fn State.sweep(edit self, edit tx: Tx, id: Str) {
   if @games.has(id) { panic("only a deleted game is swept away") }
   for key in @reports.all().under(id).limit(10).keys() {
+    // A day's totals only go along with its report.
+    invariant every other: (Text, Int) {
+      identical(@accounts.row(other), (old self).accounts.row(other))
+        or (@accounts.row(other) is none and @reports.row(other) is none)
+    }
+
     @reports.remove(key)
     @accounts.remove(key)
   }
@@ -168,6 +176,13 @@ pub fn State.remove_member(edit self, edit tx: Tx, _member_id: Str) {
       if @games.row(other) is some(game) { (old self).games.row(other)?.season == game.season }
     }
 
+    // Leaving changes no final standings, since `edit_game` saves them first.
+    invariant every other: Text {
+      if @games.row(other) is some(game) and (old self).games.row(other) is some(was) {
+        fair_play.keeps_final_standings(was, game)
+      }
+    }
+
     // Each game is left at most once.
     invariant every other: Text {
       if @games.row(other) is some(game) and (old self).games.row(other) is some(was) {
@@ -178,145 +193,4 @@ pub fn State.remove_member(edit self, edit tx: Tx, _member_id: Str) {
 
     @edit_game(tx, id, game => game.leave(tx.user_id))
   }
-}
-
-pub State is saved_state.Stored {
-  keeps_members = true
-
-  // This runs after every change, whichever route or job made it. If a rule is broken, nothing is
-  // saved.
-  fn rules(before: State, after: State, edit tx: Tx) {
-    // A new table won't compile until it's listed here.
-    State { games, reports, accounts, sweeps: _ } = after
-    member = tx.user_id
-
-    only_owners =
-      games.all_old_rows(before.games, game => fair_play.may_change(member, game, tx.now))
-    kept_only_owners = tx.keeps_rule(
-      "only its owners, their guests and its own night can change a game",
-      only_owners,
-    )
-    proved require kept_only_owners
-
-    well_formed = games.all_changes(before.games, (_, _, new_game) => {
-      fair_play.is_well_formed(new_game else return true)
-    })
-
-    kept_well_formed =
-      tx.keeps_rule("no two owners or trains of a game can be mistaken for each other", well_formed)
-    proved require kept_well_formed
-
-    only_host = all_edits(
-      before,
-      after,
-      (_, was, now) => was.is_host(member) or fair_play.keeps_hosts_choices(was, now),
-    )
-    kept_only_host = tx.keeps_rule("only the host decides how a game is run", only_host)
-    proved require kept_only_host
-
-    only_own = games.all_changes(before.games, (id, old_game, new_game) => {
-      was = old_game else return true
-      was.owners.all(
-        owner => owner.member == member or {
-          new_game is some(now)
-            and fair_play.is_left_alone(owner, was, now, after.earned(id, was, now, owner.member))
-        }
-      )
-    })
-
-    tx.guard_rule("nobody else spends an owner's money or moves their trains", only_own)
-
-    only_works = all_edits(before, after, (_, was, now) => fair_play.keeps_to_works(was, now))
-    kept_only_works = tx.keeps_rule("a line only changes by a siding's next work", only_works)
-    proved require kept_only_works
-
-    is_paid_for = all_edits(before, after, (id, was, now) => {
-      fair_play.pays_own_way(member, was, now, after.earned(id, was, now, member))
-    })
-
-    tx.guard_rule(
-      "a member gets what they earned, and pays for what they buy and build",
-      is_paid_for,
-    )
-
-    equal_start = games.all_changes(before.games, (_, old_game, new_game) => {
-      fair_play.starts_companies_equal(old_game, new_game else return true)
-    })
-
-    kept_equal_start = tx.keeps_rule("every company starts with the same capital", equal_start)
-    proved require kept_equal_start
-
-    one_start = all_edits(before, after, (_, was, now) => fair_play.funds_nobody_twice(was, now))
-    kept_one_start = tx.keeps_rule("no account is given starting capital twice", one_start)
-    proved require kept_one_start
-
-    own_name = all_edits(before, after, (_, was, now) => fair_play.gives_no_name_twice(was, now))
-    kept_own_name = tx.keeps_rule("no company's name is given to a second owner", own_name)
-    proved require kept_own_name
-
-    one_day = all_edits(before, after, (id, was, now) => {
-      now.season == was.season
-        or (fair_play.runs_next_day(member, was, now, tx.now)
-          and reports.has((id, was.season.days_run + 1)))
-    })
-
-    kept_one_day = tx.keeps_rule(
-      "days are run one at a time, when due or agreed, and each has a report",
-      one_day,
-    )
-    proved require kept_one_day
-
-    as_agreed =
-      all_edits(before, after, (_, was, now) => fair_play.asks_again_for_new_plans(was, now))
-    kept_as_agreed =
-      tx.keeps_rule("a change of plans runs no day, and leaves nobody ready", as_agreed)
-    proved require kept_as_agreed
-
-    result_stands =
-      all_edits(before, after, (_, was, now) => fair_play.keeps_final_standings(was, now))
-    kept_result_stands = tx.keeps_rule("a season's final standings never change", result_stands)
-    proved require kept_result_stands
-
-    reports_stand = reports.all_changes(before.reports, ((id, day), old_report, new_report) => {
-      if new_report is none { return not games.has(id) }
-      old_report is none and games.get(id)?.season.days_run == day
-    })
-
-    kept_reports_stand =
-      tx.keeps_rule("a report is written once, and kept as long as its game", reports_stand)
-    proved require kept_reports_stand
-
-    accounts_stand = accounts.all_changes(before.accounts, (key, _, new_accounts) => {
-      if new_accounts is none { return not reports.has(key) }
-      reports.has(key) and not before.reports.has(key)
-    })
-
-    kept_accounts_stand = tx.keeps_rule(
-      "a day's accounts are written with its report, and kept as long",
-      accounts_stand,
-    )
-    proved require kept_accounts_stand
-
-    game_count = games.count_by(it => it.member, member)
-    tx.guard_rule(
-      "a member plays at most 20 games",
-      game_count <= 20,
-      message: "You can play at most 20 games. Leave one first.",
-    )
-  }
-}
-
-// Tests each game that a change edited, as it was and as it is now.
-fn all_edits(before: State, after: State, rule: fn(Text, Game, Game) -> Bool) -> Bool {
-  after.games.all_changes(before.games, (id, old_game, new_game) => match (old_game, new_game) {
-    (some(was), some(now)) => rule(id, was, now)
-    else => true
-  })
-}
-
-// What an owner made on the day that this change ran, if it ran one.
-fn State.earned(self, id: Str, was: Game, now: Game, member: Str) -> Int {
-  if now.season.days_run == was.season.days_run { return 0 }
-  owner = was.owners.first_where(it => it.member == member) else return 0
-  @reports.read((id, now.season.days_run), report => report.profit_of(owner.company)) else 0
 }
