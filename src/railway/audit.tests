@@ -4,8 +4,8 @@
 import ./blame
 import ./dispatch { Run }
 import ./line { Line }
+import ./long_waits
 import ./orders { Breakdown }
-import ./patience
 import ./random_days { Day, day_of_any_size, largest_day, small_day }
 import ./spans { Span, fits, route_from }
 import ./timetable { Call }
@@ -47,7 +47,7 @@ fn audit(day: Day) {
     }
   }
 
-  patience.expect_nobody_overtaken(day, runs)
+  long_waits.expect_nobody_overtaken(day, runs)
   blame.expect_right_trains_held(day, runs)
   for track, of_track in uses.group_by(use => use.track) {
     for this in of_track {

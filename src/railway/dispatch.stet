@@ -9,8 +9,13 @@ import ./orders { Orders }
 import ./stock { Stock }
 import ./timetable { Call, Path, Timetable, midnight, turnaround_minutes }
 
-// A train that has been held this long goes ahead of all that haven't, whatever their kind.
-const patience_minutes = 30
+// A train that has been held at one place for this long has a "long wait". It then takes its turn
+// ahead of all that haven't, and no longer gives way to a more important kind. Nor is it overtaken
+// by a train that has waited less, unless it's shut in until midnight.
+const long_wait_minutes = 30
+
+// The host ranks the kinds from 0, with the lowest first, so this comes ahead of them all.
+const long_wait_rank = -1
 
 // A train that's to be dispatched. `train` is the number that delays will know it by.
 pub data Service { train: Int, stock: Stock, timetable: Timetable }
@@ -71,12 +76,13 @@ fn Working.is_ready_at(self, now: Int) -> Bool {
   not @is_done() and @journal.current().departs == now
 }
 
-// Of the trains that are ready, the one with the lowest of these is asked first.
+// Of the trains that are ready, the one with the lowest of these is asked first. That goes by
+// rank, then by the longest wait, and then by the day's lot.
 fn Working.turn(self) -> (Int, Int, u64) {
-  (if @is_overdue() { -1 } else { @rank }, -@waited, @lot)
+  (if @has_long_wait() { long_wait_rank } else { @rank }, -@waited, @lot)
 }
 
-fn Working.is_overdue(self) -> Bool { @waited >= patience_minutes }
+fn Working.has_long_wait(self) -> Bool { @waited >= long_wait_minutes }
 
 // When the train will reach and leave a place on this run, if it loses no more time.
 fn Working.expected_at(self, place: Int) -> Call {
@@ -319,7 +325,7 @@ fn Dispatcher.arrive(edit self, train: Int) {
 // A train that leaves a place makes room there, so after each release the first in turn is asked
 // again. Those that are left are held for the minute.
 fn Dispatcher.release_in_turn(edit self, take ready: List<Int>) {
-  proved require @has_only_waiting(ready, @workings.size) and @has_overdue_first(ready)
+  proved require @has_only_waiting(ready, @workings.size) and @has_long_waits_first(ready)
   claim @has_same_work(old self) and @now == old @now
   claim every train in 0..@workings.size { @is_settled(train) }
   claim @follows(old self)
@@ -330,7 +336,7 @@ fn Dispatcher.release_in_turn(edit self, take ready: List<Int>) {
   while causes.find_where(cause => cause is none) is some(first) {
     invariant @has_same_work(old self) and @now == old @now
     invariant @has_only_waiting(waiting, @workings.size)
-    invariant @has_overdue_first(waiting)
+    invariant @has_long_waits_first(waiting)
 
     invariant @follows(old self)
     invariant @has_moved(old self) or not (old self).is_all_waiting(old ready) or causes.has(none)
@@ -379,7 +385,11 @@ fn Dispatcher.hold(edit self, train: Int, cause: Cause) {
   @workings[train].hold(cause)
 }
 
-// Why each of these trains can't go now, or none if it can.
+// A train that's waiting for another to clear some single track on this route.
+data QueuingTrain { train: Int, route: Authority }
+
+// Why each of these trains can't go now, or none if it can. They're in the order of their turns. A
+// train is held by the signals, or else because it gives way.
 //
 // Giving way can't lock up the line. If it's to a train that isn't ready yet, or to one that's
 // waiting for a moving train, it ends by itself. Otherwise it's to one that's earlier in turn and
@@ -398,9 +408,7 @@ fn Dispatcher.causes_to_hold(self, waiting: [Int]) -> List<Cause?> {
     every i, cause in result { cause is none or not @is_free_to_go(waiting, i) }
   }
 
-  // Single track is kept for the first train that's queuing for it. Otherwise a long train, which
-  // needs several stretches at once, would never find them all free.
-  var queue = List<(Int, Authority)>(), causes = List<Cause?>()
+  var queue = List<QueuingTrain>(), causes = List<Cause?>()
   for i, train in waiting {
     invariant causes.size == i
     invariant if @is_all_waiting(waiting) {
@@ -417,25 +425,46 @@ fn Dispatcher.causes_to_hold(self, waiting: [Int]) -> List<Cause?> {
     // The signals bear out each cause so far, and each train in the queue is blocked.
     invariant every j, cause in causes { @is_true_cause(waiting[j], cause) }
     invariant every entry in queue {
-      0 <= entry.0 < @workings.size
-        and entry.1 == @signals.next_route(entry.0)
-        and not @signals.is_clear(entry.1)
+      0 <= entry.train < @workings.size
+        and entry.route == @signals.next_route(entry.train)
+        and not @signals.is_clear(entry.route)
     }
 
     route = @signals.next_route(train)
     if @signals.obstacle(route) is some(obstacle) {
-      if obstacle is :single_track(_) and not @is_shut_in(train) { queue.push((train, route)) }
+      if obstacle is :single_track(_) and not @is_shut_in(train) {
+        queue.push(QueuingTrain { train, route })
+      }
+
       causes.push(@cause_of(obstacle))
     } else {
-      queuing = queue.first_where(((_, wanted)) => wanted.shares_track_with(route))?.0
-      first = queuing
-        else @superior_approaching(train, route, waiting)
-        else @first_overdue_on(route, waiting[..i])
-      causes.push(first.map(other => Cause.gave_way(@workings[other].service.train)))
+      favored = @train_to_give_way_to(waiting, i, route, queue)
+      causes.push(favored.map(other => Cause.gave_way(@workings[other].service.train)))
     }
   }
 
   causes
+}
+
+// There are three reasons for the `i`th waiting train to give way, though its route is clear. Any
+// of them holds it, but only the first that applies names a train. So their order decides who's
+// blamed, and who pays compensation.
+fn Dispatcher.train_to_give_way_to(
+  self,
+  waiting: [Int],
+  i: Int,
+  route: Authority,
+  queue: [QueuingTrain],
+) -> Int? {
+  first_queuing_for(route, queue)
+    else @superior_approaching(waiting[i], route, waiting)
+    else @first_long_wait_on(route, waiting[..i])
+}
+
+// Single track is kept for the first train that's queuing for it. Otherwise a long train, which
+// needs several stretches at once, would never find them all free.
+fn first_queuing_for(route: Authority, queue: [QueuingTrain]) -> Int? {
+  queue.first_where(entry => entry.route.shares_track_with(route))?.train
 }
 
 // Finds a train of a higher priority that will want some of this route before `train` has cleared
@@ -450,11 +479,12 @@ fn Dispatcher.superior_approaching(self, train: Int, route: Authority, waiting: 
   }
 
   working = @workings[train]
-  if working.is_overdue() { return none }
+  if working.has_long_wait() { return none }
 
-  // It's no use waiting for a train that won't come until this one is overdue, and goes anyway.
-  overdue_at = working.journal.current().departs - working.waited + patience_minutes
-  deadline = min(working.expected_at(route.to).arrives, overdue_at)
+  // It's no use waiting for a train that won't come until this one has a long wait, and goes
+  // anyway.
+  long_wait_from = working.journal.current().departs - working.waited + long_wait_minutes
+  deadline = min(working.expected_at(route.to).arrives, long_wait_from)
   for other, superior in @workings {
     if superior.is_done() or superior.rank >= working.rank or waiting.has(other) { continue }
 
@@ -471,9 +501,9 @@ fn Dispatcher.superior_approaching(self, train: Int, route: Authority, waiting: 
   none
 }
 
-// Finds the first of these waiting trains that's overdue, and that this route would overtake. Each
-// train that passed it could take the room that it's waiting for, and so hold it all day.
-fn Dispatcher.first_overdue_on(self, route: Authority, earlier: [Int]) -> Int? {
+// Finds the first of these waiting trains that has a long wait, and that this route would overtake.
+// Each train that passed it could take the room that it's waiting for, and so hold it all day.
+fn Dispatcher.first_long_wait_on(self, route: Authority, earlier: [Int]) -> Int? {
   claim if result is some(other) {
     earlier.has(other)
       and @signals.trains.get(other) is some(standing)
@@ -485,7 +515,7 @@ fn Dispatcher.first_overdue_on(self, route: Authority, earlier: [Int]) -> Int? {
   }
 
   for other in earlier {
-    if @workings[other].is_overdue()
+    if @workings[other].has_long_wait()
         and route.overtakes(@signals.trains[other])
         and not @is_shut_in(other) {
       return other
@@ -496,7 +526,8 @@ fn Dispatcher.first_overdue_on(self, route: Authority, earlier: [Int]) -> Int? {
 }
 
 // Whether a train is in its yard, and another has some of its route until midnight. Its run is then
-// sure to be canceled, so no track is kept for it.
+// sure to be canceled, so no track is kept for it. Only single track counts, and not a full siding:
+// README.md gives that limit.
 fn Dispatcher.is_shut_in(self, train: Int) -> Bool {
   claim if result { @is_blocked_until_midnight(train) }
 

@@ -148,7 +148,7 @@ spec fn Dispatcher.passes_long_wait(self, train: Int, other: Int) -> Bool {
 }
 
 // Whether those that have been held for half an hour come first, in the order of their waits.
-spec fn Dispatcher.has_overdue_first(self, trains: [Int]) -> Bool {
+spec fn Dispatcher.has_long_waits_first(self, trains: [Int]) -> Bool {
   require every train in trains { 0 <= train < @workings.size }
 
   every later in 0..trains.size {
