@@ -11,22 +11,24 @@ import server/http
 import server/members
 import server/saved_state
 import server/saved_state_disk
-import ./routes/accounts
 import ./routes/days
 import ./routes/games
+import ./routes/membership
 import ./routes/owners
 import ./routes/pledges
+import ./routes/season_accounts
 import ./routes/trains
 import ./secrecy
 import ./state { database }
 
 fn add_routes(edit router: http.Router<Text>) {
-  accounts.add_routes(edit router)
+  membership.add_routes(edit router)
   games.add_routes(edit router)
   owners.add_routes(edit router)
   trains.add_routes(edit router)
   pledges.add_routes(edit router)
   days.add_routes(edit router)
+  season_accounts.add_routes(edit router)
   router.health("/healthz", () => true)
 }
 

@@ -47,7 +47,7 @@ test "a name that was taken again before names were kept stays with its new owne
   saved_state.run_rules(before, after, edit tx)
   expect tx.broken_rule is none and after.game_for("cy", "g").owner("cy").company == "Bo Slate"
   expect after.report_for("cy", "g", 1) == before.report_for("cy", "g", 1)
-  expect after.accounts_for("cy", "g").companies.map(it => it.profit)
+  expect after.season_totals_for("cy", "g").companies.map(it => it.profit)
     == [[1, 2, 3].sum(day => after.report_for("cy", "g", day).profit_of("Bo Slate"))]
 
   var later = after.game_for("cy", "g")
@@ -89,7 +89,8 @@ test "the accounts are the sum of the reports, even those from before accounts w
       if rng.chance(0.2) { game.leave(players[rng.between(1, 3)]) }
     })
 
-    view = sheets.of_accounts(state.game_for("ann", "g"), state.accounts_for("ann", "g"))
+    view =
+      sheets.of_season_accounts(state.game_for("ann", "g"), state.season_totals_for("ann", "g"))
     expect figures_in(json.encode(view)) == expected
   }
 }

@@ -12,7 +12,7 @@ pub State is saved_state.Stored {
   // line has to stay in this function. In a helper, it would have to hold of any two states at all.
   fn rules(before: State, after: State, edit tx: Tx) {
     // A new table won't compile until it's listed here.
-    State { games: _, reports: _, accounts: _, sweeps: _ } = after
+    State { games: _, reports: _, day_totals: _, sweeps: _ } = after
     change = Change { before, after, member: tx.user_id, time: tx.now }
 
     // Who is who, and who may change what.
@@ -167,7 +167,7 @@ fn Change.keeps_reports(self) -> Bool {
 }
 
 fn Change.keeps_day_totals(self) -> Bool {
-  @after.accounts.all_changes(@before.accounts, (key, _, new_totals) => {
+  @after.day_totals.all_changes(@before.day_totals, (key, _, new_totals) => {
     if new_totals is none { return not @after.reports.has(key) }
     @after.reports.has(key) and not @before.reports.has(key)
   })

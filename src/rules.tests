@@ -275,9 +275,9 @@ test "a report is written once, and kept as long as its game" {
 }
 
 test "a day's accounts are written with its report, and kept as long" {
-  blank = Accounts { companies: [], compensation: [] }
-  expect not is_allowed("ann", state => state.accounts.put(("g", each(1, 2)), blank))
-  expect not is_allowed("ann", state => state.accounts.remove(("g", 1)))
+  blank = Totals { companies: [], compensation: [] }
+  expect not is_allowed("ann", state => state.day_totals.put(("g", each(1, 2)), blank))
+  expect not is_allowed("ann", state => state.day_totals.remove(("g", 1)))
 }
 
 test "a member plays at most 20 games" {

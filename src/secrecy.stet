@@ -6,7 +6,7 @@ import ./names { Name }
 import ./railway/orders { Orders, Percent, Priorities, Trial }
 import ./railway/stock { Stock }
 import ./railway/timetable { Timetable }
-import ./railway/totals { Accounts }
+import ./railway/totals { Totals }
 import ./routes/sheets
 import ./routes/trains
 import ./routes/views
@@ -23,14 +23,14 @@ fn with_seed(take game: Game, seed: Int) -> Game {
   changed
 }
 
-// The game, its places, its orders, its trains, its forecast, its trials and its accounts all look
-// the same under any seed.
+// The game, its places, its orders, its trains, its forecast, its trials and its season's accounts
+// all look the same under any seed.
 pub fn seed_changes_no_view(
   game: Game,
   seed: Int,
   id: Str,
   member: Str,
-  past: Accounts,
+  past: Totals,
   trial: Trial,
 ) -> ProofOnly<Bool> fails nothing {
   claim result
@@ -40,13 +40,14 @@ pub fn seed_changes_no_view(
   (tried, other_tried) = (outcome(() => game.trial(trial)), outcome(() => other.trial(trial)))
   (shown, other_shown) = (views.of_game(id, game, member), views.of_game(id, other, member))
   (fleets, other_fleets) = (trains.of_fleets(game), trains.of_fleets(other))
-  (accounts, other_accounts) = (sheets.of_accounts(game, past), sheets.of_accounts(other, past))
+  (sums, other_sums) =
+    (sheets.of_season_accounts(game, past), sheets.of_season_accounts(other, past))
   proof_only(
     identical(forecast, other_forecast)
       and identical(tried, other_tried)
       and identical(shown, other_shown)
       and identical(fleets, other_fleets)
-      and identical(accounts, other_accounts)
+      and identical(sums, other_sums)
   )
 }
 

@@ -8,7 +8,7 @@ import ./game { Game }
 import ./fair_play
 import ./names { Name }
 import ./railway/report { Report }
-import ./railway/totals { Accounts }
+import ./railway/totals { Totals }
 
 data GameIndexes { member: store.Index<Text>, night: store.Due }
 
@@ -32,11 +32,11 @@ pub type State {
   games: store.Table<Text, Game, store.InMemory, GameIndexes> = store.Table(),
   reports: store.Table<(Text, Int), Report, store.OnDisk> = store.Table(),  // by game and day
   // Each report's totals, so that adding up a season doesn't have to read all of its runs.
-  accounts: store.Table<(Text, Int), Accounts, store.OnDisk> = store.Table(),
+  day_totals: store.Table<(Text, Int), Totals, store.OnDisk> = store.Table(),
   sweeps: store.Table<Text, Sweep, store.InMemory, SweepIndexes> = store.Table(),
 }
 
-pub State is store.Tables
+pub State is store.Tables { day_totals as "accounts" }  // Earlier servers saved it by that name.
 
 pub const database = saved_state.Database<State>.new()
 
@@ -57,16 +57,16 @@ pub fn State.report_for(self, member: Str, id: Str, day: Int) -> Report {
 }
 
 // The sum of every day that has been run.
-pub fn State.accounts_for(self, member: Str, id: Str) -> Accounts {
+pub fn State.season_totals_for(self, member: Str, id: Str) -> Totals {
   claim if succeeds { @games.row(id) is some(game) and game.has_owner(member) }
 
   days_run = @game_for(member, id).season.days_run
-  totals.add_up(List.filled_by(days_run, i => @accounts_of_day(id, i + 1)))
+  totals.add_up(List.filled_by(days_run, i => @totals_of_day(id, i + 1)))
 }
 
-// A day that was run before accounts were kept has only its report.
-fn State.accounts_of_day(self, id: Str, day: Int) -> Accounts {
-  @accounts.get((id, day))
+// A day that was run before totals were kept has only its report.
+fn State.totals_of_day(self, id: Str, day: Int) -> Totals {
+  @day_totals.get((id, day))
     else @reports.read((id, day), report => totals.of_day(report))
     else panic("each day that has been run has a report")
 }
@@ -124,12 +124,12 @@ pub fn State.sweep(edit self, edit tx: Tx, id: Str) {
   for key in @reports.all().under(id).limit(10).keys() {
     // A day's totals only go along with its report.
     invariant every other: (Text, Int) {
-      identical(@accounts.row(other), (old self).accounts.row(other))
-        or (@accounts.row(other) is none and @reports.row(other) is none)
+      identical(@day_totals.row(other), (old self).day_totals.row(other))
+        or (@day_totals.row(other) is none and @reports.row(other) is none)
     }
 
     @reports.remove(key)
-    @accounts.remove(key)
+    @day_totals.remove(key)
   }
 
   if @reports.count_under(id) == 0 {
@@ -163,14 +163,14 @@ pub fn State.set_ready(edit self, tx: Tx, id: Str, day: Int, is_ready: Bool) -> 
 }
 
 fn State.file_report(edit self, id: Str, take report: Report) {
-  @accounts.insert((id, report.day), totals.of_day(report))
+  @day_totals.insert((id, report.day), totals.of_day(report))
   @reports.insert((id, report.day), report)
 }
 
 // Takes a removed member out of their games. It's called in a change that's made as them.
 pub fn State.remove_member(edit self, edit tx: Tx, _member_id: Str) {
   // A new table won't compile until it's listed here.
-  State { games: _, reports: _, accounts: _, sweeps: _ } = self
+  State { games: _, reports: _, day_totals: _, sweeps: _ } = self
   for id in @game_ids_of(tx.user_id) {
     invariant every other: Text {
       if @games.row(other) is some(game) { (old self).games.row(other)?.season == game.season }

@@ -17,7 +17,7 @@ pub fn tamper(edit state: State, change: fn(edit Game) fails error.Error) {
 }
 
 // Leaves a day with only its report, as an older server would have saved it.
-pub fn drop_totals(edit state: State, day: Int) { state.accounts.remove(("g", day)) }
+pub fn drop_totals(edit state: State, day: Int) { state.day_totals.remove(("g", day)) }
 
 // Runs the night as if it were long overdue, so that it's left to the rules to refuse an early one.
 pub fn run_a_night(edit state: State, id: Str = "g") {
@@ -35,5 +35,5 @@ test "a removed member's game is deleted, and nobody else's is" {
   for _ in 0..3 { state.sweep(edit tx, "a") }
   expect state.sweeps.size() == 0
   expect state.games.all().keys() == ["b"] and state.reports.all().keys() == [("b", 1)]
-  expect state.accounts.all().keys() == [("b", 1)]
+  expect state.day_totals.all().keys() == [("b", 1)]
 }

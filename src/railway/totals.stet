@@ -2,7 +2,7 @@
 import ./compensation { Payment }
 import ./report { Report }
 
-pub data Totals {
+pub data CompanyTotals {
   company: Text,
   fares: Int,
   refunds: Int,
@@ -15,8 +15,8 @@ pub data Totals {
   minutes_caused: Int,     // Those that began with its trains.
 }
 
-fn Totals.plus(self, other: Totals) -> Totals {
-  Totals {
+fn CompanyTotals.plus(self, other: CompanyTotals) -> CompanyTotals {
+  CompanyTotals {
     company: @company,
     fares: @fares + other.fares,
     refunds: @refunds + other.refunds,
@@ -30,13 +30,14 @@ fn Totals.plus(self, other: Totals) -> Totals {
   }
 }
 
-pub data Accounts { companies: List<Totals>, compensation: List<Payment> }
+// One day's are saved with its report. Owners are shown the sum of those as the season's accounts.
+pub data Totals { companies: List<CompanyTotals>, compensation: List<Payment> }
 
 // The companies are in the report's order.
-pub fn of_day(day: Report) -> Accounts {
+pub fn of_day(day: Report) -> Totals {
   (hold_ups, origins) = (day.hold_ups(), day.origins())
   caused = List.filled_by(day.runs.size, i => day.caused_by_rivals(day.runs[i].run, origins[i]))
-  companies = Set.of(day.entries.map(entry => entry.company)).keys().map(company => Totals {
+  companies = Set.of(day.entries.map(entry => entry.company)).keys().map(company => CompanyTotals {
     company,
     fares: day.total_for(company, paid => paid.takings.fares),
     refunds: day.total_for(company, paid => paid.takings.refunds),
@@ -53,12 +54,12 @@ pub fn of_day(day: Report) -> Accounts {
     minutes_caused: caused.sum(of_run => of_run.get(company) else 0),
   })
 
-  Accounts { companies, compensation: day.compensation }
+  Totals { companies, compensation: day.compensation }
 }
 
 // The companies with the most profit come first.
-pub fn add_up(days: [Accounts]) -> Accounts {
-  var by_name = Map<Text, Totals>()
+pub fn add_up(days: [Totals]) -> Totals {
+  var by_name = Map<Text, CompanyTotals>()
   for day in days {
     for totals in day.companies {
       by_name[totals.company] =
@@ -66,7 +67,7 @@ pub fn add_up(days: [Accounts]) -> Accounts {
     }
   }
 
-  Accounts {
+  Totals {
     companies: by_name.values().sorted_by(totals => (-totals.profit, totals.company[..])),
     compensation: compensation.add_up(days.flat_map(day => day.compensation)),
   }

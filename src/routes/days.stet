@@ -5,12 +5,11 @@ import server/jobs
 import server/verbs { Verbs }
 import /src/railway/orders { Trial }
 import /src/state { State, database }
-import ./sheets { AccountsView, Sheet }
+import ./sheets { Sheet }
 
 pub fn add_routes(edit router: http.Router<Text>) {
   router.read("GET /games/:id/days/:day", show)
   router.read("GET /games/:id/forecast", forecast)
-  router.read("GET /games/:id/accounts", accounts)
   router.write("POST /games/:id/ready", set_ready)
   router.background(() => jobs.when_due(database, state => state.nights(), State.run_night))
 }
@@ -26,12 +25,6 @@ fn forecast(caller: SignedIn<Text>, request: Request, id: Str, query: ForecastQu
   database.read(request, state => {
     game = state.game_for(caller.id, id)
     sheets.of_report(if query.trial is some(trial) { game.trial(trial) } else { game.forecast() })
-  })
-}
-
-fn accounts(caller: SignedIn<Text>, request: Request, id: Str) -> AccountsView {
-  database.read(request, state => {
-    sheets.of_accounts(state.game_for(caller.id, id), state.accounts_for(caller.id, id))
   })
 }
 

@@ -296,12 +296,12 @@ fn hold_ups_behind(first: TestClient, second: TestClient, host: TestClient, game
 test "the same trains get the same blame, whichever owner is the host" with scenarios {
   with_server(() => {
     (ann, bo) = (sign_up("ann"), sign_up("bo"))
-    accounts = [(ann, bo), (bo, ann)].map(((host, guest)) => {
+    hold_ups = [(ann, bo), (bo, ann)].map(((host, guest)) => {
       game = start_game(host)
       add_owner(host, game, guest)
       hold_ups_behind(ann, bo, host, game)
     })
 
-    expect accounts[0].contains("held up No. 3 Tub") and accounts[0] == accounts[1]
+    expect hold_ups[0].contains("held up No. 3 Tub") and hold_ups[0] == hold_ups[1]
   })
 }

@@ -7,7 +7,7 @@ import /src/railway/journal { Cause, Delay }
 import /src/railway/origins { Origin }
 import /src/railway/report { PaidRun, Report }
 import /src/railway/timetable { clock }
-import /src/railway/totals { Accounts, Totals }
+import /src/railway/totals { Totals, CompanyTotals }
 
 pub data Sheet {
   day: Int,
@@ -19,7 +19,7 @@ pub data Sheet {
 
 pub Sheet is Json
 
-pub data AccountsView is Json {
+pub data SeasonAccountsView is Json {
   days_run: Int,
   companies: List<CompanyView>,
   compensation: List<PaymentView>,
@@ -89,15 +89,15 @@ pub fn of_report(day: Report) -> Sheet {
   }
 }
 
-pub fn of_accounts(game: Game, accounts: Accounts) -> AccountsView {
-  AccountsView {
+pub fn of_season_accounts(game: Game, accounts: Totals) -> SeasonAccountsView {
+  SeasonAccountsView {
     days_run: game.season.days_run,
     companies: accounts.companies.map(company => of_company(company)),
     compensation: accounts.compensation.map(payment => of_payment(payment)),
   }
 }
 
-fn of_company(sums: Totals) -> CompanyView {
+fn of_company(sums: CompanyTotals) -> CompanyView {
   CompanyView {
     company: sums.company,
     fares: sums.fares,

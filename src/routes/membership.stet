@@ -1,4 +1,4 @@
-// Signing up, logging in and leaving.
+// A member's own account: signing up, logging in and out, and deleting it.
 import server/account
 import server/http { Anyone, NoLimit, Request, Response, SignedIn }
 import server/members
