@@ -10,8 +10,9 @@ fn is_name(text: Str) -> Bool {
     and not text.char_list().any(char => char.is_unsafe_to_print())
 }
 
-// Names that a reader could take for each other have the same key. A key is slow to make, so to
-// compare many names, make each one's just once.
+// Names have the same key if they differ only in case, in space at either end, or in how an
+// accented letter is encoded. Other look-alikes, such as a letter from another alphabet, have
+// different keys. A key is slow to make, so to compare many names, make each one's just once.
 pub fn key(name: Str) -> Text { unicode.name_key(name) }
 
 test is_name {
@@ -23,3 +24,4 @@ test is_name {
 }
 
 expect key("Summit") == key("SUMMIT") and key("Summit") != key("Summer")
+expect key("Ann") != key("\u{410}nn")  // That's a Cyrillic A.

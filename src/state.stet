@@ -136,6 +136,8 @@ pub fn State.sweep(edit self, edit tx: Tx, id: Str) {
     @sweeps.remove(id)
     tx.log_after_commit("swept away game {id}")
   } else {
+    // `jobs.when_due` saves nothing if a step leaves its row at the same time. A millisecond
+    // satisfies it, and leaves the next batch due at once.
     _ = @sweeps.update(id, sweep => sweep.at += 1ms)
   }
 }
@@ -167,7 +169,9 @@ fn State.file_report(edit self, id: Str, take report: Report) {
   @reports.insert((id, report.day), report)
 }
 
-// Takes a removed member out of their games. It's called in a change that's made as them.
+// Takes a removed member out of their games. `members.on_removed` needs the last parameter, but
+// both it and `DELETE /me` make the change as that member, so it's always `tx.user_id`. The rules
+// go by `tx.user_id`, and a proof can't tell that the two are the same, so that's the one to use.
 pub fn State.remove_member(edit self, edit tx: Tx, _member_id: Str) {
   // A new table won't compile until it's listed here.
   State { games: _, reports: _, day_totals: _, sweeps: _ } = self

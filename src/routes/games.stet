@@ -56,6 +56,8 @@ fn give_orders(
   patch: http.Patch<Orders>,
 ) -> Response {
   database.write(request, caller, (state, tx) => state.edit_game(tx, id, game => {
+    // The move checks this too, for all of its callers, but only after the patch has been applied.
+    // Checking first gives any other owner 403, and not 400, if their patch has a bad value.
     game.check_host(tx.user_id)
     given = patch.applied_to(game.orders)
     game.give_orders(tx.user_id, given)

@@ -21,6 +21,8 @@ data Invitation is Json { name: Text }
 fn invite(caller: SignedIn<Text>, request: Request, id: Str, wanted: Invitation) -> Response {
   database.write(request, caller, (state, tx) => {
     state.edit_game(tx, id, game => {
+      // The move checks this too, for all of its callers, but only after the name has been looked
+      // up. Checking first gives any other owner 403 whether or not that account exists.
       game.check_host(tx.user_id)
       guest = error.check_field("name", tx.members.by_name(wanted.name), "isn't anyone's account")
       game.invite(tx.user_id, guest.id)
@@ -49,6 +51,9 @@ fn join(caller: SignedIn<Text>, request: Request, id: Str, joining: Joining) -> 
 fn leave(caller: SignedIn<Text>, request: Request, id: Str) -> Response {
   database.write(request, caller, (state, tx) => {
     state.edit_game(tx, id, game => game.leave(tx.user_id))
+
+    // A request that repeats an `idempotency-key` gets its stored response, with no check that its
+    // sender still plays. This stops those from showing the game to someone who has left it.
     tx.withhold_stored_responses(tx.user_id)
     http.empty(204)
   })
