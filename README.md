@@ -1,45 +1,83 @@
 # One Track Through the Hills
 
-A railway game for up to eight players, served as a JSON API. Each owns a few trains on one
-single-track line, where trains can pass only at sidings. They book departures and stops, and pool
-money for more and longer sidings. Each night the service dispatches the whole day, and reports what
-every train earned, when it really ran, who held it up, and where each delay began.
+This is a railway game for up to eight players, who play it through a JSON API. Each player owns a few
+trains on one single-track line, where trains can pass only at sidings. They book departures and
+stops, and pool money for more and longer sidings. Each night the service dispatches the whole day.
+It then reports what every train earned, when it really ran, who held it up, and where each delay
+began. The richest owner at the end of the season wins.
+
+## Playing a first day
+
+Build the server and start it:
 
     stet build && tmp/main
 
-That serves it at http://127.0.0.1:8080, and keeps its data in data/. HOST, PORT and DATA change
-those.
+It listens at http://127.0.0.1:8080, and keeps its data in data/. You can change those by setting
+HOST, PORT and DATA. Run the rest in a second terminal, with curl and jq installed.
 
-## A first day
-
-This needs curl and jq. Ann starts a game and invites Bo. They each book a train, and she looks at
-the forecast and at one trial with breakdowns. Then they say that they're ready, so that the day is
-run without waiting for the night.
+First Ann and Bo sign up. Ann starts a game, which makes her its host, and invites Bo. She also turns
+breakdowns off, so that your day will go just as this one does. This step prints nothing.
 
 ```sh
-api() { curl -s -X "$2" "127.0.0.1:8080$3" -H "Authorization: Bearer $1" ${4:+--json "$4"}; }
-join() { curl -s 127.0.0.1:8080/join --json "{\"name\":\"$1\",\"password\":\"a long password\"}"; }
-ann=$(join ann | jq -r .token)
-bo=$(join bo | jq -r .token)
+url=http://127.0.0.1:8080
+sign_up() { curl -fsS $url/join --json "{\"name\":\"$1\",\"password\":\"a long password\"}"; }
+api() { curl -fsS -X "$2" "$url$3" -H "Authorization: Bearer $1" ${4:+--json} ${4:+"$4"}; }
+move() { api "$@" > /dev/null; }
 
+ann=$(sign_up ann | jq -r .token)
+bo=$(sign_up bo | jq -r .token)
 game=/games/$(api $ann POST /games '{"name":"Spring","company":"Ann & Co"}' | jq -r .id)
-api $ann POST $game/invitations '{"name":"bo"}'
-api $bo POST $game/join '{"company":"Bo Slate"}'
-
-api $ann POST $game/trains '{"name":"Heron","kind":"local","wagons":5}'
-api $bo POST $game/trains '{"name":"Tub","kind":"goods","wagons":14}'
-api $ann PUT $game/trains/1/timetable '{"from":"Aberlyn","departures":[
-  {"at":"08:00","stops":[{"place":"Fernbridge"},{"place":"Summit","minutes":3}]}, {"at":"10:00"}]}'
-api $bo PUT $game/trains/2/timetable '{"from":"Highcross","departures":[
-  {"at":"07:20","stops":[{"place":"Slate Quarry","minutes":5}]}]}'
-
-api $ann POST $game/pledges '{"place":"Summit","metres":200,"crowns":1000}'
-api $ann GET $game/forecast | jq .hold_ups
-api $ann GET "$game/forecast?trial=7" | jq .companies
-api $ann POST $game/ready '{"day":1}'
-api $bo POST $game/ready '{"day":1}'
-api $bo GET $game/days/1 | jq '.companies, .runs[].delays'
+move $ann POST $game/invitations '{"name":"bo"}'
+move $bo POST $game/join '{"company":"Bo Slate"}'
+move $ann PATCH $game/orders '{"breakdown_percent":0}'
 ```
+
+The usual line runs for 42 km, from a yard at Aberlyn to another at Highcross. Ann buys a local train,
+and books it from Aberlyn at 08:00 and back at 10:00. Bo books a long goods train from the other end
+at 07:20. Then Ann asks the forecast who would hold up whom.
+
+```sh
+move $ann POST $game/trains '{"name":"Heron","kind":"local","wagons":5}'
+move $bo POST $game/trains '{"name":"Tub","kind":"goods","wagons":14}'
+move $ann PUT $game/trains/1/timetable '{"from":"Aberlyn","departures":[
+  {"at":"08:00","stops":[{"place":"Fernbridge"},{"place":"Summit","minutes":3}]}, {"at":"10:00"}]}'
+move $bo PUT $game/trains/2/timetable '{"from":"Highcross","departures":[
+  {"at":"07:20","stops":[{"place":"Slate Quarry","minutes":5}]}]}'
+api $ann GET $game/forecast | jq -r '.hold_ups[].account'
+```
+```text
+No. 2 Tub held up No. 1 Heron for 31 minutes.
+```
+
+They both say that they're ready anyway, so the day is run without waiting for the night. Its report
+has what each company made, and each run's delays.
+
+```sh
+move $ann POST $game/ready '{"day":1}'
+move $bo POST $game/ready '{"day":1}'
+api $ann GET $game/days/1 | jq -c '.companies[] | {company, fares, refunds, costs, profit}'
+api $ann GET $game/days/1 | jq '.runs[] | select(.name == "Heron") | .delays[]'
+```
+```text
+{"company":"Ann & Co","fares":420,"refunds":54,"costs":82,"profit":284}
+{"company":"Bo Slate","fares":157,"refunds":0,"costs":87,"profit":70}
+{
+  "at": "08:00",
+  "minutes": 31,
+  "place": "Aberlyn",
+  "cause": "single_track",
+  "by": 2,
+  "account": "Held at Aberlyn while No. 2 Tub had the single track."
+}
+```
+
+That delay says that Heron lost 31 `minutes`, beginning `at` 08:00, and that the `place` where it
+waited was Aberlyn. The `cause` was that another train had the single track ahead, and `by` is that
+train's number. Tub is 300 m long and no siding is over 200 m, so it needed the line all the way to
+Aberlyn. Being late cost Ann 54 crowns in refunds.
+
+The timetables run again each day until they're changed. For day 2, Ann could book a later departure,
+or pledge money toward a 300 m siding at Fernbridge, where Tub could then wait.
 
 ## Routes
 
@@ -70,11 +108,12 @@ error has an `error` code and a `message`. Send an `idempotency-key` header to r
 
 ## How it plays
 
-An owner starts with 10,000 crowns, and may have four trains. Whoever is `worth` most after the last
-day wins, counting cash, pledges and what their trains would sell for. A game's `final_standings`
-are null until then. From then on they list each `company` that was still playing, with its `worth`
-and `position`, richest first, whoever leaves later. Equals share a position, as in 1, 1, 3, and are
-listed in the order that they joined.
+You can play up to 20 games at once. In each, you start with 10,000 crowns, and may have four trains.
+
+Whoever is `worth` most after the last day wins, counting cash, pledges and what their trains would
+sell for. A game's `final_standings` are null until then. From then on they list each `company` that
+was still playing, with its `worth` and `position`, richest first, whoever leaves later. Equals
+share a position, as in 1, 1, 3, and are listed in the order that they joined.
 
 | Kind | km/h | Engine | Wagon | A wagon carries | Fare per 1,000 km | Half is refunded at |
 |-|-|-|-|-|-|-|
@@ -86,7 +125,8 @@ listed in the order that they joined.
   24:28 on day 1 never meets one that's out at 00:28 on day 2. All that's promised here about single
   track and sidings is about one day's trains.
 - **Runs.** A train runs from end to end, up to 12 times a day, each time back the way it came. It
-  needs 10 minutes to turn round. A stop is 1 to 30 minutes, and 2 unless you say.
+  needs 10 minutes to turn round. A stop is 1 to 30 minutes, and 2 unless you say. A run that
+  hasn't left by midnight is canceled, and one that has left runs on, with times such as 24:15.
 - **Sidings.** An engine or a wagon is 20 m long. A place with a siding holds two trains that fit
   it. A longer train needs the line clear all the way to a place that does fit it. A new 200 m
   siding costs 6,000, and each 100 m more costs 2,500, up to 600 m. It's built as soon as the
@@ -107,8 +147,9 @@ listed in the order that they joined.
   trains that are oncoming, already ahead or already released, so those can still take the room that
   it's waiting for. Nobody gives way to a run that's sure to be canceled, meaning one that's in its
   yard while some of the single track that it needs is taken until midnight.
-- **Being ready.** Nobody is ready any more once a timetable or the orders are set, a train is sold,
-  a siding is built or an owner leaves. The night runs its day whoever is ready.
+- **Being ready.** Every owner stops being ready when a timetable or the orders are set, even to what
+  they were. They also do when a train is sold, a siding is built, or an owner leaves or deletes their
+  account. The night runs its day whoever is ready.
 - **Trials.** A trial is the next day with made-up luck, at the host's `breakdown_percent`. It changes
   nothing, and says nothing of the breakdowns that the real day will have. Each trial of each day
   has its own luck, which every owner sees alike, so run many to see the spread. In one trial, a
@@ -126,7 +167,7 @@ listed in the order that they joined.
   of the refunds, times the share of the late minutes that began with that rival's trains, rounded
   down. It's paid in full when the day is run, even into debt, and is part of each `profit`. A
   report lists one sum for each payer and payee, largest first. A canceled run gets none.
-- **Accounts.** They go by company name, keep those that have left, and have the highest profit
+- **The season's accounts.** They go by company name, keep those that have left, and have the highest profit
   first. Days that were run before there were accounts count too, but are slower to add up: about
   3 seconds for the largest season.
 
@@ -159,123 +200,94 @@ listed in the order that they joined.
 - **Names that look alike.** A company can pass for a rival by adding an invisible character to its
   name, or by using a letter from another alphabet.
 
-## What's proved, and what's tested
+## What's proved, and what's only tested
 
-Three things are only tested throughout: that the server never panics, that trains have the prices
-and lengths given above, and that the routes read each request and write each reply correctly.
+SPEC.md makes three promises. Each is proved of one day's trains, for every line, timetable, priority
+and seed.
 
-**Proved of the times and delays in one day's report,** for every line, timetable, priority and seed:
-- Two trains are never on the same stretch of single track. One that stands where it doesn't fit
-  counts as being on the track to each side. Three never stand at one place between the yards.
-- A train is only ever held in a yard, or in a siding that fits it.
-- Dispatching a day never goes on forever. Each departure has a run, which either gets to the other
-  end or was still in its yard at midnight.
-- Each minute that a run is held is in exactly one delay, which has one cause and names that place.
-  A run's delays don't overlap, and they add up to how late it is.
+1. **Two trains never occupy the same stretch of single track.** This is proved of the times in the
+   day's report. A train that stands where it doesn't fit counts as being on the track to each side.
+2. **A train is released only when it has a place to wait that fits it, and won't lock up the line.**
+   It's proved that a train is only released on a clear route to such a place, that it's never held
+   anywhere else, and that every train that sets out gets to the other end.
+3. **Every minute of delay has exactly one recorded cause.** It's proved that a run's delays cover each
+   minute that it was held, never overlap, and add up to how late it is. That the report names the
+   right cause is only tested.
 
-Working out the booked times, and giving the dispatcher the game's own trains, are only tested.
+The proofs don't rule out a panic, and they assume that Stet's own store works as it says.
 
-**Proved of the signals and the dispatcher:**
-- A train is only released on a clear route, to the first place that fits it. Passing a place or
-  arriving gives up only the track behind it, and touches no other train.
-- When the dispatcher holds a train for a minute, the signals bear out which train it blames:
-  - For `single_track`, it has the nearest single track that's taken on the route.
-  - For `no_room`, it has a track at the nearest full place on the route.
-  - For `would_lock`, joining it would fill a place that faces two oncoming trains.
-  - For `gave_way`, its next route has some of the same track.
-- Once the dispatcher has counted 30 minutes of a train's wait at a place, it releases no train that's
-  going the same way from or through that place, if it has counted fewer for that one. The exception
-  is a train in its yard, while another that has some of its route is due to be there at midnight.
+### What else is proved
 
-That the report then shows that same cause and train is only tested. So is that a train deserved to
-be given way to, that a `breakdown` or a `previous_run` really happened, that the dispatcher's count
-of a wait matches the report's times, and that the lot settles a tie.
+- **Blame.** When the dispatcher holds a train, the one that it blames has the nearest single track
+  that's taken (`single_track`), is at the nearest full place (`no_room`), would with this train fill
+  a place that faces two oncoming ones (`would_lock`), or wants some of the same track (`gave_way`). A
+  run's origins add up to its delays.
+- **Overtaking.** Once the dispatcher has counted 30 minutes of a train's wait, no train with a lower
+  count is released to overtake it. The exception is a train that's waiting in its yard, while another
+  that has some of its route is due to be there at midnight.
+- **Sidings.** Three trains never stand at one place between the yards. A siding grows just when the
+  pledges make up its price, and to the next length on the price list. Nothing else changes a line.
+  Until then, and while the season lasts, a pledge can be taken back in full.
+- **Spending.** Buying a train takes its price, and selling it gives less. Only its owner can sell or
+  timetable it. No purchase or pledge touches a rival's cash, or spends cash that its owner lacks.
+- **Pay.** A day adds to each owner's cash their profit in its report. Compensation only moves money
+  between rivals, and no run gets more than its refunds. The formula for a refund never gives over
+  half of the fares.
+- **Days.** Days are run one at a time, when the night is due or every owner is ready, and each has a
+  report that's never rewritten. Its totals are only saved along with it, and are kept as long. The
+  next night only moves when one is run, and then by 24 hours. A change to a timetable, a siding or
+  the orders, or the loss of a train or an owner, runs no day and leaves nobody ready.
+- **The result.** The last day ranks the owners by their worth, and those standings never change.
+- **Access.** Looking up a game, a report or the season's accounts only succeeds for one of its owners.
+  A game is only changed by them, by those who are invited, or by the server when its night is due.
+  Only its host changes the orders or invites anyone.
+- **Companies.** Every company starts with the same capital. A game remembers each account and company
+  name that leaves, and gives no new company an account or a name that it remembers or that's in use.
+  No two of its trains share a number.
+- **The seed.** Until a day is run, the seed changes none of the views, moves and refusals that
+  src/secrecy.stet lists, which include the forecast and the trials. This says nothing of what a day's
+  breakdowns give away afterward.
+- **Trials.** A trial is the very report that the night would pay, if the host had chosen that trial's
+  seed. The compiler checks that its route saves nothing.
 
-**Proved of origins and compensation:**
-- A run's origins add up to its delays, and so to how late it is.
-- No run is compensated for more than its refunds, and no company for more than its refunds that
-  day. Nobody pays themselves.
-- Compensation only moves money. After a day, the owners have gained between them just what their
-  runs made.
+### What's checked as the server runs
 
-That each minute has the right origin, and that the right rival pays the right amount, are only
-tested. Two things aren't proved, but are checked whenever origins are worked out: a `previous_run`
-is no longer than the delay of the run before, and trains never wait for each other in a ring.
+These aren't proved. If one were ever false, the request or job would fail, and save nothing.
 
-**Proved of the moves:**
-- A siding grows just when a pledge makes up its price, and then to the length that was named, which
-  is the next on the price list. Until then, and while the season lasts, a pledge can be taken back
-  in full. A pledge never touches another owner's cash, or spends cash that its owner lacks.
-- Buying a train takes its price and selling gives its resale price, which is less. Neither touches
-  another owner's money or trains, and only a train's owner can sell or timetable it.
-- Setting a timetable or the orders, selling a train, building a siding and leaving each leave
-  nobody ready. Buying a train and any other pledge leave readiness as it was.
-- Running a day adds to each owner's cash their profit in its report, which is what their runs made,
-  plus the compensation that they got, less what they paid. It's run early just when every owner is
-  ready.
-- The formula for a refund never gives over half of the fares. The fares, refunds and costs that
-  each run ends up with are only tested, as are a report's other totals.
-- The last day ranks every owner by their worth after it, richest first, at a position that's one
-  more than the number who are richer. Adding up their worth, the order of equals and showing the
-  standings are only tested.
-- Until a day is run, the seed changes nothing: not the game, trains, forecast or trials that owners
-  are shown, nor what a move does, nor how it's refused. This covers the views and moves that
-  src/secrecy.stet lists. It says nothing of what a day's breakdowns give away afterward.
-- A trial is the very report that the night would pay, if the host had chosen that trial's seed. It
-  can't change the game, since the compiler checks that its route saves nothing.
-- Looking up a game, a report or the accounts succeeds only for a member who plays that game.
-
-**Proved for every route and job,** and also checked before each change is saved:
-- A game is only changed by its owners, by those who are invited, and by its nightly run. Only its
-  host changes the orders or invites anyone.
-- A line only changes by a siding's next work, and every company starts with the same capital.
-- A game keeps a record of each account that leaves it. No account that's playing, or is in that
-  record, gets another company there.
-- A game keeps the name of each company that leaves it. No owner gets a name that's in that record
-  or is in use there. That names which differ only in case count as one is only tested.
-- A change to a timetable, a siding or the orders, or the loss of a train or an owner, runs no day
-  and leaves nobody ready.
-- Once a season is over, its final standings stay the same for as long as the game is kept.
-- No two owners of a game share an account or have exactly the same company name, and no two trains
-  share a number. Refusing a name that differs only in case is only tested.
-- Days are run one at a time, when due or agreed, and each has a report, which is never rewritten.
-  The next night moves on by 24 hours when a night is run, and at no other time. That every night
-  does get run is only tested.
-- A day's totals for the accounts are only saved along with its report, and are kept as long.
-
-Those proofs rest on three things that are checked as a change begins: the game's owners and trains
-can be told apart, a night is due when it's run, and a game whose reports are being cleared away
-has been deleted.
-
-**Checked before each change is saved,** but not proved for every route:
 - Nobody else spends your money, moves your trains, renames your company or says that you're ready.
-  They can only take your pledge by building the siding that it's for, and only end your readiness
-  by ending everyone's.
-- The cash and pledges of whoever makes the change move by exactly what they earned, bought and
-  sold, and by all that their rivals hadn't pledged of any siding that grew.
+  They can only take your pledge by building its siding, and only end your readiness by ending
+  everyone's.
+- The money of whoever makes a change moves by exactly what they earned, bought, sold and built.
+- Nobody plays more than 20 games.
+- As a change begins, the game's owners and trains can be told apart, a night that's being run is due,
+  and a game whose reports are being cleared away has been deleted. The proofs rely on these.
+- When origins are traced, a `previous_run` is no longer than the delay of the run before, and trains
+  don't wait for each other in a ring.
 
-**Only tested:**
-- Who goes first. Thousands of generated days, of up to 24 places and 32 trains and on any day of a
-  season, are audited a minute at a time from their times alone. Each train that could go went in
-  its turn, each that was held couldn't go, and its delay has the right cause and a train that was
-  in its way. Its breakdown was the seeded one. A separate check, which never asks why a train was
-  held, finds none overtaken after 30 minutes by one that had waited less.
-- That the order that the owners joined in changes no time and no blame, and that a train that's
+### What's only tested
+
+- **Who goes first, and the cause that's reported.** Thousands of generated days, of up to 24 places
+  and 32 trains, are audited a minute at a time from their times alone. Each train that could go went
+  in its turn, the lot settled each tie, and no wait of 30 minutes was unfairly overtaken. Each delay
+  has the right cause and train, and each breakdown is the seeded one.
+- **Fairness.** The order that the owners joined in changes no time and no blame, and a train that's
   shut in its yard until midnight changes nobody else's day.
-- The fares. On generated days they match a model that boards each passenger and tonne in turn.
-- Origins and payments. On generated days the origins match a model that traces each minute by
-  itself, and the payments follow from the refunds and origins that are shown.
-- That each trial of each day has its own luck, which is the same for every owner and after a
-  restart, and that a run keeps its breakdown when times, stops and other trains change.
-- That the accounts are the sum of the reports, whether or not a day's totals were kept.
-- That joining, inviting and a refused request leave readiness alone. Random seasons are also judged
-  from their whole history: nobody is funded twice, no name has two owners, the final standings are
-  as the last day left the owners, and a day that's run early has the plans that each owner last
-  agreed to.
-- That the routes pass on the real caller, and send the times, causes and totals of the report.
-- That no reply of the whole server depends on the seed before the night, or on a stranger's game.
-- That the two checks on money let fair play through, and that a day is paid exactly once through
-  crashes and disk faults.
+- **What the dispatcher is given.** It gets the game's own trains, with the right lengths and booked
+  times.
+- **The amounts.** Prices, fares, refunds, costs, totals, each owner's worth and the order of equals
+  are as described above. Each minute has the right origin, and the right rival pays the right
+  compensation. The season's accounts are the sum of the reports, even those of older servers.
+- **Trials.** Each has its own luck, which is the same for every owner and after a restart, and a run
+  keeps its breakdown when times, stops and other trains change.
+- **Whole seasons.** Names that differ only in case count as one. Joining, inviting and a refused
+  request leave readiness alone, and the checks on money let fair play through. Every night is run,
+  and is paid exactly once through crashes and disk faults.
+- **The server.** It doesn't panic. Its routes read each request correctly, pass on the real caller, and
+  send what the report or the standings say. No reply depends on a stranger's game, or on the seed
+  before the night.
+- **Speed.** test/largest.py plays the largest games on the built server, and checks that a season's
+  accounts take under a second. test/stalls.py times the moves that name the most places, or the
+  longest names.
 
-test/largest.py plays and tries the largest games on the built server, and checks that a whole season's
-accounts take under a second. test/stalls.py times the moves that name the most places, or the longest names.
+To check all of this, run `stet prove --thorough` and then `stet test --thorough --scripts`. AGENTS.md
+says where things are in the code.
